@@ -1,0 +1,84 @@
+// Reads an exported ticket log, and puts its rows in the order that they happened.
+import csv
+import time
+import unicode
+
+pub type Kind = created | moved | reopened | canceled
+
+// One row of the log. Its stage is blank if the row names none.
+pub data Entry { line: Int, at: Moment, ticket: Text, kind: Kind, stage: Text }
+
+pub fn Entry.day(self) -> time.DayNumber { time.date(@at).day_number() }
+
+// Why a log is refused, and the line at fault.
+pub data BadLine { line: Int, reason: Text }
+
+const columns: List<Text> = ["date", "ticket", "event", "stage"]
+
+// Returns the rows from oldest to newest. Rows with the same time keep the log's own order.
+pub fn read(text: Str) -> List<Entry> {
+  var entries = read_rows(text) catch csv.ParseError(e) {
+    fail BadLine { line: e.line, reason: "{e.kind.message()}" }
+  }
+
+  if is_newest_first(entries) { entries.reverse() }
+  entries.sort_by(entry => entry.at)
+  entries
+}
+
+// Sorting alone would leave each day of such a log backward, if it has dates without times.
+fn is_newest_first(entries: [Entry]) -> Bool {
+  times = entries.map(entry => entry.at)
+  times.reversed().is_sorted() and not times.is_sorted()
+}
+
+fn read_rows(text: Str) -> List<Entry> {
+  var reader = csv.named_reader(text, csv.guess_separator(text))
+  reader.rename_columns(name => unicode.name_key(name))
+  if columns.first_where(name => not reader.names.has(name)) is some(missing) {
+    fail BadLine { line: 1, reason: "the header has no \"{missing}\" column" }
+  }
+
+  var entries = List<Entry>()
+  while reader.next() {
+    // Spreadsheets often end an export with rows of empty cells.
+    if not reader.row.all(value => value.is_blank()) { entries.push(read_entry(reader)) }
+  }
+
+  entries
+}
+
+fn read_entry(reader: csv.Reader) -> Entry {
+  line = reader.line
+  date = cell(reader, "date")
+  at = parse_time(date) else fail BadLine {
+    line,
+    reason: "\"{date}\" isn't a date like 2026-03-09 or 2026-03-09 14:30",
+  }
+
+  event = cell(reader, "event")
+  kind = parse_kind(event)
+    else fail BadLine { line, reason: "\"{event}\" isn't created, moved, reopened or canceled" }
+
+  ticket = cell(reader, "ticket")
+  if ticket.is_empty() { fail BadLine { line, reason: "the ticket is blank" } }
+  Entry { line, at, ticket, kind, stage: cell(reader, "stage") }
+}
+
+fn cell(reader: csv.Reader, column: Str) -> Text {
+  unicode.trim(reader.get(column) else panic("the header has every column"))
+}
+
+fn parse_kind(word: Str) -> Kind? {
+  name = word.lower_ascii()
+  if name == "cancelled" { :canceled } else { Kind.from_name(name) }
+}
+
+// Reads a date, with or without a time. One that has no offset is taken to be in UTC.
+fn parse_time(text: Str) -> Moment? {
+  (date_text, time_text) = text.cut(if text.has('T') { 'T' } else { ' ' })
+  date = try time.Date.parse(date_text)
+  clock = time_text else return date.start_of_day()
+  if time.TimeOfDay.parse(clock) is some(time_of_day) { return date.at(time_of_day) }
+  time.parse("{date_text}T{clock}")
+}

@@ -1,0 +1,74 @@
+import tasks
+
+const header = "date,ticket,event,stage\n"
+
+fn tickets_in_order(rows: Str) -> Text { read(header + rows).map(entry => entry.ticket).join(" ") }
+
+fn time_of(text: Str) -> Text {
+  parse_time(text).map(at => "{time.Timestamp.of(at)}") else "refused"
+}
+
+test "columns are found by name, whatever their order, case, spacing or separator" {
+  separator = each(",", ";", "\t")
+  text = "\u{feff}Stage,Title, Ticket ,EVENT,Date\r\nIn review,Fix it, A-1 ,Moved,1970-01-01\r\n"
+  expect read(text.replace(",", separator))
+    == [Entry { line: 2, at: Moment.epoch(), ticket: "A-1", kind: :moved, stage: "In review" }]
+}
+
+expect parse_kind("Cancelled") == :canceled
+
+test "a time may be left out, or have an offset" {
+  expect time_of("2026-03-09") == "2026-03-09T00:00:00Z"
+  expect time_of("2026-03-09 14:30") == "2026-03-09T14:30:00Z"
+  expect time_of("2026-03-09T14:30:05") == "2026-03-09T14:30:05Z"
+  expect time_of("2026-03-09 22:30:00-08:00") == "2026-03-10T06:30:00Z"
+  expect time_of(each("", "2026-02-30", "09/03/2026", "2026-03-09 25:00", "2026-03-09T"))
+    == "refused"
+  expect time_of("9999-12-31T23:00:00-08:00") == "refused"
+}
+
+test "rows are sorted by time, and ties keep their order" {
+  expect tickets_in_order("""
+    2026-01-02,c,created,
+    2026-01-01 09:00,b,created,
+    2026-01-02,d,created,
+    2026-01-01,a,created,
+    """)
+    == "a b c d"
+  expect tickets_in_order("2026-01-01,a,created,\n2026-01-01,b,created,") == "a b"
+}
+
+test "a log that runs from newest to oldest is read from the bottom" {
+  expect tickets_in_order("2026-01-02,c,created,\n2026-01-01,b,created,\n2026-01-01,a,created,")
+    == "a b c"
+}
+
+expect tickets_in_order("\n2026-01-01,a,created,\n,,,\n") == "a"
+
+test "a bad row is refused with its line" {
+  expect read("date,ticket,stage\n") fails BadLine {
+    line: 1,
+    reason: "the header has no \"event\" column",
+  }
+
+  expect read("") fails BadLine { line: 1, .. }
+  bad_row = each(
+    "soon,a,created,",
+    "2026-01-01,a,deleted,",
+    "2026-01-01, ,created,",
+    "2026-01-01,a",
+    "2026-01-01,\"a,created,",
+  )
+  expect read("{header}2026-01-01,a,created,\n\n{bad_row}") fails BadLine { line: 4, .. }
+}
+
+test "a damaged log is read or refused, and never hangs" (position: u16, new_byte: u8?) {
+  var input =
+    concat([header, "2026-01-01T09:00:00+01:00,\"a\",created,\r\n2026-01-02,a,moved,Done"])
+  index = Int(position) % input.size
+  if new_byte is some(byte) { input[index] = byte } else { input.truncate(index) }
+  _ = tasks.isolated(
+    limits: tasks.Limits { cpu: :total(1s), memory: 1 << 28 },
+    () => read(input.utf8_lossy()).size catch BadLine(_) { 0 },
+  )
+}
