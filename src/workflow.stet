@@ -1,0 +1,77 @@
+// The stages that a team's tickets go through. Elsewhere, a stage is its position in this list.
+import unicode
+import ./log
+
+// The last stage is the one that finished tickets are in.
+pub type Workflow { pub readonly names: List<Text>, positions: Map<Text, Size> }
+  where names.size >= 2
+
+pub table Problem | message: Str {
+  too_few         | "--stages needs at least two names, such as Backlog,Done"
+  blank_name      | "--stages has a blank name"
+  repeated_name   | "--stages has the same name twice"
+  cannot_tell     | "the log needs a stage called Done and one before it, or else give --stages"
+}
+
+// Reads a list such as "Backlog, Doing, Done".
+pub fn parse(list: Str) -> Workflow { from_names(list.split(',').map(name => unicode.trim(name))) }
+
+// Takes the stages in the order that the log first uses them, but with Done last.
+pub fn infer(entries: [log.Entry]) -> Workflow {
+  var names = Map<Text, Text>()
+
+  // Without a band of their own, new tickets would be counted in the first stage that one moved to.
+  if entries.first() is some(first) and first.stage.is_empty() { names["backlog"] = "Backlog" }
+  for entry in entries {
+    if entry.kind == :canceled or entry.stage.is_empty() { continue }
+    _ = names.get_or_insert(unicode.name_key(entry.stage), entry.stage)
+  }
+
+  done = names.get("done") else fail Problem.cannot_tell
+  var ordered = names.filter((key, _) => key != "done").values()
+  if ordered.is_empty() { fail Problem.cannot_tell }
+  ordered.push(done)
+  from_names(ordered.map(name => name[..]))
+}
+
+fn from_names(names: [Str]) -> Workflow {
+  if names.size < 2 { fail Problem.too_few }
+  var positions = Map<Text, Size>()
+  for position, name in names {
+    if name.is_empty() { fail Problem.blank_name }
+    if positions.put(unicode.name_key(name), position) is not none { fail Problem.repeated_name }
+  }
+
+  Workflow { names: names.map(name => copy name), positions }
+}
+
+pub fn Workflow.find(self, name: Str) -> Size? { @positions.get(unicode.name_key(name)) }
+
+pub fn Workflow.done(self) -> Size { @names.size - 1 }
+
+test "stages are found whatever their case" {
+  workflow = parse("Backlog, In Review ,Done")
+  expect workflow.names == ["Backlog", "In Review", "Done"]
+  expect workflow.find("in review") == 1
+  expect workflow.find("Review") is none
+}
+
+expect parse("Done") fails :too_few
+expect parse("Doing,,Done") fails :blank_name
+expect parse("Doing,doing,Done") fails :repeated_name
+
+fn stages_in(rows: Str) -> List<Text> { infer(log.read("date,ticket,event,stage\n" + rows)).names }
+
+test "inferred stages come in order of first use, with Done last" {
+  expect stages_in("""
+    2026-01-01,a,created,Backlog
+    2026-01-02,a,moved,DONE
+    2026-01-03,a,reopened,Doing
+    2026-01-04,a,moved,backlog
+    2026-01-05,a,canceled,Rejected
+    """)
+    == ["Backlog", "Doing", "DONE"]
+  expect stages_in("2026-01-01,a,created,Backlog\n2026-01-02,a,moved,Live") fails _
+  expect stages_in("2026-01-01,a,created,\n2026-01-02,a,moved,Done") == ["Backlog", "Done"]
+  expect stages_in("2026-01-01,a,created,Done") fails _
+}
