@@ -1,0 +1,86 @@
+// Replays tickets' moves into a band for each stage on each day.
+import time { DayNumber }
+import ./board { Board, is_tally }
+import ./moves { Move, Place }
+
+// The work that arrived and was finished in some period.
+pub data Flow { arrived: Int = 0, finished: Int = 0 }
+
+// The bands at the end of a day, and the flow during it.
+pub data Day { bands: List<Int>, flow: Flow }
+
+pub data History { first_day: DayNumber, days: List<Day> }
+
+// Where each ticket is at the end of a day: wherever its last move up to that day put it.
+spec fn places_on(moves: [Move], day: Int) -> SpecMap<Text, Place> {
+  last = moves.last() else return SpecMap<Text, Place>()
+  before = places_on(moves[..moves.size - 1], day)
+  if last.day <= day { before.with_entry(last.ticket, last.to) } else { before }
+}
+
+proof fn later_moves_are_ignored(moves: [Move], known: Int, day: Int) {
+  require 0 <= known <= moves.size
+  require every i in known..moves.size { moves[i].day > day }
+  claim identical(places_on(moves, day), places_on(moves[..known], day))
+
+  if known < moves.size { later_moves_are_ignored(moves[..moves.size - 1], known, day) }
+}
+
+proof fn quiet_day_changes_nothing(moves: [Move], day: Int) {
+  require every move in moves { move.day <= day }
+  claim identical(places_on(moves, day + 1), places_on(moves, day))
+}
+
+// Moves after the last day are left out.
+pub fn replay(
+  moves: [Move],
+  stage_count: Size,
+  first_day: DayNumber,
+  last_day: DayNumber,
+) -> History {
+  require first_day <= last_day
+  require every i in 1..moves.size { moves[i - 1].day <= moves[i].day }
+  claim result.first_day == first_day and result.days.size == last_day - first_day + 1
+  claim every day in result.days { day.bands.size == stage_count }
+
+  // On any day, each live ticket is counted in exactly one band, the one that it was last moved to.
+  claim every at, day in result.days { is_tally(day.bands, places_on(moves, first_day + at)) }
+
+  var board = Board(stage_count), days = List<Day>(), next = 0
+  for today in Int(first_day)..last_day + 1 {
+    invariant every at, day in days { is_tally(day.bands, places_on(moves, first_day + at)) }
+    invariant every i in 0..next { moves[i].day <= today }
+    invariant identical(SpecMap.of(board.places), places_on(moves[..next], today))
+
+    var flow = Flow {}
+    while next < moves.size and moves[next].day <= today {
+      invariant every i in 0..next { moves[i].day <= today }
+      invariant identical(SpecMap.of(board.places), places_on(moves[..next], today))
+
+      move = moves[next]
+      previous = board.put(move.ticket, move.to)
+      flow.record(previous, move.to, stage_count - 1)
+      next += 1
+    }
+
+    proof later_moves_are_ignored(moves, next, today)
+    proof quiet_day_changes_nothing(moves[..next], today)
+    days.push(Day { bands: board.bands, flow })
+  }
+
+  History { first_day, days }
+}
+
+// Work arrives when a ticket is created or comes back, and is finished when it reaches the last
+// stage. A ticket that's created there does both.
+fn Flow.record(edit self, from: Place?, to: Place, done: Int) {
+  :in_stage(stage) = to else return
+  match from {
+    some(:in_stage(previous)) if previous == done => if stage != done { @arrived += 1 }
+    some(:in_stage(_)) => if stage == done { @finished += 1 }
+    some(:canceled) | none => {
+      @arrived += 1
+      if stage == done { @finished += 1 }
+    }
+  }
+}

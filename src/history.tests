@@ -1,0 +1,61 @@
+// A step of a made-up log, with few enough tickets that they often move more than once.
+data Step { days_later: Gap, ticket: Ticket, stage: Stage? }
+type Gap = Int where 0 <= it <= 3
+type Ticket = a | b | c
+type Stage = Int where 0 <= it <= 2
+
+fn moves_of(steps: [Step]) -> List<Move> {
+  var day = 0, moves = List<Move>()
+  for step in steps {
+    day += step.days_later
+    to: Place = if step.stage is some(stage) { :in_stage(stage) } else { :canceled }
+    moves.push(Move { day, ticket: step.ticket.name, to })
+  }
+
+  moves
+}
+
+// Moves one ticket to each place in turn, a day apart, and returns the last day's flow.
+fn flow_of(places: [Place]) -> Flow {
+  moves = List.filled_by(places.size, day => Move { day, ticket: "a", to: places[day] })
+  replay(moves, 3, 0, places.size - 1).days[places.size - 1].flow
+}
+
+test "each day's bands match a search of the log for each ticket" (
+  steps: List<Step>,
+  last_day: u8,
+) {
+  moves = moves_of(steps)
+  history = replay(moves, 3, 0, last_day)
+  expect history.days.size == Int(last_day) + 1
+  for today, day in history.days {
+    for stage in 0..3 {
+      expect day.bands[stage] == Ticket.all.count(ticket => {
+        latest = moves.last_where(move => move.ticket == ticket.name and move.day <= today)
+        latest?.to == Place.in_stage(stage)
+      })
+    }
+  }
+}
+
+test "open work changes by what arrived, less what was finished" (steps: List<Step>) {
+  moves = moves_of(steps.filter(step => step.stage is not none))
+  var open = 0
+  for day in replay(moves, 3, 0, 60).days {
+    open += day.flow.arrived - day.flow.finished
+    expect day.bands[0] + day.bands[1] == open
+  }
+}
+
+test "what counts as arriving and as finishing" {
+  open = Place.in_stage(0)
+  done = Place.in_stage(2)
+  expect flow_of([open]) == Flow { arrived: 1 }
+  expect flow_of([done]) == Flow { arrived: 1, finished: 1 }
+  expect flow_of([open, :in_stage(1)]) == Flow {}
+  expect flow_of([open, done]) == Flow { finished: 1 }
+  expect flow_of([done, done]) == Flow {}
+  expect flow_of([done, open]) == Flow { arrived: 1 }
+  expect flow_of([each(open, done), :canceled]) == Flow {}
+  expect flow_of([open, :canceled, open]) == Flow { arrived: 1 }
+}
