@@ -1,5 +1,5 @@
 // Replays tickets' moves into a band for each stage on each day.
-import time { DayNumber }
+import time { Date, DayNumber }
 import ./board { Board, is_tally }
 import ./moves { Move, Place }
 
@@ -10,6 +10,9 @@ pub data Flow { arrived: Int = 0, finished: Int = 0 }
 pub data Day { bands: List<Int>, flow: Flow }
 
 pub data History { first_day: DayNumber, days: List<Day> }
+
+// Returns the date that's this many days after the first.
+pub fn History.date(self, at: Int) -> Date { Date.from_day_number(@first_day + at) }
 
 // Where each ticket is at the end of a day: wherever its last move up to that day put it.
 spec fn places_on(moves: [Move], day: Int) -> SpecMap<Text, Place> {
