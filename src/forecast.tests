@@ -1,0 +1,75 @@
+fn weeks_of(pairs: [(Int, Int)]) -> List<Flow> {
+  pairs.map(((arrived, finished)) => Flow { arrived, finished })
+}
+
+fn fan_of(open: Size, past: [Flow], seed: Int = 1, max_weeks: Size = 100) -> Fan {
+  :fan(fan) = project(open, past, Settings { seed, max_weeks }) else panic("the team is gaining")
+  fan
+}
+
+test "a steady team finishes when arithmetic says, at any confidence" {
+  confidence = each(1, 50, 99)
+  expect fan_of(9, weeks_of([(2, 5)])).finish_week(confidence) == 3
+  expect fan_of(10, weeks_of([(2, 5)])).finish_week(confidence) == 4
+}
+
+test "there's no forecast unless work is open, and is finished faster than it arrives" {
+  settings = Settings { seed: 1, max_weeks: 100 }
+  expect project(0, weeks_of([(2, 5)]), settings) == :nothing_open
+  expect project(1, [], settings) == :too_little_history
+  expect project(1, weeks_of([(0, 0)]), settings) == :not_gaining
+
+  // Half of these futures would finish in their first week, but that's luck and not progress.
+  expect project(1, weeks_of([(0, 9), (each(9, 10), 0)]), settings) == :not_gaining
+}
+
+test "a finish beyond the last week of the forecast has no date" {
+  expect fan_of(10, weeks_of([(0, 1)]), max_weeks: 10).finish_week(50) == 10
+  expect fan_of(11, weeks_of([(0, 1)]), max_weeks: 10).finish_week(50) is none
+}
+
+test "the seed decides the futures" {
+  past = weeks_of([(1, 9), (4, 2), (0, 3), (7, 8)])
+  expect fan_of(20, past, seed: 7) == fan_of(20, past, seed: 7)
+  expect fan_of(20, past, seed: 7) != fan_of(20, past, seed: 8)
+}
+
+// Works out the exact chance of having finished by the end of each week, without sampling.
+fn exact_chances(open: Int, past: [Flow], week_count: Int) -> List<F64> {
+  var chances = Map.of_pairs([(open, 1.0)]), finished: List<F64> = [0.0]
+  for _ in 0..week_count {
+    var next = Map<Int, F64>(), done = finished[finished.size - 1]
+    for left, chance in chances {
+      for week in past {
+        after = left + week.arrived - week.finished
+        share = chance / F64(past.size)
+        if after <= 0 { done += share } else { next.get_or_insert(after, 0.0) += share }
+      }
+    }
+
+    chances = next
+    finished.push(done)
+  }
+
+  finished
+}
+
+test "each date is met about as often as its confidence says" {
+  past = weeks_of(
+    each(
+      copy [(0, 0), (0, 4)],
+      copy [(1, 9), (4, 2), (0, 3), (7, 8)],
+      copy [(9, 0), (0, 8), (3, 9)],
+    )
+  )
+  open = each(1, 12)
+  fan = fan_of(open, past)
+  chances = exact_chances(open, past, 100)
+  for confidence in 1..=95 {
+    week = fan.finish_week(confidence) else panic("this team finishes within 100 weeks")
+
+    // Two points is at least four standard errors, for 10,000 futures.
+    expect 100.0 * chances[week] >= F64(confidence) - 2.0
+    expect 100.0 * chances[week - 1] <= F64(confidence) + 2.0
+  }
+}
