@@ -9,10 +9,33 @@ pub data Flow { arrived: Int = 0, finished: Int = 0 }
 // The bands at the end of a day, and the flow during it.
 pub data Day { bands: List<Int>, flow: Flow }
 
-pub data History { first_day: DayNumber, days: List<Day> }
+pub data History { first_day: DayNumber, days: List<Day> } where days.size >= 1
 
 // Returns the date that's this many days after the first.
 pub fn History.date(self, at: Int) -> Date { Date.from_day_number(@first_day + at) }
+
+pub fn History.last_day(self) -> DayNumber { @first_day + @days.size - 1 }
+
+pub fn History.latest(self) -> [Int] { @days[@days.size - 1].bands }
+
+// The tickets in every stage but the last, at the end of the last day.
+pub fn History.open(self) -> Size {
+  bands = @latest()
+  bands[..bands.size - 1].sum()
+}
+
+// Returns the flow in up to this many whole weeks, counting back from the last day. The first day
+// is never in one, since a log opens with the backlog that the team already had.
+pub fn History.recent_weeks(self, limit: Size) -> List<Flow> {
+  List.filled_by(min(limit, (@days.size - 1) / 7), weeks_ago => {
+    end = @days.size - 7 * weeks_ago
+    total(@days[end - 7..end].map(day => day.flow))
+  })
+}
+
+pub fn total(flows: [Flow]) -> Flow {
+  Flow { arrived: flows.sum(flow => flow.arrived), finished: flows.sum(flow => flow.finished) }
+}
 
 // Where each ticket is at the end of a day: wherever its last move up to that day put it.
 spec fn places_on(moves: [Move], day: Int) -> SpecMap<Text, Place> {

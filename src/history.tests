@@ -59,3 +59,16 @@ test "what counts as arriving and as finishing" {
   expect flow_of([each(open, done), :canceled]) == Flow {}
   expect flow_of([open, :canceled, open]) == Flow { arrived: 1 }
 }
+
+fn weekly_arrivals(last_day: DayNumber, limit: Size) -> List<Int> {
+  days = [0, 1, 7, 8, 9, 13, 14]
+  moves = days.map(day => Move { day, ticket: "{day}", to: :in_stage(0) })
+  replay(moves, 2, 0, last_day).recent_weeks(limit).map(week => week.arrived)
+}
+
+test "weeks count back from the last day, and leave out the first day" {
+  expect weekly_arrivals(last_day: 6, limit: 9) == []
+  expect weekly_arrivals(last_day: 13, limit: 9) == [4]
+  expect weekly_arrivals(last_day: 14, limit: 9) == [4, 2]
+  expect weekly_arrivals(last_day: 14, limit: 1) == [4]
+}

@@ -4,27 +4,41 @@ import io
 import system
 import time
 import ./daily_table
+import ./forecast { Confidence }
 import ./log
 import ./report
+import ./summary
 import ./workflow
 
 // Charts a team's cumulative flow from its ticket log, and forecasts when the open work will end.
 data Options {
-  log: cli.File,      // a CSV with the columns date, ticket, event and stage
-  out: cli.File?,     // save the output here, instead of printing it
-  stages: Text?,      // the stages in order, such as Backlog,Doing,Done; the last means finished
-  as_of: time.Date?,  // the last day of history; by default, that of the log's last row
+  log: cli.File,  // a CSV with the columns date, ticket, event and stage
+  out: cli.File?,  // save the output here, instead of printing it
+  format: Format = :text,  // a summary, or each day's bands
+  stages: Text?,  // the stages in order, such as Backlog,Doing,Done; the last means finished
+  as_of: time.Date?,  // the last day of history; by default, that of the log's latest row
+  weeks: report.WeekCount = 12,  // how many recent weeks to resample
+  seed: Int = 1,  // decides which weeks are drawn
+  confidence: List<Confidence>,  // a level to give a date for; by default 50, 70, 85 and 95
 }
 
+type Format = text | csv
+
 Options is cli.Cli {
-  log as "LOG", out as "-o --out", stages as "--stages NAMES", as_of as "--as-of DATE"
+  log as "LOG",
+  out as "-o --out",
+  format as "-f --format",
+  stages as "--stages NAMES",
+  as_of as "--as-of DATE",
+  confidence as "-c --confidence PERCENT"
 }
 
 // The ways that a run can fail. Each one holds the message for the user.
 type Failure = bad_log(Text) | cannot_start(Text) | cannot_write(Text)
 
 fn read_choices(options: Options) -> report.Choices {
-  var choices = report.Choices { as_of: options.as_of }
+  var choices = report.Choices { as_of: options.as_of, weeks: options.weeks, seed: options.seed }
+  if not options.confidence.is_empty() { choices.levels = options.confidence }
   if options.stages is some(list) {
     choices.stages = workflow.parse(list) catch problem {
       fail Failure.cannot_start(problem.message)
@@ -54,7 +68,11 @@ fn run(options: Options) {
     })
   }
 
-  output = daily_table.render(findings)
+  output = match options.format {
+    :text => summary.render(findings)
+    :csv => daily_table.render(findings)
+  }
+
   io.save_or_print(options.out?.path(), add => add(output)) catch e {
     fail Failure.cannot_write("{e}")
   }

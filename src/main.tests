@@ -31,17 +31,18 @@ fn refused(exit_code: u8, message: Str) -> CommandResult {
 
 test "the bands are printed or saved" with scenarios {
   with_tool(() => {
-    expect run_command("log.csv") == CommandResult { stdout: small_table }
-    expect run_command("log.csv -o bands.csv") == CommandResult {}
+    expect run_command("log.csv -f csv") == CommandResult { stdout: small_table }
+    expect run_command("log.csv -f csv -o bands.csv") == CommandResult {}
     expect read_file("bands.csv") == small_table
   })
 }
 
 test "--as-of and --stages choose the days and the bands" with scenarios {
   with_tool(() => {
-    expect run_command("log.csv --as-of 2026-03-02 --stages Backlog,Ready,Doing,Done").stdout
+    expect run_command("log.csv -f csv --as-of 2026-03-02 --stages Backlog,Ready,Doing,Done").stdout
       == "date,Backlog,Ready,Doing,Done\n2026-03-02,2,0,0,0\n"
-    expect run_command("log.csv --as-of 2026-03-07").stdout == small_table + "2026-03-07,0,1,0\n"
+    expect run_command("log.csv -f csv --as-of 2026-03-07").stdout
+      == small_table + "2026-03-07,0,1,0\n"
   })
 }
 
@@ -62,6 +63,10 @@ test "a bad command exits with 2, and a failed save with 3" with scenarios {
     expect run_command("x") == refused(2, "\"x\": no such file or folder")
     expect run_command("log.csv --stages Done")
       == refused(2, "--stages needs at least two names, such as Backlog,Done")
+    for option in ["-c 0", "-c 100", "--weeks 0", "--as-of soon", "-f png"] {
+      expect run_command("log.csv {option}").exit_code == 2
+    }
+
     expect run_command("log.csv -o nowhere/out").exit_code == 3
   })
 }
@@ -77,5 +82,44 @@ test "whatever fails, the saved output is the old one or the new one" with scena
   with_tool(() => {
     write_file("out", "last week's")
     check_all_or_nothing("log.csv -o out")
+  })
+}
+
+// Of four tickets, two are finished in the first week, and none in the second.
+const uneven_log = """
+  date,ticket,event,stage
+  2026-03-01,A,created,
+  2026-03-01,B,created,
+  2026-03-01,C,created,
+  2026-03-01,D,created,
+  2026-03-04,A,moved,Done
+  2026-03-08,B,moved,Done
+  """
+
+test "the summary gives a date for each level of confidence" with scenarios {
+  with_tool(() => {
+    write_file("uneven.csv", uneven_log)
+
+    // The chance of being finished is 50% after one week, 75% after two, and so on.
+    expect run_command("uneven.csv -f text --as-of 2026-03-15 -c 95 -c 40 -c 70 -c 40").stdout
+      == """
+        2 tickets open on 2026-03-15.
+
+        Backlog  2
+        Done     2
+
+        In the last 2 weeks, 0 arrived and 2 were finished.
+        That's little history, so treat these dates with caution.
+
+        40%  by 2026-03-22  in 1 week
+        70%  by 2026-03-29  in 2 weeks
+        95%  by 2026-04-19  in 5 weeks
+
+        """
+    expect run_command("uneven.csv -f text --as-of 2026-03-15 --weeks 1").stdout.ends_with("""
+      In the last week, 0 arrived and 0 were finished.
+      No date is promised: work has arrived at least as fast as it was finished.
+
+      """)
   })
 }

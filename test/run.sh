@@ -20,7 +20,7 @@ expect_text() {
 
 printf 'date,ticket,event,stage\n2026-03-02,A,created,Doing\n2026-03-03,A,moved,Done\n' > log.csv
 printf 'date,Doing,Done\n2026-03-02,1,0\n2026-03-03,0,1\n' > expected
-expect_exit 0 "$PROGRAM" log.csv --out saved
+expect_exit 0 "$PROGRAM" log.csv --format csv --out saved
 diff expected saved
 
 ln -s log.csv link.csv

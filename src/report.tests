@@ -1,0 +1,52 @@
+// Writes a log that opens with a backlog, and then has these arrivals and completions each week.
+fn weekly_log(backlog: Int, weeks: [(Int, Int)], start: Str = "2026-01-04") -> Text {
+  var date = Date.parse(start) else panic("that's a date")
+  var text = "date,ticket,event,stage\n", created = backlog, done = 0
+  for ticket in 0..backlog { text.add("{date},{ticket},created,Backlog\n") }
+  for (arrived, finished) in weeks {
+    date = date.plus_days(7) else panic("that's in the calendar")
+    for ticket in created..created + arrived { text.add("{date},{ticket},created,Backlog\n") }
+    for ticket in done..done + finished { text.add("{date},{ticket},moved,Done\n") }
+    created += arrived
+    done += finished
+  }
+
+  text
+}
+
+fn dates(report: Report) -> List<Text> {
+  report.milestones.map(
+    milestone => milestone.day.map(day => "{Date.from_day_number(day)}") else "none"
+  )
+}
+
+test "the opening backlog isn't mistaken for new work" {
+  report = build(weekly_log(10, [(1, 3), (1, 3)]), Choices { levels: [50] })
+  expect report.history.open() == 6
+  expect dates(report) == ["2026-02-08"]
+}
+
+test "only the chosen weeks decide whether the team is gaining" {
+  text = weekly_log(10, [(0, 5), (2, 2)])
+  expect build(text, Choices { weeks: 2 }).milestones.size == 4
+  expect build(text, Choices { weeks: 1 }).forecast == :not_gaining
+}
+
+test "canceling work doesn't earn a date" {
+  text = weekly_log(10, [(2, 2)]) + "2026-01-11,5,canceled,\n2026-01-11,6,canceled,\n"
+  expect build(text, Choices {}).history.open() == 8
+  expect build(text, Choices {}).forecast == :not_gaining
+}
+
+test "a date past ten years, or past the calendar's end, isn't given" {
+  choices = Choices { levels: [50] }
+  expect dates(build(weekly_log(521, [(0, 1)]), choices)) == ["2035-12-30"]
+  expect dates(build(weekly_log(522, [(0, 1)]), choices)) == ["none"]
+  expect dates(build(weekly_log(2, [(0, 1)], "9999-12-17"), choices)) == ["9999-12-31"]
+  expect dates(build(weekly_log(2, [(0, 1)], "9999-12-18"), choices)) == ["none"]
+}
+
+test "a date doesn't depend on which other levels are asked for" {
+  text = weekly_log(30, [(1, 6), (3, 1), (0, 4)])
+  expect dates(build(text, Choices { levels: [85] }))[0] == dates(build(text, Choices {}))[2]
+}

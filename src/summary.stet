@@ -1,0 +1,63 @@
+// Puts a report into words.
+import time { Date }
+import unicode
+import ./history
+import ./report { Milestone, Report }
+
+// With fewer weeks than this, the futures vary much less than a real team does.
+const enough_weeks = 5
+
+pub fn render(report: Report) -> Text {
+  stage_rows = List.filled_by(report.stages.size, stage => stage_row(report, stage))
+  var text = "{open_work(report)}.\n\n{unicode.format_table(stage_rows, [:left, :right])}\n"
+  for sentence in [pace(report), caveat(report)] {
+    if sentence is some(line) { text.add("{line}\n") }
+  }
+
+  if not report.milestones.is_empty() {
+    rows = report.milestones.map(milestone => milestone_row(report, milestone))
+    text.add("\n{unicode.format_table(rows, [:right])}")
+  }
+
+  text
+}
+
+fn open_work(report: Report) -> Text {
+  today = Date.from_day_number(report.history.last_day())
+  "{report.history.open().with_noun("ticket", "tickets")} open on {today}"
+}
+
+// Says what the forecast rests on, or returns none if there isn't a whole week.
+pub fn pace(report: Report) -> Text? {
+  if report.sample.is_empty() { return none }
+  flow = history.total(report.sample)
+  period = if report.sample.size == 1 { "week" } else { "{report.sample.size} weeks" }
+  finished = "{flow.finished.with_commas()} {if flow.finished == 1 { "was" } else { "were" }}"
+  "In the last {period}, {flow.arrived.with_commas()} arrived and {finished} finished."
+}
+
+// Says why there are no dates, or why they're doubtful.
+pub fn caveat(report: Report) -> Str? {
+  match report.forecast {
+    :nothing_open => "Nothing is open, so there's nothing to forecast."
+    :too_little_history => "No date is promised: there isn't a whole week of history yet."
+    :not_gaining => "No date is promised: work has arrived at least as fast as it was finished."
+    :fan(_) if report.sample.size < enough_weeks =>
+      "That's little history, so treat these dates with caution."
+    :fan(_) => none
+  }
+}
+
+fn stage_row(report: Report, stage: Size) -> List<Text> {
+  [report.stages[stage], report.history.latest()[stage].with_commas()]
+}
+
+fn milestone_row(report: Report, milestone: Milestone) -> List<Text> {
+  level = "{milestone.confidence}%"
+  day = milestone.day else return [level, "no date in sight"]
+  [level, "by {Date.from_day_number(day)}", wait(report, day)]
+}
+
+pub fn wait(report: Report, day: Int) -> Text {
+  "in {((day - report.history.last_day()) / 7).with_noun("week", "weeks")}"
+}
