@@ -26,7 +26,9 @@ pub fn History.open(self) -> Size {
 
 // Returns the flow in up to this many whole weeks, counting back from the last day. The first day
 // is never in one, since a log opens with the backlog that the team already had.
-pub fn History.recent_weeks(self, limit: Size) -> List<Flow> {
+pub fn History.recent_weeks(self, limit: Int) -> List<Flow> {
+  require limit >= 0
+
   List.filled_by(min(limit, (@days.size - 1) / 7), weeks_ago => {
     end = @days.size - 7 * weeks_ago
     total(@days[end - 7..end].map(day => day.flow))

@@ -123,3 +123,28 @@ test "the summary gives a date for each level of confidence" with scenarios {
       """)
   })
 }
+
+const example_log: [u8] = embed "../example/tickets.csv"
+
+test "the example's summary marks Review, and no other stage" with scenarios {
+  with_tool(() => {
+    write_file("tickets.csv", example_log)
+    expect run_command("tickets.csv -f text").stdout == """
+      40 tickets open on 2026-12-18.
+
+      Backlog   0
+      Doing     4
+      Review   31  piling up: +26 in 4 weeks
+      Testing   5
+      Done     96
+
+      In the last 12 weeks, 32 arrived and 70 were finished.
+
+      50%  by 2027-03-19  in 13 weeks
+      70%  by 2027-04-02  in 15 weeks
+      85%  by 2027-04-30  in 19 weeks
+      95%  by 2027-05-28  in 23 weeks
+
+      """
+  })
+}

@@ -10,7 +10,7 @@ import ./workflow { Workflow }
 const horizon_weeks = 520
 const last_calendar_day = 2_932_896  // 9999-12-31
 
-pub type WeekCount = Size where it >= 1
+pub type WeekCount = Int where it >= 1
 
 pub data Choices {
   stages: Workflow? = none,

@@ -2,6 +2,7 @@
 import time { Date }
 import unicode
 import ./history
+import ./pileup
 import ./report { Milestone, Report }
 
 // With fewer weeks than this, the futures vary much less than a real team does.
@@ -49,7 +50,14 @@ pub fn caveat(report: Report) -> Str? {
 }
 
 fn stage_row(report: Report, stage: Size) -> List<Text> {
-  [report.stages[stage], report.history.latest()[stage].with_commas()]
+  var row: List<Text> = [report.stages[stage], report.history.latest()[stage].with_commas()]
+  if pileup_warning(report, stage) is some(warning) { row.push(warning) }
+  row
+}
+
+pub fn pileup_warning(report: Report, stage: Size) -> Text? {
+  gain = try pileup.gain(report.history, stage)
+  "piling up: +{gain.with_commas()} in {pileup.weeks_watched} weeks"
 }
 
 fn milestone_row(report: Report, milestone: Milestone) -> List<Text> {

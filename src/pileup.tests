@@ -1,0 +1,31 @@
+import ./history { Day, Flow }
+
+// Makes a history whose two stages both have these sizes, a week apart.
+fn history_of(sizes: [Int]) -> History {
+  days = List.filled_by(7 * sizes.size - 6, day => {
+    Day { bands: List.filled(2, sizes[day / 7]), flow: Flow {} }
+  })
+
+  History { first_day: 0, days }
+}
+
+fn gain_of(sizes: [Int]) -> Int? { gain(history_of(sizes), 0) }
+
+test "a stage that grows in most weeks is piling up" {
+  expect gain_of([2, 4, 6, 8, 10]) == 8
+  expect gain_of([2, 3, 3, 4, 5]) == 3
+  expect gain_of([10, 14, 18, 22, 21]) == 11
+  expect gain_of([50, 2, 4, 6, 8, 10]) == 8
+}
+
+test "one batch, a wobble, a large steady queue or a pile that was cleared isn't" {
+  expect gain_of([2, 2, 2, 20, 40]) is none
+  expect gain_of([3, 4, 3, 4, 5]) is none
+  expect gain_of([40, 40, 40, 40, 40]) is none
+  expect gain_of([0, 20, 21, 22, 3]) is none
+}
+
+test "it takes four weeks to tell, and finished work never piles up" {
+  expect gain_of([2, 4, 6, 8]) is none
+  expect gain(history_of([2, 4, 6, 8, 10]), 1) is none
+}
