@@ -3,6 +3,7 @@ import cli
 import io
 import system
 import time
+import ./chart/svg
 import ./daily_table
 import ./forecast { Confidence }
 import ./log
@@ -14,7 +15,7 @@ import ./workflow
 data Options {
   log: cli.File,  // a CSV with the columns date, ticket, event and stage
   out: cli.File?,  // save the output here, instead of printing it
-  format: Format = :text,  // a summary, or each day's bands
+  format: Format = :svg,  // the chart, a summary, or each day's bands
   stages: Text?,  // the stages in order, such as Backlog,Doing,Done; the last means finished
   as_of: time.Date?,  // the last day of history; by default, that of the log's latest row
   weeks: report.WeekCount = 12,  // how many recent weeks to resample
@@ -22,7 +23,7 @@ data Options {
   confidence: List<Confidence>,  // a level to give a date for; by default 50, 70, 85 and 95
 }
 
-type Format = text | csv
+type Format = svg | text | csv
 
 Options is cli.Cli {
   log as "LOG",
@@ -69,6 +70,7 @@ fn run(options: Options) {
   }
 
   output = match options.format {
+    :svg => svg.render(findings)
     :text => summary.render(findings)
     :csv => daily_table.render(findings)
   }
