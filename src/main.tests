@@ -148,3 +148,13 @@ test "the example's summary marks Review, and no other stage" with scenarios {
       """
   })
 }
+
+test "the chart is the default, and only another seed changes it" with scenarios {
+  with_tool(() => {
+    write_file("tickets.csv", example_log)
+    chart = run_command("tickets.csv").stdout
+    expect chart.starts_with("<svg ") and chart.contains(">95%</tspan> by 28 May 2027</text>")
+    expect run_command("tickets.csv --seed 1").stdout == chart
+    expect run_command("tickets.csv --seed 2").stdout.replace("seed 2", "seed 1") != chart
+  })
+}

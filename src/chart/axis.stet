@@ -19,6 +19,7 @@ table Interval | days: F64 {
   month        | 30.0
   quarter      | 91.0
   year         | 365.0
+  two_years    | 730.0
   five_years   | 1_826.0
   fifty_years  | 18_262.0
   millennium   | 365_242.0
@@ -32,6 +33,7 @@ fn Interval.starts_on(self, date: Date) -> Bool {
     :month => date.day == 1
     :quarter => date.day == 1 and date.month % 3 == 1
     :year => is_new_year
+    :two_years => is_new_year and date.year % 2 == 0
     :five_years => is_new_year and date.year % 5 == 0
     :fifty_years => is_new_year and date.year % 50 == 0
     :millennium => is_new_year and date.year % 1000 == 0
@@ -42,7 +44,7 @@ fn Interval.label(self, date: Date) -> Text {
   match self {
     :day | :week => "{date.day} {month_name(date)}"
     :month | :quarter => "{month_name(date)} {date.year}"
-    :year | :five_years | :fifty_years | :millennium => "{date.year}"
+    :year | :two_years | :five_years | :fifty_years | :millennium => "{date.year}"
   }
 }
 

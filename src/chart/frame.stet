@@ -1,5 +1,6 @@
 // Where the plot is on the page, and where a day or a number of tickets falls on it.
 import markup
+import /src/forecast { Confidence }
 import /src/report { Report }
 import ./axis
 
@@ -8,24 +9,57 @@ pub const left = 64.0
 pub const right = 980.0
 const plot_height = 420.0
 
-pub data Frame { top: F64, first_day: Int, today: Int, most_tickets: Int }
+// The fan's outermost shade ends at this level of confidence.
+pub const fan_edge: Confidence = 95
+
+// Each finish date has a row of its own above the plot, so that close dates can't overlap.
+pub const flag_height = 20.0
+
+pub data Frame {
+  top: F64,
+  first_day: Int,
+  today: Int,
+  future_weeks: Int,  // This is 0 if there's no forecast.
+  today_x: F64,
+  is_to_scale: Bool,  // Whether a day is as wide in the forecast as in the history.
+  most_tickets: Int,
+}
 
 pub fn Frame.new(report: Report) -> Frame {
   peak = report.history.days.map(day => day.bands.sum()).max() else panic("a history has a day")
+  future_weeks = weeks_to_draw(report)
+
+  // Neither a long history nor a distant finish may squeeze the other out of sight.
+  true_share = F64(7 * future_weeks) / F64(7 * future_weeks + report.history.days.size)
+  future_share = if future_weeks == 0 { 0.0 } else { true_share.clamp(0.2, 0.65) }
   Frame {
-    top: 130.0,
+    top: 130.0 + flag_height * F64(max(report.milestones.size - 1, 0)),
     first_day: report.history.first_day,
     today: report.history.last_day(),
+    future_weeks,
+    today_x: right - future_share * (right - left),
+    is_to_scale: future_share == true_share,
     most_tickets: max(peak, 1),
   }
 }
 
+// Reaches to the fan's far edge, or to the most confident date if that's later.
+fn weeks_to_draw(report: Report) -> Int {
+  :fan(fan) = report.forecast else return 0
+  highest = report.milestones.map(milestone => milestone.confidence).max() else fan_edge
+  fan.finish_week(max(highest, fan_edge)) else (fan.weeks.size - 1)
+}
+
 pub fn Frame.bottom(self) -> F64 { @top + plot_height }
 
-fn Frame.past_day_width(self) -> F64 { (right - left) / F64(@today - @first_day + 1) }
+fn Frame.past_day_width(self) -> F64 { (@today_x - left) / F64(@today - @first_day + 1) }
+
+fn Frame.future_day_width(self) -> F64 { (right - @today_x) / F64(7 * @future_weeks) }
 
 // A day is placed at its end, which is when its bands are counted.
-pub fn Frame.x(self, day: Int) -> F64 { left + F64(day - @first_day + 1) * @past_day_width() }
+pub fn Frame.x(self, day: Int) -> F64 {
+  @today_x + F64(day - @today) * if day <= @today { @past_day_width() } else { @future_day_width() }
+}
 
 pub fn Frame.y(self, tickets: Int) -> F64 {
   @bottom() - plot_height * F64(tickets) / F64(@most_tickets)
@@ -34,6 +68,17 @@ pub fn Frame.y(self, tickets: Int) -> F64 {
 pub fn Frame.point(self, day: Int, tickets: Int) -> Text { "{px(@x(day))},{px(@y(tickets))}" }
 
 pub fn px(length: F64) -> Text { length.to_fixed(1) }
+
+fn Frame.date_ticks(self) -> List<axis.Tick> {
+  end = @today + 7 * @future_weeks
+  if @is_to_scale { return axis.date_ticks(@first_day, end, @past_day_width()) }
+
+  // The two parts have their own ticks, which mustn't collide where they meet.
+  past = axis.date_ticks(@first_day, @today, @past_day_width())
+  future = axis.date_ticks(@today + 1, end, @future_day_width())
+  last = past.last() else return future
+  past + future.filter(tick => @x(tick.day) - @x(last.day) >= axis.label_width)
+}
 
 // Draws the grid, and labels both axes.
 pub fn Frame.axes(self) -> Html {
@@ -47,7 +92,7 @@ pub fn Frame.axes(self) -> Html {
       """)
   }
 
-  for tick in axis.date_ticks(@first_day, @today, @past_day_width()) {
+  for tick in @date_ticks() {
     x = @x(tick.day)
     parts.push("""
       <path d="M{px(x)},{px(@bottom())} v6" stroke="#8792a1"/>

@@ -4,12 +4,13 @@ import /src/report { Report }
 import /src/summary
 import ./axis
 import ./bands
+import ./fan
 import ./frame { Frame, page_width, px }
 
 pub fn render(report: Report) -> Text {
   plot = Frame(report)
   legend_bottom = plot.top + F64(report.stages.size) * bands.legend_row_height
-  height = px(max(plot.bottom(), legend_bottom) + 56.0)
+  height = px(max(plot.bottom(), legend_bottom) + 96.0)
   page: Html = """
     <svg xmlns="http://www.w3.org/2000/svg" width="{page_width}" height="{height}" viewBox="0 0 {page_width} {height}"
       role="img" font-family="Helvetica, Arial, sans-serif" font-size="14" fill="#1d2733">
@@ -19,6 +20,7 @@ pub fn render(report: Report) -> Text {
     {heading(report)}
     {plot.axes()}
     {bands.draw(report, plot)}
+    {fan.draw(report, plot)}
     {bands.legend(report, plot.top)}
     </svg>
 

@@ -1,4 +1,6 @@
+import time
 import /src/report { Choices }
+import /src/workflow
 
 fn chart_of(rows: Str, choices: Choices = Choices {}) -> Text {
   render(report.build("date,ticket,event,stage\n" + rows, choices))
@@ -39,4 +41,61 @@ test "a stage's name can't add markup, and a long one is cut short" {
 test "a single day with no live tickets can be drawn" {
   chart = chart_of("2026-01-01,a,created,\n2026-01-01,a,moved,Done\n2026-01-01,a,canceled,")
   expect shapes(chart, "band")[0] == "64.0,550.0 980.0,550.0 980.0,550.0 64.0,550.0"
+}
+
+// A log in which one of these tickets is finished in the first week.
+fn steady_rows(tickets: Int, start: Str = "2026-01-01", end: Str = "2026-01-08") -> Text {
+  List.filled_by(tickets, ticket => "{start},{ticket},created,\n").join("") + "{end},0,moved,Done\n"
+}
+
+test "a level's line runs from the finished band to its date, on today's total" {
+  chart = chart_of(steady_rows(2), Choices { levels: [85] })
+  expect shapes(chart, "level") == ["552.5,340.0 980.0,130.0"]
+  expect chart.contains("<circle class=\"finish\" cx=\"980.0\" cy=\"130.0\"")
+  expect chart.contains(">85%</tspan> by 15 Jan 2026</text>")
+  expect not chart.contains("its own time scale")
+}
+
+test "a team that isn't gaining gets the reason, and no fan or dates" {
+  chart = chart_of(steady_rows(2) + "2026-01-08,new,created,")
+  expect chart.contains(">No date is promised: work has arrived at least as fast")
+  expect shapes(chart, "shade").is_empty() and not chart.contains("%</tspan>")
+}
+
+test "a fan that doesn't finish is shaded to the edge of the plot, on both of its sides" {
+  chart = chart_of(steady_rows(300), Choices { as_of: time.Date.of(2026, 1, 15) })
+  expect chart.contains(">95%</tspan> no date in sight</text>")
+  expect chart.contains("its own time scale")
+  expect shapes(chart, "shade").map(points => points.count(" 980.0,")) == [2, 2, 2]
+}
+
+test "a log that ends with the calendar can be drawn" {
+  chart = chart_of(steady_rows(2, "9999-12-24", "9999-12-31"))
+  expect chart.count("</tspan> no date in sight") == 4
+}
+
+// A stage that's none cancels the ticket, and reopens it.
+data Row { day: u8, ticket: Ticket, stage: Stage? }
+type Ticket = a | b | c | d
+type Stage = backlog | doing | done
+
+test "whatever the log, the bands stay inside the plot" (rows: List<Row>) {
+  var text = Ticket.all.map(ticket => "1970-01-01,{ticket.name},created,\n").join("")
+  for row in rows.sorted_by(row => row.day) {
+    start = "{time.Date.from_day_number(row.day)},{row.ticket.name}"
+    if row.stage is some(stage) {
+      text.add("{start},moved,{stage.name}\n")
+    } else {
+      text.add("{start},canceled,\n{start},reopened,\n")
+    }
+  }
+
+  chart = chart_of(text, Choices { stages: workflow.parse("backlog,doing,done") })
+  for point in shapes(chart, "band").join(" ").words() {
+    (x, some(y)) = point.cut(',') else panic("a point has two parts")
+    expect x.to_float() is some(across) and 64.0 <= across <= 980.0
+    expect y.to_float() is some(down) and 130.0 <= down <= 610.0
+  }
+
+  expect not chart.contains("NaN") and not chart.contains("inf")
 }
