@@ -1,0 +1,65 @@
+#!/usr/bin/env python3
+# Runs the built program on logs far larger than a team's, and checks it against a replay in Python.
+import collections
+import datetime
+import os
+import random
+import subprocess
+import xml.etree.ElementTree as xml
+
+STAGES = ["Backlog", "R&D <new>", "Review", "Done"]
+
+
+def run(*arguments):
+    command = [os.environ["PROGRAM"], "log.csv", "--stages", ",".join(STAGES), *arguments]
+    return subprocess.run(command, check=True, capture_output=True, text=True).stdout
+
+
+def write_log(rows):
+    with open("log.csv", "w") as log:
+        log.write("date,ticket,event,stage\n" + "".join(row + "\n" for row in rows))
+
+
+def busy_decade():
+    """Returns the rows of a log with about half a million events, and each day's bands."""
+    rng = random.Random(1)
+    places, counts, rows, table = [], collections.Counter(), [], []
+    for day in range(3650):
+        date = datetime.date(2016, 1, 1) + datetime.timedelta(day)
+        for _ in range(140):
+            if not places or rng.random() < 0.2:
+                ticket, event, stage = len(places), "created", STAGES[0]
+                places.append(None)
+            else:
+                ticket = rng.randrange(len(places))
+                if places[ticket] in (None, "Done") and rng.random() < 0.1:
+                    event, stage = "reopened", rng.choice(STAGES[:-1])
+                elif places[ticket] is None:
+                    continue
+                elif rng.random() < 0.02:
+                    event, stage = "canceled", None
+                else:
+                    event, stage = "moved", rng.choice(STAGES + ["Done"] * 20)
+            counts[places[ticket]] -= 1
+            counts[stage] += 1
+            places[ticket] = stage
+            rows.append(f"{date},T-{ticket},{event},{stage or ''}")
+        table.append(",".join([str(date)] + [str(counts[stage]) for stage in STAGES]))
+    return rows, table
+
+
+rows, table = busy_decade()
+write_log(rows)
+assert run("--format", "csv").splitlines()[1:] == table
+chart = run()
+xml.fromstring(chart)
+
+write_log(reversed(rows))
+assert run() == chart, "a log that's newest first should give the same chart"
+
+# The longest history that dates allow, with a forecast at every level of confidence.
+write_log(["0000-01-01,a,created,", "0000-01-01,b,created,", "9989-12-31,a,moved,Done"])
+chart = run(*[f"--confidence={level}" for level in range(1, 100)])
+finishes = xml.fromstring(chart).findall(".//*[@class='finish']")
+positions = [float(finish.get("cx")) for finish in finishes]
+assert len(positions) == 99 and positions == sorted(positions)
