@@ -16,3 +16,24 @@
 5. The same log, options and seed always give the same chart.
 6. A log that contradicts itself is refused, with the line at fault. No row is silently dropped.
 7. My log is never overwritten.
+
+## Other rules
+- Work arrives when a ticket is created, is reopened, or moves back out of the last stage. It's
+  finished when a ticket reaches the last stage, so one that's created there does both.
+- Weeks are seven days each, counted back from the last day. The log's first day is the opening
+  backlog and is never resampled, so a forecast needs eight days of history.
+- Dates from fewer than five weeks come with a caution.
+- The forecast looks 520 weeks ahead, and not past the year 9999. A level that isn't reached by then
+  says "no date in sight".
+- If nothing is open, there's no forecast.
+- A time with an offset counts on its day in UTC. One without is taken as written, and a date alone
+  is the start of that day.
+- Rows are sorted by time, and ties keep the log's order. A log that runs wholly from newest to
+  oldest is read from the bottom.
+- The whole log is checked, even the rows after `--as-of`.
+- Columns, events and stages are matched whatever their case, and "cancelled" is accepted. Tickets
+  have to match exactly. Cells may be separated by commas, semicolons, tabs or bars.
+- A finished ticket can be canceled, which takes it off the chart. A canceled row's stage is ignored.
+- Without `--stages`, a log whose first row names no stage gets a first stage called Backlog.
+- The forecast takes between 20% and 65% of the chart's width. If that gives it a different time
+  scale from the history, the caption says so.

@@ -125,6 +125,7 @@ test "the summary gives a date for each level of confidence" with scenarios {
 }
 
 const example_log: [u8] = embed "../example/tickets.csv"
+const example_chart: [u8] = embed "../example/chart.svg"
 
 test "the example's summary marks Review, and no other stage" with scenarios {
   with_tool(() => {
@@ -156,5 +157,12 @@ test "the chart is the default, and only another seed changes it" with scenarios
     expect chart.starts_with("<svg ") and chart.contains(">95%</tspan> by 28 May 2027</text>")
     expect run_command("tickets.csv --seed 1").stdout == chart
     expect run_command("tickets.csv --seed 2").stdout.replace("seed 2", "seed 1") != chart
+  })
+}
+
+test "the README's picture is the example's chart" with scenarios {
+  with_tool(() => {
+    write_file("tickets.csv", example_log)
+    expect run_command("tickets.csv").stdout.bytes == example_chart
   })
 }
