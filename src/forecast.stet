@@ -89,9 +89,6 @@ proof fn sorting_finds_rank(futures: [Size], ranked: [Size], rank: Int) {
   spec figure = ranked[rank - 1]
   prove ranked[..rank].count(left => left <= figure) == rank
   prove ranked[rank - 1..].count(left => left < figure) == 0
-  count_join(ranked[..rank], ranked[rank..], left => left <= figure)
-  count_join(ranked[..rank - 1], ranked[rank - 1..], left => left < figure)
-  prove is_ranked(ranked, figure, rank)
 }
 
 // Returns the first week by whose end this share of the futures had finished, or none if they

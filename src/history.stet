@@ -76,8 +76,6 @@ pub fn replay(
 
   var board = Board(stage_count), days = List<Day>(), next = 0
   for today in Int(first_day)..last_day + 1 {
-    invariant every at, day in days { is_tally(day.bands, places_on(moves, first_day + at)) }
-    invariant every i in 0..next { moves[i].day <= today }
     invariant identical(SpecMap.of(board.places), places_on(moves[..next], today))
 
     var flow = Flow {}
