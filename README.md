@@ -60,7 +60,8 @@ Proved, for every input:
 - There's a fan exactly when some work is open and the resampled weeks finished more than arrived.
   If they didn't, there are no dates. Counting the open work and each week's flow is only tested.
 - Each week's figure for a level of confidence is that percentile of the futures, and the level's
-  finish week is the first in which its figure is zero.
+  finish week is the first in which its figure is zero. Playing out the futures, and turning that
+  week into a date, are only tested.
 
 Only tested: that the dates are met as often as they say (against exact probabilities), that a seed
 repeats its chart, refusing a bad log, marking pile-ups, never overwriting the log, and all that's

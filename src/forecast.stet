@@ -60,9 +60,7 @@ fn spread_of(futures: [Size]) -> Spread {
   require futures.size == future_count
 
   // At least c% of the futures are at or below the figure for c, and fewer than c% are below it.
-  claim every c in 1..100 {
-    is_ranked(futures, result.percentiles[c - 1], c * per_percent)
-  }
+  claim every c in 1..100 { is_ranked(futures, result.at(c), c * per_percent) }
 
   ranked = futures.sorted()
   prove every c in 1..100 {
