@@ -20,6 +20,12 @@ test "a finished ticket can be moved back or canceled" {
   expect places(["created,Done", "canceled,"]) == [:in_stage(2), :canceled]
 }
 
+test "a finished or canceled ticket can be reopened straight into the last stage" {
+  expect places(["created,Done", "reopened,Done"]) == [:in_stage(2), :in_stage(2)]
+  expect places(["created,", "canceled,", "reopened,Done"])
+    == [:in_stage(0), :canceled, :in_stage(2)]
+}
+
 test "a log that contradicts itself is refused at the row that does" {
   expect refusal([each("moved,Doing", "reopened,", "canceled,")])
     == "2: ticket a hasn't been created yet"

@@ -5,6 +5,11 @@ import ./log
 // The last stage is the one that finished tickets are in.
 pub type Workflow { pub readonly names: List<Text>, positions: Map<Text, Size> }
   where names.size >= 2
+  // Every name can be looked up by its key, and nothing else can.
+  claim every stage, name in @names { @positions.get(unicode.name_key(name)) == stage }
+  claim every key, stage in @positions {
+    stage < @names.size and unicode.name_key(@names[stage]) == key
+  }
 
 pub table Problem | message: Str {
   too_few         | "--stages needs at least two names, such as Backlog,Done"
@@ -35,9 +40,18 @@ pub fn infer(entries: [log.Entry]) -> Workflow {
 }
 
 fn from_names(names: [Str]) -> Workflow {
+  claim if succeeds {
+    result.names.size == names.size and every stage, name in names { result.names[stage] == name }
+  }
+
   if names.size < 2 { fail Problem.too_few }
   var positions = Map<Text, Size>()
   for position, name in names {
+    invariant every stage in 0..position { positions.get(unicode.name_key(names[stage])) == stage }
+    invariant every key, stage in positions {
+      stage < position and unicode.name_key(names[stage]) == key
+    }
+
     if name.is_empty() { fail Problem.blank_name }
     if positions.put(unicode.name_key(name), position) is not none { fail Problem.repeated_name }
   }
@@ -45,7 +59,19 @@ fn from_names(names: [Str]) -> Workflow {
   Workflow { names: names.map(name => copy name), positions }
 }
 
-pub fn Workflow.find(self, name: Str) -> Size? { @positions.get(unicode.name_key(name)) }
+// Whether this stage has this name, whatever its case.
+pub spec fn Workflow.is_called(self, stage: Int, name: Str) -> Bool {
+  0 <= stage < @names.size and unicode.name_key(@names[stage]) == unicode.name_key(name)
+}
+
+pub fn Workflow.find(self, name: Str) -> Size? {
+  claim if result is some(stage) { @is_called(stage, name) }
+  claim every stage in 0..@names.size {
+    if @is_called(stage, name) { result == stage }
+  }
+
+  @positions.get(unicode.name_key(name))
+}
 
 pub fn Workflow.done(self) -> Size { @names.size - 1 }
 
