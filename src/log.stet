@@ -8,15 +8,41 @@ pub type Kind = created | moved | reopened | canceled
 // One row of the log. Its stage is blank if the row names none.
 pub data Entry { line: Int, at: Moment, ticket: Text, kind: Kind, stage: Text }
 
-pub fn Entry.day(self) -> time.DayNumber { time.date(@at).day_number() }
+pub fn Entry.day(self) -> time.DayNumber {
+  // A row counts on its day in UTC.
+  claim result == time.epoch_ms(@at).floor_div(86_400_000)
+
+  time.date(@at).day_number()
+}
 
 // Why a log is refused, and the line at fault.
 pub data BadLine { line: Int, reason: Text }
 
 const columns: List<Text> = ["date", "ticket", "event", "stage"]
 
+// How many rows of this CSV text have anything in them.
+spec fn filled_rows(text: [u8], separator: u8) -> Int {
+  csv.table_of(text, separator).count(row => any value in row {
+    any letter in utf8_chars(value) { not is_blank_char(letter) }
+  })
+}
+
+pub spec fn rows_below_header(text: Str) -> Int {
+  separator = csv.guess_separator(text)
+  filled_rows(csv.after_records(csv.without_bom(text, true), separator, false, 1), separator)
+}
+
 // Returns the rows from oldest to newest. Rows with the same time keep the log's own order.
 pub fn read(text: Str) -> List<Entry> {
+  // No row is dropped, either as it's read or as it's sorted.
+  claim if succeeds {
+    result.size == rows_below_header(text) and is_permutation(result, read_rows(text))
+  }
+
+  claim if succeeds {
+    every i in 1..result.size { result[i - 1].at <= result[i].at }
+  }
+
   var entries = read_rows(text) catch csv.ParseError(e) {
     fail BadLine { line: e.line, reason: "{e.kind.message()}" }
   }
@@ -33,6 +59,8 @@ fn is_newest_first(entries: [Entry]) -> Bool {
 }
 
 fn read_rows(text: Str) -> List<Entry> {
+  claim if succeeds { result.size == rows_below_header(text) }
+
   var reader = csv.named_reader(text, csv.guess_separator(text))
   reader.rename_columns(name => unicode.name_key(name))
   if columns.first_where(name => not reader.names.has(name)) is some(missing) {
@@ -41,6 +69,10 @@ fn read_rows(text: Str) -> List<Entry> {
 
   var entries = List<Entry>()
   while reader.next() {
+    invariant not reader.is_exact() and reader.separator_byte() == csv.guess_separator(text)
+    invariant entries.size + filled_rows(reader.remaining(), reader.separator_byte())
+      == rows_below_header(text)
+
     // Spreadsheets often end an export with rows of empty cells.
     if not reader.row.all(value => value.is_blank()) { entries.push(read_entry(reader)) }
   }

@@ -43,6 +43,28 @@ test "a log that runs from newest to oldest is read from the bottom" {
     == "a b c"
 }
 
+// There are few enough times that rows often tie.
+data Row { hour: Hour, kind: Kind, stage: Stage? }
+type Hour = Int where 0 <= it <= 3
+type Stage = doing | done
+
+test "every row is read as it was written, and goes where its time puts it" (drawn: List<Row>) {
+  rows = each(copy drawn, drawn.sorted_by(row => -row.hour))
+  var text = copy header, written = List<Entry>()
+  for i, row in rows {
+    stage = row.stage?.name else ""
+    text.add("1970-01-01 0{row.hour}:00,T{i},{row.kind.name},{stage}\n")
+    at = Moment.epoch() + 1h * row.hour
+    written.push(Entry { line: i + 2, at, ticket: "T{i}", kind: row.kind, stage })
+  }
+
+  steps = List.filled_by(max(rows.size - 1, 0), i => rows[i + 1].hour - rows[i].hour)
+  if steps.all(step => step <= 0) and steps.any(step => step < 0) { written.reverse() }
+  expect read(text) == [0, 1, 2, 3].flat_map(
+    hour => written.filter(entry => entry.at == Moment.epoch() + 1h * hour)
+  )
+}
+
 expect tickets_in_order("\n2026-01-01,a,created,\n,,,\n") == "a"
 
 test "a bad row is refused with its line" {
