@@ -27,6 +27,8 @@ pub fn Board.new(stage_count: Size) -> Board {
 pub fn Board.put(edit self, ticket: Str, place: Place) -> Place? {
   require fits(place, @bands.size)
   claim @bands.size == old @bands.size
+  claim result == (old @places).get(ticket)
+  claim identical(SpecMap.of(@places), SpecMap.of(old @places).with_entry(ticket, place))
 
   previous = @places.put(ticket, place)
   if previous is some(:in_stage(stage)) { @bands[stage] -= 1 }

@@ -18,8 +18,12 @@ pub fn History.last_day(self) -> DayNumber { @first_day + @days.size - 1 }
 
 pub fn History.latest(self) -> [Int] { @days[@days.size - 1].bands }
 
+pub spec fn open_in(bands: [Int]) -> Int { bands.sum() - (bands.last() else 0) }
+
 // The tickets in every stage but the last, at the end of the last day.
 pub fn History.open(self) -> Size {
+  claim result == open_in(@days[@days.size - 1].bands)
+
   bands = @latest()
   bands[..bands.size - 1].sum()
 }
@@ -40,23 +44,68 @@ pub fn total(flows: [Flow]) -> Flow {
 }
 
 // Where each ticket is at the end of a day: wherever its last move up to that day put it.
-spec fn places_on(moves: [Move], day: Int) -> SpecMap<Text, Place> {
+pub spec fn places_on(moves: [Move], day: Int) -> SpecMap<Text, Place> {
   last = moves.last() else return SpecMap<Text, Place>()
   before = places_on(moves[..moves.size - 1], day)
   if last.day <= day { before.with_entry(last.ticket, last.to) } else { before }
 }
 
-proof fn later_moves_are_ignored(moves: [Move], known: Int, day: Int) {
+spec fn is_in(place: Place?, stage: Int) -> Bool { place is some(:in_stage(at)) and at == stage }
+
+spec fn is_live(place: Place?) -> Bool { place is some(:in_stage(_)) }
+
+// Work arrives when a ticket comes onto the board, or moves back out of the last stage.
+spec fn arrives(from: Place?, to: Place, done: Int) -> Bool {
+  is_live(to) and (not is_live(from) or (is_in(from, done) and not is_in(to, done)))
+}
+
+spec fn finishes(from: Place?, to: Place, done: Int) -> Bool {
+  is_in(to, done) and not is_in(from, done)
+}
+
+pub spec data Totals { arrived: Int, finished: Int }
+
+// All the work that had arrived, and been finished, by the end of a day.
+pub spec fn totals_on(moves: [Move], done: Int, day: Int) -> Totals {
+  last = moves.last() else return Totals { arrived: 0, finished: 0 }
+  earlier = moves[..moves.size - 1]
+  before = totals_on(earlier, done, day)
+  if last.day > day { return before }
+  from = places_on(earlier, day).get(last.ticket)
+  Totals {
+    arrived: before.arrived + Int(arrives(from, last.to, done)),
+    finished: before.finished + Int(finishes(from, last.to, done)),
+  }
+}
+
+// Whether this is the flow after one day ended, and until another did.
+pub spec fn is_flow(flow: Flow, start: Totals, end: Totals) -> Bool {
+  flow.arrived == end.arrived - start.arrived and flow.finished == end.finished - start.finished
+}
+
+proof fn later_moves_are_ignored(moves: [Move], known: Int, done: Int, day: Int) {
   require 0 <= known <= moves.size
   require every i in known..moves.size { moves[i].day > day }
   claim identical(places_on(moves, day), places_on(moves[..known], day))
+  claim totals_on(moves, done, day) == totals_on(moves[..known], done, day)
 
-  if known < moves.size { later_moves_are_ignored(moves[..moves.size - 1], known, day) }
+  if known < moves.size {
+    later_moves_are_ignored(moves[..moves.size - 1], known, done, day)
+  }
 }
 
-proof fn quiet_day_changes_nothing(moves: [Move], day: Int) {
+proof fn quiet_day_changes_nothing(moves: [Move], done: Int, day: Int) {
   require every move in moves { move.day <= day }
   claim identical(places_on(moves, day + 1), places_on(moves, day))
+  claim totals_on(moves, done, day + 1) == totals_on(moves, done, day)
+
+  if moves.size > 0 {
+    quiet_day_changes_nothing(moves[..moves.size - 1], done, day)
+  }
+}
+
+pub spec fn is_no_rosier(flow: Flow, before: [Int], after: [Int]) -> Bool {
+  flow.finished - flow.arrived <= open_in(before) - open_in(after)
 }
 
 // Moves after the last day are left out.
@@ -74,14 +123,37 @@ pub fn replay(
   // On any day, each live ticket is counted in exactly one band, the one that it was last moved to.
   claim every at, day in result.days { is_tally(day.bands, places_on(moves, first_day + at)) }
 
+  // Each day's flow is that of its own moves. The first day's is never used.
+  claim every at in 1..result.days.size {
+    is_flow(
+      result.days[at].flow,
+      totals_on(moves, stage_count - 1, first_day + at - 1),
+      totals_on(moves, stage_count - 1, first_day + at),
+    )
+  }
+
+  // The flow never looks better than the chart does: what it says was gained has left the open
+  // bands.
+  claim every at in 1..result.days.size {
+    is_no_rosier(result.days[at].flow, result.days[at - 1].bands, result.days[at].bands)
+  }
+
+  spec done = stage_count - 1
   var board = Board(stage_count), days = List<Day>(), next = 0
   for today in Int(first_day)..last_day + 1 {
     invariant identical(SpecMap.of(board.places), places_on(moves[..next], today))
+    invariant days.size == 0 or days[days.size - 1].bands == board.bands
+    invariant days.size == 0
+      or totals_on(moves[..next], done, today) == totals_on(moves, done, today - 1)
 
+    spec start = totals_on(moves[..next], done, today)
+    spec opening = board.bands
     var flow = Flow {}
     while next < moves.size and moves[next].day <= today {
       invariant every i in 0..next { moves[i].day <= today }
       invariant identical(SpecMap.of(board.places), places_on(moves[..next], today))
+      invariant is_flow(flow, start, totals_on(moves[..next], done, today))
+      invariant is_no_rosier(flow, opening, board.bands)
 
       move = moves[next]
       previous = board.put(move.ticket, move.to)
@@ -89,8 +161,8 @@ pub fn replay(
       next += 1
     }
 
-    proof later_moves_are_ignored(moves, next, today)
-    proof quiet_day_changes_nothing(moves[..next], today)
+    proof later_moves_are_ignored(moves, next, done, today)
+    proof quiet_day_changes_nothing(moves[..next], done, today)
     days.push(Day { bands: board.bands, flow })
   }
 
@@ -100,6 +172,9 @@ pub fn replay(
 // Work arrives when a ticket is created or comes back, and is finished when it reaches the last
 // stage. A ticket that's created there does both.
 fn Flow.record(edit self, from: Place?, to: Place, done: Int) {
+  claim @arrived == old @arrived + Int(arrives(from, to, done))
+  claim @finished == old @finished + Int(finishes(from, to, done))
+
   :in_stage(stage) = to else return
   match from {
     some(:in_stage(previous)) if previous == done => if stage != done { @arrived += 1 }

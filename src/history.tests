@@ -38,11 +38,17 @@ test "each day's bands match a search of the log for each ticket" (
   }
 }
 
-test "open work changes by what arrived, less what was finished" (steps: List<Step>) {
-  moves = moves_of(steps.filter(step => step.stage is not none))
+test "open work changes by what arrived, less what was finished or canceled" (steps: List<Step>) {
+  moves = moves_of(steps)
   var open = 0
-  for day in replay(moves, 3, 0, 60).days {
+  for today, day in replay(moves, 3, 0, 60).days {
     open += day.flow.arrived - day.flow.finished
+    for i, move in moves {
+      if move.day != today or move.to != :canceled { continue }
+      previous = moves[..i].last_where(earlier => earlier.ticket == move.ticket)
+      if previous?.to is some(:in_stage(0 | 1)) { open -= 1 }
+    }
+
     expect day.bands[0] + day.bands[1] == open
   }
 }
@@ -58,6 +64,7 @@ test "what counts as arriving and as finishing" {
   expect flow_of([done, open]) == Flow { arrived: 1 }
   expect flow_of([each(open, done), :canceled]) == Flow {}
   expect flow_of([open, :canceled, open]) == Flow { arrived: 1 }
+  expect flow_of([each(open, done), :canceled, done]) == Flow { arrived: 1, finished: 1 }
 }
 
 fn weekly_arrivals(last_day: DayNumber, limit: Size) -> List<Int> {
