@@ -1,4 +1,6 @@
 // Replays tickets' moves into a band for each stage on each day.
+part proofs/history
+
 import time { Date, DayNumber }
 import ./board { Board, is_tally }
 import ./moves { Move, Place }
@@ -28,10 +30,20 @@ pub fn History.open(self) -> Size {
   bands[..bands.size - 1].sum()
 }
 
+// Whether these are the history's last weeks, latest first.
+pub spec fn History.ends_with_weeks(self, weeks: [Flow]) -> Bool {
+  7 * weeks.size < @days.size and every ago, week in weeks {
+    days = @days[@days.size - 7 * ago - 7..@days.size - 7 * ago]
+    week.arrived == days.sum(day => day.flow.arrived)
+      and week.finished == days.sum(day => day.flow.finished)
+  }
+}
+
 // Returns the flow in up to this many whole weeks, counting back from the last day. The first day
 // is never in one, since a log opens with the backlog that the team already had.
 pub fn History.recent_weeks(self, limit: Int) -> List<Flow> {
   require limit >= 0
+  claim result.size == min(limit, (@days.size - 1) / 7) and @ends_with_weeks(result)
 
   List.filled_by(min(limit, (@days.size - 1) / 7), weeks_ago => {
     end = @days.size - 7 * weeks_ago
@@ -83,28 +95,32 @@ pub spec fn is_flow(flow: Flow, start: Totals, end: Totals) -> Bool {
   flow.arrived == end.arrived - start.arrived and flow.finished == end.finished - start.finished
 }
 
-proof fn later_moves_are_ignored(moves: [Move], known: Int, done: Int, day: Int) {
-  require 0 <= known <= moves.size
-  require every i in known..moves.size { moves[i].day > day }
-  claim identical(places_on(moves, day), places_on(moves[..known], day))
-  claim totals_on(moves, done, day) == totals_on(moves[..known], done, day)
-
-  if known < moves.size {
-    later_moves_are_ignored(moves[..moves.size - 1], known, done, day)
+// On any day, each live ticket is counted in exactly one band, the one that it was last moved to.
+pub spec fn History.counts_tickets_of(self, moves: [Move], stage_count: Int) -> Bool {
+  every at, day in @days {
+    day.bands.size == stage_count and is_tally(day.bands, places_on(moves, @first_day + at))
   }
 }
 
-proof fn quiet_day_changes_nothing(moves: [Move], done: Int, day: Int) {
-  require every move in moves { move.day <= day }
-  claim identical(places_on(moves, day + 1), places_on(moves, day))
-  claim totals_on(moves, done, day + 1) == totals_on(moves, done, day)
-
-  if moves.size > 0 {
-    quiet_day_changes_nothing(moves[..moves.size - 1], done, day)
+// Each day's flow is that of its own moves. The first day's is never used.
+pub spec fn History.has_flow_of(self, moves: [Move], done: Int) -> Bool {
+  every at in 1..@days.size {
+    is_flow(
+      @days[at].flow,
+      totals_on(moves, done, @first_day + at - 1),
+      totals_on(moves, done, @first_day + at),
+    )
   }
 }
 
-pub spec fn is_no_rosier(flow: Flow, before: [Int], after: [Int]) -> Bool {
+// The flow never looks better than the chart does: what it says was gained has left the open bands.
+pub spec fn History.is_never_rosier(self) -> Bool {
+  every at in 1..@days.size {
+    is_no_rosier(@days[at].flow, @days[at - 1].bands, @days[at].bands)
+  }
+}
+
+spec fn is_no_rosier(flow: Flow, before: [Int], after: [Int]) -> Bool {
   flow.finished - flow.arrived <= open_in(before) - open_in(after)
 }
 
@@ -118,25 +134,9 @@ pub fn replay(
   require first_day <= last_day
   require every i in 1..moves.size { moves[i - 1].day <= moves[i].day }
   claim result.first_day == first_day and result.days.size == last_day - first_day + 1
-  claim every day in result.days { day.bands.size == stage_count }
-
-  // On any day, each live ticket is counted in exactly one band, the one that it was last moved to.
-  claim every at, day in result.days { is_tally(day.bands, places_on(moves, first_day + at)) }
-
-  // Each day's flow is that of its own moves. The first day's is never used.
-  claim every at in 1..result.days.size {
-    is_flow(
-      result.days[at].flow,
-      totals_on(moves, stage_count - 1, first_day + at - 1),
-      totals_on(moves, stage_count - 1, first_day + at),
-    )
-  }
-
-  // The flow never looks better than the chart does: what it says was gained has left the open
-  // bands.
-  claim every at in 1..result.days.size {
-    is_no_rosier(result.days[at].flow, result.days[at - 1].bands, result.days[at].bands)
-  }
+  claim result.counts_tickets_of(moves, stage_count)
+  claim result.has_flow_of(moves, stage_count - 1)
+  claim result.is_never_rosier()
 
   spec done = stage_count - 1
   var board = Board(stage_count), days = List<Day>(), next = 0

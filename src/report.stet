@@ -1,9 +1,9 @@
 // Works out all that the outputs show, from a log and the user's choices.
 import time { Date, DayNumber }
 import ./forecast { Confidence, Forecast }
-import ./history { Flow, History }
+import ./history { Flow, History, is_flow, open_in, totals_on }
 import ./log
-import ./moves
+import ./moves { Move }
 import ./workflow { Workflow }
 
 // A team that's barely gaining could take centuries, so the forecast has to stop somewhere.
@@ -41,6 +41,18 @@ pub type Report {
     @milestones.is_empty() and @forecast is not :fan(_)
   }
 
+  // The weeks that are resampled are the chart's own last weeks.
+  claim @history.ends_with_weeks(@sample)
+
+  // However the flow is counted, there's no fan unless the chart's open work fell in those weeks.
+  claim if @forecast is :fan(_) { has_fallen(@history, @sample.size) }
+
+spec fn has_fallen(past: History, weeks: Int) -> Bool {
+  last = past.days.size - 1
+  0 <= 7 * weeks <= last
+    and open_in(past.days[last].bands) < open_in(past.days[last - 7 * weeks].bands)
+}
+
 spec fn are_in_order(less: Milestone, more: Milestone) -> Bool {
   if less.confidence <= more.confidence and more.day is some(later) {
     less.day is some(earlier) and earlier <= later
@@ -52,21 +64,76 @@ spec fn are_in_order(less: Milestone, more: Milestone) -> Bool {
 // The log has no rows, or none up to the day that was asked for.
 pub data NoHistory {}
 
+// Whether a report's days, bands and weeks are those of these moves, and it has a forecast exactly
+// when work is open and the moves finished it faster than it arrived.
+spec fn Report.is_about(self, checked: [Move], choices: Choices) -> Bool {
+  if checked.is_empty() { return false }
+  done = @stages.size - 1
+  today = choices.as_of?.day_number() else checked[checked.size - 1].day
+  @history.first_day == checked[0].day
+    and @history.days.size == today - checked[0].day + 1
+    and @history.counts_tickets_of(checked, @stages.size)
+    and @sample.size == min(choices.weeks, (today - checked[0].day) / 7)
+    and (@forecast is :fan(_))
+      == (@history.open() > 0 and is_gaining(checked, done, today, @sample.size))
+    and every ago, week in @sample {
+      is_flow(
+        week,
+        totals_on(checked, done, today - 7 * ago - 7),
+        totals_on(checked, done, today - 7 * ago),
+      )
+    }
+}
+
+// Whether more was finished than arrived in the weeks that end today.
+spec fn is_gaining(checked: [Move], done: Int, today: Int, weeks: Int) -> Bool {
+  start = totals_on(checked, done, today - 7 * weeks)
+  end = totals_on(checked, done, today)
+  end.finished - start.finished > end.arrived - start.arrived
+}
+
 pub fn build(text: Str, choices: Choices) -> Report {
+  // The report is about every row of the log.
+  claim if succeeds {
+    entries = log.read(text)
+    stages = choices.stages else workflow.infer(entries)
+    result.stages == stages.names and result.is_about(moves.from_entries(entries, stages), choices)
+  }
+
   entries = log.read(text)
   if entries.is_empty() { fail NoHistory {} }
   stages = choices.stages else workflow.infer(entries)
-  checked = moves.from_entries(entries, stages)
+  from_moves(moves.from_entries(entries, stages), stages, choices)
+}
+
+fn from_moves(checked: [Move], stages: Workflow, choices: Choices) -> Report {
+  require not checked.is_empty()
+  proved require every i in 1..checked.size { checked[i - 1].day <= checked[i].day }
+  claim succeeds == ((choices.as_of?.day_number() else checked[0].day) >= checked[0].day)
+  claim if succeeds {
+    result.stages == stages.names and result.is_about(checked, choices)
+  }
 
   first_day = checked[0].day
   last_day = choices.as_of?.day_number() else checked[checked.size - 1].day
   if last_day < first_day { fail NoHistory {} }
-  analyze(stages.names, history.replay(checked, stages.names.size, first_day, last_day), choices)
+  report =
+    analyze(stages.names, history.replay(checked, stages.names.size, first_day, last_day), choices)
+  proof history.weeks_match_moves(report.history, report.sample, checked, stages.names.size - 1)
+  report
 }
 
 fn analyze(take stages: List<Text>, take past: History, choices: Choices) -> Report {
+  proved require past.is_never_rosier()
+  claim result.stages == stages and result.history == past and result.seed == choices.seed
+  claim result.sample.size == min(choices.weeks, (past.days.size - 1) / 7)
+  claim (result.forecast is :fan(_))
+    == (past.open() > 0
+      and result.sample.sum(week => week.arrived) < result.sample.sum(week => week.finished))
+
   today = past.last_day()
   sample = past.recent_weeks(choices.weeks)
+  proof history.weeks_are_no_rosier(past, sample)
   max_weeks = min(horizon_weeks, (last_calendar_day - today) / 7)
   outlook =
     forecast.project(past.open(), sample, forecast.Settings { seed: choices.seed, max_weeks })
