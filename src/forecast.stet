@@ -24,10 +24,63 @@ pub type Forecast = nothing_open | too_little_history | not_gaining | fan(Fan)
 
 pub data Settings { seed: Int, max_weeks: Size }
 
+// All that the futures depend on. Only claims use it, to say what each future is.
+pub data Futures { open: Size, past: List<Flow>, seed: Int }
+
+// The seed's generator after this many draws.
+spec fn Futures.generator(self, draws: Int) -> random.Rng {
+  if draws <= 0 or @past.is_empty() { return random.new(@seed) }
+  var rng = @generator(draws - 1)
+  _ = rng.below(@past.size)
+  rng
+}
+
+// The past week that a future replays as its next one. Every future draws once a week, in turn.
+spec fn Futures.drawn(self, future: Int, weeks: Int) -> Flow {
+  if @past.is_empty() { return Flow {} }
+  var rng = @generator(weeks * future_count + future)
+  choice = rng.below(@past.size)
+  @past[choice]
+}
+
+// The work that's open in one future after some weeks.
+spec fn Futures.left(self, future: Int, weeks: Int) -> Int {
+  claim result >= 0
+
+  if weeks <= 0 { return @open }
+  before = @left(future, weeks - 1)
+  week = @drawn(future, weeks - 1)
+  if before == 0 { 0 } else { max(before + week.arrived - week.finished, 0) }
+}
+
+spec fn Futures.all_left(self, weeks: Int) -> [Int] {
+  range_list(0, future_count).map(future => @left(future, weeks))
+}
+
+// Whether at least this percentage of the futures have finished within some weeks.
+pub spec fn Futures.meet(self, confidence: Int, weeks: Int) -> Bool {
+  100 * @all_left(weeks).count(left => left == 0) >= confidence * future_count
+}
+
+// Whether each of a spread's figures is that percentile of the work that's left.
+spec fn Spread.is_of(self, futures: [Int]) -> Bool {
+  every c in 1..100 { is_ranked(futures, @at(c), c * per_percent) }
+}
+
+// Whether a fan shows these futures, until 99% of them have finished or it reaches the horizon.
+pub spec fn Fan.shows(self, futures: Futures, max_weeks: Int) -> Bool {
+  1 <= @weeks.size <= max_weeks + 1
+    and (@weeks.size == max_weeks + 1 or @weeks[@weeks.size - 1].at(99) == 0)
+    and every week, spread in @weeks { spread.is_of(futures.all_left(week)) }
+}
+
 pub fn project(open: Size, past: [Flow], settings: Settings) -> Forecast {
   // There's a forecast exactly when some work is open, and it's been finished faster than it came.
   claim (result is :fan(_))
     == (open > 0 and past.sum(week => week.arrived) < past.sum(week => week.finished))
+  claim if result is :fan(fan) {
+    fan.shows(Futures { open, past, seed: settings.seed }, settings.max_weeks)
+  }
 
   if open == 0 { return :nothing_open }
   if past.is_empty() { return :too_little_history }
@@ -38,12 +91,30 @@ pub fn project(open: Size, past: [Flow], settings: Settings) -> Forecast {
 // Moves all the futures on a week at a time, until 99% of them have finished.
 fn simulate_futures(open: Size, past: [Flow], settings: Settings) -> Fan {
   require past.size > 0
+  spec model = Futures { open, past, seed: settings.seed }
+  claim result.shows(model, settings.max_weeks)
 
   var rng = random.new(settings.seed)
   var futures = List.filled(future_count, open)
+  prove futures == model.all_left(0)
   var weeks: List<Spread> = [spread_of(futures)]
   while weeks.size <= settings.max_weeks and weeks[weeks.size - 1].at(99) > 0 {
-    for edit left in futures { left = after_week(left, past[rng.below(past.size)]) }
+    invariant 1 <= weeks.size <= settings.max_weeks + 1 and futures.size == future_count
+    invariant identical(rng, model.generator((weeks.size - 1) * future_count))
+    invariant every future, left in futures { left == model.left(future, weeks.size - 1) }
+    invariant every week, spread in weeks { spread.is_of(model.all_left(week)) }
+
+    for future in 0..future_count {
+      invariant futures.size == future_count
+      invariant identical(rng, model.generator((weeks.size - 1) * future_count + future))
+      invariant every other, left in futures {
+        left == model.left(other, if other < future { weeks.size } else { weeks.size - 1 })
+      }
+
+      futures[future] = after_week(futures[future], past[rng.below(past.size)])
+    }
+
+    prove futures == model.all_left(weeks.size)
     weeks.push(spread_of(futures))
   }
 
@@ -60,7 +131,7 @@ fn spread_of(futures: [Size]) -> Spread {
   require futures.size == future_count
 
   // At least c% of the futures are at or below the figure for c, and fewer than c% are below it.
-  claim every c in 1..100 { is_ranked(futures, result.at(c), c * per_percent) }
+  claim result.is_of(futures)
 
   ranked = futures.sorted()
   prove every c in 1..100 {
@@ -72,7 +143,7 @@ fn spread_of(futures: [Size]) -> Spread {
   Spread { percentiles: List.filled_by(99, i => Int(ranked[(i + 1) * per_percent - 1])) }
 }
 
-spec fn is_ranked(futures: [Size], figure: Int, rank: Int) -> Bool {
+spec fn is_ranked(futures: [Int], figure: Int, rank: Int) -> Bool {
   futures.count(left => left < figure) < rank <= futures.count(left => left <= figure)
 }
 
@@ -104,5 +175,12 @@ pub proof fn more_confident_is_never_earlier(fan: Fan, less: Confidence, more: C
   require less <= more
   claim if fan.finish_week(more) is some(later) {
     fan.finish_week(less) is some(earlier) and earlier <= later
+  }
+}
+
+pub proof fn zero_means_met(fan: Fan, futures: Futures, max_weeks: Int, confidence: Confidence) {
+  require fan.shows(futures, max_weeks)
+  claim every week, spread in fan.weeks {
+    (spread.at(confidence) == 0) == futures.meet(confidence, week)
   }
 }
