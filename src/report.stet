@@ -1,6 +1,8 @@
 // Works out all that the outputs show, from a log and the user's choices.
+part report_terms
+
 import time { Date, DayNumber }
-import ./forecast { Confidence, Forecast }
+import ./forecast { Confidence, Forecast, Futures }
 import ./history { Flow, History, is_flow, open_in, totals_on }
 import ./log
 import ./moves { Move }
@@ -41,56 +43,24 @@ pub type Report {
     @milestones.is_empty() and @forecast is not :fan(_)
   }
 
+  // The fan and the dates come from futures that start with today's open work.
+  claim if @forecast is :fan(fan) {
+    fan.shows(futures_of(@history, @sample, @seed), weeks_in_sight(@history.last_day()))
+  }
+
+  // A date given with 85% confidence is the first that at least 85% of those futures met.
+  claim every given in @milestones {
+    is_first_met(given, futures_of(@history, @sample, @seed), @history.last_day())
+  }
+
   // The weeks that are resampled are the chart's own last weeks.
   claim @history.ends_with_weeks(@sample)
 
   // However the flow is counted, there's no fan unless the chart's open work fell in those weeks.
   claim if @forecast is :fan(_) { has_fallen(@history, @sample.size) }
 
-spec fn has_fallen(past: History, weeks: Int) -> Bool {
-  last = past.days.size - 1
-  0 <= 7 * weeks <= last
-    and open_in(past.days[last].bands) < open_in(past.days[last - 7 * weeks].bands)
-}
-
-spec fn are_in_order(less: Milestone, more: Milestone) -> Bool {
-  if less.confidence <= more.confidence and more.day is some(later) {
-    less.day is some(earlier) and earlier <= later
-  } else {
-    true
-  }
-}
-
 // The log has no rows, or none up to the day that was asked for.
 pub data NoHistory {}
-
-// Whether a report's days, bands and weeks are those of these moves, and it has a forecast exactly
-// when work is open and the moves finished it faster than it arrived.
-spec fn Report.is_about(self, checked: [Move], choices: Choices) -> Bool {
-  if checked.is_empty() { return false }
-  done = @stages.size - 1
-  today = choices.as_of?.day_number() else checked[checked.size - 1].day
-  @history.first_day == checked[0].day
-    and @history.days.size == today - checked[0].day + 1
-    and @history.counts_tickets_of(checked, @stages.size)
-    and @sample.size == min(choices.weeks, (today - checked[0].day) / 7)
-    and (@forecast is :fan(_))
-      == (@history.open() > 0 and is_gaining(checked, done, today, @sample.size))
-    and every ago, week in @sample {
-      is_flow(
-        week,
-        totals_on(checked, done, today - 7 * ago - 7),
-        totals_on(checked, done, today - 7 * ago),
-      )
-    }
-}
-
-// Whether more was finished than arrived in the weeks that end today.
-spec fn is_gaining(checked: [Move], done: Int, today: Int, weeks: Int) -> Bool {
-  start = totals_on(checked, done, today - 7 * weeks)
-  end = totals_on(checked, done, today)
-  end.finished - start.finished > end.arrived - start.arrived
-}
 
 pub fn build(text: Str, choices: Choices) -> Report {
   // The report is about every row of the log.
@@ -99,6 +69,9 @@ pub fn build(text: Str, choices: Choices) -> Report {
     stages = choices.stages else workflow.infer(entries)
     result.stages == stages.names and result.is_about(moves.from_entries(entries, stages), choices)
   }
+
+  // No level that was asked for is left out, and the seed is the user's.
+  claim if succeeds { result.answers(choices) and result.seed == choices.seed }
 
   entries = log.read(text)
   if entries.is_empty() { fail NoHistory {} }
@@ -114,6 +87,8 @@ fn from_moves(checked: [Move], stages: Workflow, choices: Choices) -> Report {
     result.stages == stages.names and result.is_about(checked, choices)
   }
 
+  claim if succeeds { result.answers(choices) and result.seed == choices.seed }
+
   first_day = checked[0].day
   last_day = choices.as_of?.day_number() else checked[checked.size - 1].day
   if last_day < first_day { fail NoHistory {} }
@@ -125,7 +100,8 @@ fn from_moves(checked: [Move], stages: Workflow, choices: Choices) -> Report {
 
 fn analyze(take stages: List<Text>, take past: History, choices: Choices) -> Report {
   proved require past.is_never_rosier()
-  claim result.stages == stages and result.history == past and result.seed == choices.seed
+  claim result.stages == stages and result.history == past
+  claim result.answers(choices) and result.seed == choices.seed
   claim result.sample.size == min(choices.weeks, (past.days.size - 1) / 7)
   claim (result.forecast is :fan(_))
     == (past.open() > 0
@@ -140,11 +116,22 @@ fn analyze(take stages: List<Text>, take past: History, choices: Choices) -> Rep
 
   var milestones = List<Milestone>()
   if outlook is :fan(fan) {
-    levels = Set.of(choices.levels).keys().sorted()
+    levels = in_order(choices.levels)
     milestones = levels.map(level => milestone(fan, today, level))
+    prove milestones.map(given => given.confidence) == levels
+    spec futures = futures_of(past, sample, choices.seed)
+    prove every given in milestones { is_first_met(given, futures, today) } by {
+      forecast.zero_means_met(fan, futures, max_weeks, given.confidence)
+    }
   }
 
   Report { stages, history: past, sample, seed: choices.seed, forecast: outlook, milestones }
+}
+
+fn in_order(levels: [Confidence]) -> List<Confidence> {
+  claim are_sorted_from(result, levels)
+
+  Set.of(levels).keys().sorted()
 }
 
 fn milestone(fan: forecast.Fan, today: DayNumber, confidence: Confidence) -> Milestone {
