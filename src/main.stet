@@ -37,6 +37,10 @@ Options is cli.Cli {
 // The ways that a run can fail. Each one holds the message for the user.
 type Failure = bad_log(Text) | cannot_start(Text) | cannot_write(Text)
 
+// The only way that a file is written is the save in `run`.
+claim never uses files except [io.is_same_file, io.read, io.save_or_print]
+claim never uses io.save_or_print except [run]
+
 fn read_choices(options: Options) -> report.Choices {
   var choices = report.Choices { as_of: options.as_of, weeks: options.weeks, seed: options.seed }
   if not options.confidence.is_empty() { choices.levels = options.confidence }
@@ -57,9 +61,8 @@ fn read_log(options: Options) -> List<u8> {
   io.read(options.log.path())
 }
 
-fn run(options: Options) {
-  choices = read_choices(options)
-  bytes = read_log(options) catch io.Error(e) { fail Failure.cannot_start("{e}") }
+// This can't reach the clock, the environment or anything else that could differ between two runs.
+fn make_output(bytes: [u8], choices: report.Choices, format: Format) -> Text uses nothing {
   text = bytes.utf8() else fail Failure.bad_log("the log isn't UTF-8 text")
   findings = report.build(text, choices) catch e {
     fail Failure.bad_log(match e {
@@ -69,12 +72,22 @@ fn run(options: Options) {
     })
   }
 
-  output = match options.format {
+  match format {
     :svg => svg.render(findings)
     :text => summary.render(findings)
     :csv => daily_table.render(findings)
   }
+}
 
+fn run(options: Options) {
+  // The output is only saved to a file that was found not to be the log.
+  claim before io.save_or_print(target, _) {
+    if target is some(out) { io.is_same_file(options.log.path(), out) returned false }
+  }
+
+  choices = read_choices(options)
+  bytes = read_log(options) catch io.Error(e) { fail Failure.cannot_start("{e}") }
+  output = make_output(bytes, choices, options.format)
   io.save_or_print(options.out?.path(), add => add(output)) catch e {
     fail Failure.cannot_write("{e}")
   }

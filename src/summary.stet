@@ -9,6 +9,10 @@ import ./report { Milestone, Report }
 const enough_weeks = 5
 
 pub fn render(report: Report) -> Text {
+  // The summary ends with the table of dates.
+  claim report.milestones.is_empty()
+    or result.ends_with(unicode.format_table(date_rows(report), [:right]))
+
   stage_rows = List.filled_by(report.stages.size, stage => stage_row(report, stage))
   var text = "{open_work(report)}.\n\n{unicode.format_table(stage_rows, [:left, :right])}\n"
   for sentence in [pace(report), caveat(report)] {
@@ -16,11 +20,17 @@ pub fn render(report: Report) -> Text {
   }
 
   if not report.milestones.is_empty() {
-    rows = report.milestones.map(milestone => milestone_row(report, milestone))
-    text.add("\n{unicode.format_table(rows, [:right])}")
+    text.add("\n{unicode.format_table(date_rows(report), [:right])}")
   }
 
   text
+}
+
+fn date_rows(report: Report) -> List<List<Text>> {
+  claim result.size == report.milestones.size
+  claim every i, given in report.milestones { result[i] == milestone_row(report, given) }
+
+  report.milestones.map(milestone => milestone_row(report, milestone))
 }
 
 fn open_work(report: Report) -> Text {
@@ -61,6 +71,14 @@ pub fn pileup_warning(report: Report, stage: Size) -> Text? {
 }
 
 fn milestone_row(report: Report, milestone: Milestone) -> List<Text> {
+  // The level and the date that are printed are the milestone's own.
+  claim result.size >= 2 and result[0] == "{milestone.confidence}%"
+  claim if milestone.day is some(day) {
+    result[1] == "by " + time.date_text(time.date_of_epoch_day(day))
+  } else {
+    result[1..] == ["no date in sight"]
+  }
+
   level = "{milestone.confidence}%"
   day = milestone.day else return [level, "no date in sight"]
   [level, "by {Date.from_day_number(day)}", wait(report, day)]

@@ -28,6 +28,9 @@ expect_exit 2 "$PROGRAM" log.csv --out link.csv
 expect_text err 'is the log itself'
 expect_exit 2 "$PROGRAM" link.csv --out log.csv
 expect_text err 'is the log itself'
+ln log.csv hard.csv
+expect_exit 2 "$PROGRAM" log.csv --out hard.csv
+expect_text err 'is the log itself'
 
 expect_exit 2 "$PROGRAM" missing
 expect_text err 'no such file or folder'
