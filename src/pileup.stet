@@ -6,8 +6,36 @@ pub const weeks_watched = 4
 // Smaller rises than this happen by chance on any board.
 const least_gain = 3
 
+// A stage's size some weeks before the last day.
+spec fn held(history: History, stage: Int, weeks_ago: Int) -> Int {
+  day = history.days.get(history.days.size - 1 - 7 * weeks_ago) else return 0
+  day.bands.get(stage) else 0
+}
+
+// An open stage is piling up if it grew in at least three of the last four weeks, gained at least
+// three tickets in all, and holds more than it did two weeks ago.
+spec fn is_piling_up(history: History, stage: Int) -> Bool {
+  now = held(history, stage, 0)
+  history.days.size > 28
+    and stage != history.days[history.days.size - 1].bands.size - 1
+    and [0, 1, 2, 3].count(ago => held(history, stage, ago) > held(history, stage, ago + 1)) >= 3
+    and now >= held(history, stage, 4) + 3
+    and now > held(history, stage, 2)
+}
+
 // Returns how many tickets a stage has gained in the weeks watched, or none if it isn't piling up.
 pub fn gain(history: History, stage: Size) -> Int? {
+  claim (result is not none) == is_piling_up(history, stage)
+  claim if result is some(tickets) { tickets == held(history, stage, 0) - held(history, stage, 4) }
+
+  // Nobody is sent to clear a stage that's empty, and a pile that grows by a ticket a week is seen.
+  claim if result is not none and held(history, stage, 4) >= 0 { held(history, stage, 0) > 0 }
+  claim if history.days.size > 28
+      and stage < history.latest().size - 1
+      and every ago in 0..4 { held(history, stage, ago) > held(history, stage, ago + 1) } {
+    result is not none
+  }
+
   start = history.days.size - 1 - 7 * weeks_watched
   is_done = stage == history.latest().size - 1
   if start < 0 or is_done { return none }

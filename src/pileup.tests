@@ -29,3 +29,19 @@ test "it takes four weeks to tell, and finished work never piles up" {
   expect gain_of([2, 4, 6, 8]) is none
   expect gain(history_of([2, 4, 6, 8, 10]), 1) is none
 }
+
+test "a pile is found in whichever open stage it's in, and in no other" {
+  stage_count = each(2..10)
+  piled = each(0..stage_count)
+  days = List.filled_by(29, day => {
+    Day {
+      bands: List.filled_by(stage_count, stage => if stage == piled { day } else { 5 }),
+      flow: Flow {},
+    }
+  })
+
+  for stage in 0..stage_count {
+    expected: Int? = if stage == piled and stage < stage_count - 1 { 28 } else { none }
+    expect gain(History { first_day: 0, days }, stage) == expected
+  }
+}
