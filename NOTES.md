@@ -19,7 +19,8 @@
 
 ## Other rules
 - Work arrives when a ticket is created, is reopened, or moves back out of the last stage. It's
-  finished when a ticket reaches the last stage, so one that's created there does both.
+  finished when a ticket reaches the last stage, so one that's created there does both. So does a
+  canceled one that's reopened there, but a finished one that's reopened there does neither.
 - Weeks are seven days each, counted back from the last day. The log's first day is the opening
   backlog and is never resampled, so a forecast needs eight days of history.
 - Dates from fewer than five weeks come with a caution.

@@ -1,5 +1,7 @@
 // These tests run the real main on a simulated machine.
 import server/scenarios { CommandResult, check_all_or_nothing, read_file, run_command, write_file }
+import ./history { Flow }
+import ./made_up { Story, Team }
 
 const small_log = """
   date,ticket,event,stage
@@ -164,5 +166,82 @@ test "the README's picture is the example's chart" with scenarios {
   with_tool(() => {
     write_file("tickets.csv", example_log)
     expect run_command("tickets.csv").stdout.bytes == example_chart
+  })
+}
+
+// Runs the tool on a made-up log, up to that log's last day.
+fn output_for(story: Story, options: Str) -> Text {
+  write_file("team.csv", story.log)
+  board = "--stages {story.stages.join(",")} --as-of {made_up.date(story.today())}"
+  run_command("team.csv {board} {options}").stdout
+}
+
+test "the table has each day's bands, for any team" (team: Team) with scenarios {
+  story = Story(team)
+  var expected = "date,{story.stages.join(",")}\n"
+  for day, tally in story.days {
+    expected.add("{made_up.date(day)},{tally.bands.map(band => "{band}").join(",")}\n")
+  }
+
+  with_tool(() => { expect output_for(story, "-f csv") == expected })
+}
+
+// Works out the summary's lines from a story's own counts, with one space between words.
+fn expected_summary(story: Story, week_count: Size, seed: Int, level: Confidence) -> List<Text> {
+  var lines: List<Text> = [
+    "{story.open().with_noun("ticket", "tickets")} open on {made_up.date(story.today())}.",
+  ]
+  for stage, name in story.stages {
+    lines.push("{name} {story.latest()[stage]} {story.warning(stage) else ""}".trim())
+  }
+
+  weeks = story.weeks(week_count).map(((arrived, finished)) => Flow { arrived, finished })
+  arrived = weeks.sum(week => week.arrived)
+  finished = weeks.sum(week => week.finished)
+  if not weeks.is_empty() {
+    period = if weeks.size == 1 { "week" } else { "{weeks.size} weeks" }
+    verb = if finished == 1 { "was" } else { "were" }
+    lines.push("In the last {period}, {arrived} arrived and {finished} {verb} finished.")
+  }
+
+  if story.open() == 0 {
+    return lines + ["Nothing is open, so there's nothing to forecast."]
+  }
+
+  if weeks.is_empty() {
+    return lines + ["No date is promised: there isn't a whole week of history yet."]
+  }
+
+  if arrived >= finished {
+    return lines + ["No date is promised: work has arrived at least as fast as it was finished."]
+  }
+
+  if weeks.size < 5 {
+    lines.push("That's little history, so treat these dates with caution.")
+  }
+
+  // What a fan holds is proved, so this only checks what goes into it and what's printed from it.
+  :fan(fan) = forecast.project(story.open(), weeks, forecast.Settings { seed, max_weeks: 520 })
+    else panic("the team is gaining")
+  wait = fan.finish_week(level) else return lines + ["{level}% no date in sight"]
+  lines
+    + ["{level}% by {made_up.date(story.today() + 7 * wait)} in {wait.with_noun("week", "weeks")}"]
+}
+
+type FewWeeks = Int where 1 <= it <= 15
+
+test "the summary has the counts, piles, pace and date, for any team" (
+  team: Team,
+  weeks: FewWeeks,
+  seed: u32,
+  level: Confidence,
+) with scenarios {
+  set_time_limit(120s)
+  story = Story(team)
+  with_tool(() => {
+    printed = output_for(story, "-f text --weeks {weeks} --seed {seed} -c {level}")
+    lines =
+      printed.lines().filter(line => not line.is_empty()).map(line => line.words().list().join(" "))
+    expect lines == expected_summary(story, weeks, seed, level)
   })
 }
