@@ -14,6 +14,9 @@ pub const legend_row_height = 44.0
 const longest_name = 18
 
 fn color(report: Report, stage: Size) -> Str {
+  // Open work can't be mistaken for finished work.
+  claim (result == done_color) == (stage == report.stages.size - 1)
+
   if stage == report.stages.size - 1 { done_color } else { open_colors[stage % open_colors.size] }
 }
 
