@@ -1,0 +1,165 @@
+// These tests read the fan, the flags and the date axis back from finished charts.
+import time { Date }
+import /src/made_up { Story, Team }
+import /src/report { Choices }
+import /src/workflow
+import ./reading {
+  Axes, Point, attribute, between, elements, is_near, number, point, points, sides,
+}
+import ./svg
+
+fn spelled(day: Int) -> Text {
+  date = Date.from_day_number(day)
+  months = "Jan Feb Mar Apr May Jun Jul Aug Sep Oct Nov Dec".words().list()
+  "{date.day} {months[date.month - 1]} {date.year}"
+}
+
+// A chart, with the report that it should show.
+data Reading { report: Report, chart: Text, axes: Axes, weeks: Int }
+
+fn Reading.new(take report: Report) -> Reading {
+  chart = svg.render(report)
+  days = report.history.days
+  axes = Axes(chart, days.size, days.map(day => day.bands.sum()).max() else panic("there's a day"))
+
+  // The longest curve reaches the right edge.
+  curves = elements(chart, "class=\"shade\"").map(shade => points(shade).size / 2)
+    + elements(chart, "class=\"level\"").map(line => points(line).size)
+  Reading { report, chart, axes, weeks: (curves.max() else 1) - 1 }
+}
+
+fn Reading.today(self) -> Int { @report.history.last_day() }
+
+fn Reading.x(self, day: Int) -> F64 {
+  if day <= @today() { return @axes.x(day - @report.history.first_day) }
+  @axes.today_x + (@axes.right - @axes.today_x) * F64(day - @today()) / F64(7 * @weeks)
+}
+
+// Returns the height at which this much work is still open.
+fn Reading.y(self, open: Int) -> F64 { @axes.y(@report.history.latest().sum() - open) }
+
+// Whether a curve has one level's figure for every week, until another level finishes or the
+// forecast stops.
+fn Reading.follows(self, curve: [Point], level: Confidence, until: Confidence) -> Bool {
+  :fan(fan) = @report.forecast else return false
+  if curve.size != 1 + (fan.finish_week(until) else (fan.weeks.size - 1)) { return false }
+  for week, corner in curve {
+    if not is_near(corner.x, @x(@today() + 7 * week)) { return false }
+    if not is_near(corner.y, @y(fan.weeks[week].at(level))) { return false }
+  }
+
+  true
+}
+
+fn Reading.check_fan(self) {
+  shades = elements(@chart, "class=\"shade\"")
+  lines = elements(@chart, "class=\"level\"")
+  expect lines.size == @report.milestones.size
+  expect shades.size == if @report.forecast is :fan(_) { 3 } else { 0 }
+  for i, shade in shades {
+    // The caption calls these the middle 90%, 70% and 40%.
+    (low, high) = [(5, 95), (15, 85), (30, 70)][i]
+    (lucky, unlucky) = sides(points(shade))
+    expect @follows(lucky, low, until: high) and @follows(unlucky, high, until: high)
+  }
+
+  for i, given in @report.milestones {
+    expect @follows(points(lines[i]), given.confidence, until: given.confidence)
+  }
+
+  if @chart.lines().first_where(line => line.contains("stroke-dasharray")) is some(goal) {
+    expect is_near(number(between(goal, " V", " ")), @y(0))
+  }
+}
+
+fn Reading.check_flags(self) {
+  labels = @chart.split_text("<text").filter(text => text.contains("%</tspan>"))
+  circles = elements(@chart, "class=\"finish\"")
+  expect labels.size == @report.milestones.size
+  expect circles.size == @report.milestones.count(given => given.day is not none)
+  for i, given in @report.milestones {
+    words = given.day.map(day => "by {spelled(day)}") else "no date in sight"
+    expect labels[i].contains(">{given.confidence}%</tspan> {words}</text>")
+    if i > 0 {
+      expect number(attribute(labels[i], "y")) < number(attribute(labels[i - 1], "y"))
+    }
+
+    day = given.day else continue
+
+    // The flag stands on its date, at the very end of its level's curve.
+    flag = Point { x: number(attribute(circles[i], "cx")), y: number(attribute(circles[i], "cy")) }
+    expect is_near(flag.x, @x(day)) and is_near(flag.y, @y(0))
+    expect points(elements(@chart, "class=\"level\"")[i]).last() == flag
+    expect is_near(number(attribute(labels[i], "x")) + 6.0, flag.x)
+    expect @chart.contains(
+      "<path d=\"M{attribute(circles[i], "cx")},{attribute(circles[i], "cy")} V"
+    )
+    expect circles[i].contains(">in {(day - @today()) / 7} week")
+  }
+}
+
+// A tick's label is a whole date, or the first day of a month or a year, with the rest left out.
+fn names(label: Str, day: Int) -> Bool {
+  date = spelled(day)
+  date.starts_with("{label} ") or date == "1 {label}" or date == "1 Jan {label}"
+}
+
+fn Reading.check_dates(self) {
+  first = @report.history.first_day
+  days = List.filled_by(@today() + 7 * @weeks - first + 1, at => first + at)
+  ticks = @chart.lines().filter(line => line.contains("text-anchor=\"middle\""))
+  expect not ticks.is_empty()
+  for tick in ticks {
+    x = number(attribute(tick, "x"))
+    expect days.any(day => is_near(@x(day), x) and names(between(tick, ">", "<"), day))
+  }
+
+  // Unless the caption says otherwise, a day is as wide in the forecast as in the history.
+  if @weeks > 0 and not @chart.contains("its own time scale") {
+    expect (@axes.x(days.size - 1) - @axes.right).abs() < 0.5
+  }
+}
+
+fn check(report: Report) {
+  reading = Reading(report)
+  reading.check_fan()
+  reading.check_flags()
+  reading.check_dates()
+  open = report.history.open().with_noun("ticket", "tickets")
+  expect reading.chart.contains("\">{open} open on {spelled(reading.today())}. ")
+}
+
+type Levels = List<Confidence> where 1 <= it.size <= 5
+
+test "the fan and the flags show the forecast, for any team" (
+  team: Team,
+  levels: Levels,
+  seed: u32,
+) {
+  set_time_limit(120s)
+  story = Story(team)
+  stages = workflow.parse(story.stages.join(","))
+  check(report.build(story.log, Choices {
+    stages,
+    as_of: made_up.date(story.today()),
+    levels,
+    seed,
+  }))
+}
+
+// This team finishes four tickets in one week and takes on two in the next, so it gains one a week.
+fn slow_log(open: Int) -> Text {
+  var text = "date,ticket,event,stage\n"
+  for ticket in 0..open + 2 { text.add("{made_up.date(0)},{ticket},created,\n") }
+  for ticket in 0..4 { text.add("{made_up.date(7)},{ticket},moved,Done\n") }
+  for ticket in 0..2 { text.add("{made_up.date(14)},new{ticket},created,\n") }
+  text
+}
+
+test "a long fan rises all the way to its flags, or to the horizon" {
+  set_time_limit(120s)
+  (open, dated) = each((3, 4), (60, 4), (500, 2))
+  findings = report.build(slow_log(open), Choices { levels: [10, 50, 85, 99] })
+  expect findings.milestones.count(given => given.day is not none) == dated
+  check(findings)
+}
