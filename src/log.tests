@@ -9,10 +9,25 @@ fn time_of(text: Str) -> Text {
 }
 
 test "columns are found by name, whatever their order, case, spacing or separator" {
-  separator = each(",", ";", "\t")
+  separator = each(",", ";", "\t", "|")
   text = "\u{feff}Stage,Title, Ticket ,EVENT,Date\r\nIn review,Fix it, A-1 ,Moved,1970-01-01\r\n"
   expect read(text.replace(",", separator))
     == [Entry { line: 2, at: Moment.epoch(), ticket: "A-1", kind: :moved, stage: "In review" }]
+}
+
+test "tickets are kept exactly as they're written, so that two never become one" {
+  tickets: List<Text> = [
+    "a-1",
+    "A-1",
+    "A-01",
+    "A 1",
+    "é",
+    "e",
+    "X".repeat(300) + "1",
+    "X".repeat(300) + "2",
+  ]
+  rows = tickets.map(ticket => "2026-01-01,{ticket},created,\n").join("")
+  expect read(header + rows).map(entry => entry.ticket) == tickets
 }
 
 expect parse_kind("Cancelled") == :canceled

@@ -60,6 +60,23 @@ test "a bad log exits with 1" with scenarios {
   })
 }
 
+test "a contradiction is refused even after --as-of, and nothing is saved" with scenarios {
+  with_tool(() => {
+    write_file("late.csv", small_log + "\n2026-03-09,B,moved,Doing")
+    expect run_command("late.csv --as-of 2026-03-05 -o out")
+      == refused(1, "line 8: ticket B is canceled, and hasn't been reopened")
+    expect read_file("out") is none
+  })
+}
+
+test "a log whose stages can't be told is refused" with scenarios {
+  with_tool(() => {
+    write_file("live.csv", small_log.replace("Done", "Live"))
+    expect run_command("live.csv")
+      == refused(1, "the log needs a stage called Done and one before it, or else give --stages")
+  })
+}
+
 test "a bad command exits with 2, and a failed save with 3" with scenarios {
   with_tool(() => {
     expect run_command("x") == refused(2, "\"x\": no such file or folder")
@@ -123,6 +140,17 @@ test "the summary gives a date for each level of confidence" with scenarios {
       No date is promised: work has arrived at least as fast as it was finished.
 
       """)
+  })
+}
+
+test "every level that's asked for is printed, with dates that never go back" with scenarios {
+  with_tool(() => {
+    write_file("uneven.csv", uneven_log)
+    options = List.filled_by(99, i => "-c {99 - i}").join(" ")
+    printed = run_command("uneven.csv -f text --as-of 2026-03-15 {options}").stdout
+    rows = printed.lines().filter(line => line.contains("%  by "))
+    expect rows.map(row => copy row.trim().cut('%').0) == List.filled_by(99, i => "{i + 1}")
+    expect rows.map(row => copy row.words().get(2) else "").is_sorted()
   })
 }
 

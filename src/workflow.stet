@@ -101,3 +101,17 @@ test "inferred stages come in order of first use, with Done last" {
   expect stages_in("2026-01-01,a,created,\n2026-01-02,a,moved,Done") == ["Backlog", "Done"]
   expect stages_in("2026-01-01,a,created,Done") fails _
 }
+
+type StageNumber = Int where 0 <= it <= 11
+
+test "any number of stages are inferred in order of first use" (used: List<StageNumber>) {
+  names = ([11] + used + [0]).map(stage => if stage == 0 { copy "Done" } else { "S{stage}" })
+  var expected = List<Text>()
+  for name in names {
+    if name != "Done" { expected.push_unique(name) }
+  }
+
+  // A stage may not be used until far down the log.
+  rows = names.map(name => "2026-01-01,a,created,{name}\n".repeat(100)).join("")
+  expect stages_in(rows) == expected + ["Done"]
+}
