@@ -82,3 +82,18 @@ test "ticks get coarser as the days get narrower" {
   expect date_ticks(1, 200, 1.0).map(tick => tick.label).join(", ") == "Apr 1970, Jul 1970"
   expect date_ticks(0, 400, 0.2).map(tick => tick.label).join(", ") == "1970, 1971"
 }
+
+// Labels the years up to 9999, with a year as wide as this many pixels.
+fn year_labels(first_year: Int, pixels_per_year: F64) -> Text {
+  first = Date.of(first_year, 1, 1) else panic("that's a date")
+  date_ticks(first.day_number(), 2_932_896, pixels_per_year / 365.0)
+    .map(tick => tick.label)
+    .join(" ")
+}
+
+test "a history of many years has one tick for each round year" {
+  expect year_labels(9993, 40.0) == "9994 9996 9998"
+  expect year_labels(9984, 20.0) == "9985 9990 9995"
+  expect year_labels(9840, 2.0) == "9850 9900 9950"
+  expect year_labels(7999, each(0.1, 0.01)) == "8000 9000"
+}

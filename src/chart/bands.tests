@@ -65,6 +65,7 @@ test "the legend and the hatching match the bands, and finished work has its own
   rows = chart.split_text("<g transform=").list()
   expect rows.size == 1 + story.stages.size
   for stage, row in rows[1..] {
+    expect number(between(row, " ", ")")) + 30.0 < number(attribute(chart, "height"))
     expect attribute(row, "fill") == colors[stage]
     expect row.contains(">{story.stages[stage]}</text>")
     expect row.contains(">{story.latest()[stage]}</text>")

@@ -114,6 +114,9 @@ fn Reading.check_dates(self) {
     expect days.any(day => is_near(@x(day), x) and names(between(tick, ">", "<"), day))
   }
 
+  share = (@axes.right - @axes.today_x) / (@axes.right - @axes.left)
+  expect if @weeks == 0 { share == 0.0 } else { 0.1999 <= share <= 0.6501 }
+
   // Unless the caption says otherwise, a day is as wide in the forecast as in the history.
   if @weeks > 0 and not @chart.contains("its own time scale") {
     expect (@axes.x(days.size - 1) - @axes.right).abs() < 0.5
@@ -126,7 +129,12 @@ fn check(report: Report) {
   reading.check_flags()
   reading.check_dates()
   open = report.history.open().with_noun("ticket", "tickets")
-  expect reading.chart.contains("\">{open} open on {spelled(reading.today())}. ")
+
+  // The heading says what the summary does, whose words have their own test.
+  pace = summary.pace(report) else ""
+  expect reading.chart.contains("\">{open} open on {spelled(reading.today())}. {pace}</text>")
+  expect reading.chart.replace("&#39;", "'")
+    .contains("font-weight=\"600\">{summary.caveat(report) else ""}</text>")
 }
 
 type Levels = List<Confidence> where 1 <= it.size <= 5
@@ -154,6 +162,13 @@ fn slow_log(open: Int) -> Text {
   for ticket in 0..4 { text.add("{made_up.date(7)},{ticket},moved,Done\n") }
   for ticket in 0..2 { text.add("{made_up.date(14)},new{ticket},created,\n") }
   text
+}
+
+test "a short fan after a long history still gets its share of the chart" {
+  text = slow_log(3).replace("{made_up.date(0)}", "{made_up.date(-3000)}")
+  findings = report.build(text, Choices { weeks: 2 })
+  expect findings.forecast is :fan(_)
+  check(findings)
 }
 
 test "a long fan rises all the way to its flags, or to the horizon" {
