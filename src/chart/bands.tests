@@ -107,3 +107,12 @@ test "if every open stage of a wide board piles up, each is hatched where it is"
     }
   }
 }
+
+test "the page grows to hold a long legend" {
+  stages = workflow.parse(List.filled_by(30, stage => "S{stage}").join(","))
+  chart =
+    svg.render(report.build("date,ticket,event,stage\n2026-01-01,a,created,", Choices { stages }))
+  rows = elements(chart, "translate(")
+  expect rows.size == 30
+  expect number(between(rows[29], " ", ")")) + 30.0 < number(attribute(chart, "height"))
+}
