@@ -99,13 +99,10 @@ fn simulate_futures(open: Size, past: [Flow], settings: Settings) -> Fan {
   prove futures == model.all_left(0)
   var weeks: List<Spread> = [spread_of(futures)]
   while weeks.size <= settings.max_weeks and weeks[weeks.size - 1].at(99) > 0 {
-    invariant 1 <= weeks.size <= settings.max_weeks + 1 and futures.size == future_count
     invariant identical(rng, model.generator((weeks.size - 1) * future_count))
-    invariant every future, left in futures { left == model.left(future, weeks.size - 1) }
     invariant every week, spread in weeks { spread.is_of(model.all_left(week)) }
 
     for future in 0..future_count {
-      invariant futures.size == future_count
       invariant identical(rng, model.generator((weeks.size - 1) * future_count + future))
       invariant every other, left in futures {
         left == model.left(other, if other < future { weeks.size } else { weeks.size - 1 })

@@ -150,7 +150,6 @@ pub fn replay(
     spec opening = board.bands
     var flow = Flow {}
     while next < moves.size and moves[next].day <= today {
-      invariant every i in 0..next { moves[i].day <= today }
       invariant identical(SpecMap.of(board.places), places_on(moves[..next], today))
       invariant is_flow(flow, start, totals_on(moves[..next], done, today))
       invariant is_no_rosier(flow, opening, board.bands)
