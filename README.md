@@ -52,17 +52,34 @@ either of those names no stage, the ticket goes in the first one.
 
 ## What's proved, and what's tested
 
-Proved, for every input:
-- On every day, each live ticket is counted in exactly one band, that of its latest move, and a
-  canceled one is in none. Turning the log's rows into moves is only tested, and that the moves are
-  in order of date is checked on every run.
-- A more confident date is never earlier than a less confident one, and is never given without it.
-- There's a fan exactly when some work is open and the resampled weeks finished more than arrived.
-  If they didn't, there are no dates. Counting the open work and each week's flow is only tested.
-- Each week's figure for a level of confidence is that percentile of the futures, and the level's
-  finish week is the first in which its figure is zero. Playing out the futures, and turning that
-  week into a date, are only tested.
+Proved, for every run that ends without crashing:
+- **No row is dropped.** As many rows are read as the log has, apart from blank ones. They're put in
+  order of time, and each moves its own ticket to its own stage on its own day. Reading a row's
+  cells, the order of ties, and working out the list of stages are only tested.
+- **A log that contradicts itself is refused.** The check fails exactly when a row can't follow its
+  ticket's previous one or has no usable stage, and it blames the first such row. Refusing a row that
+  can't be read, and the messages, are only tested.
+- **On every day, each live ticket is in exactly one band,** that of its latest row, and a canceled
+  one is in none.
+- **There's a fan exactly when work is open, and the log's resampled weeks finished more than
+  arrived.** Without a fan there are no dates. Each week's flow is that of its rows, and there's
+  never a fan unless the open bands hold fewer tickets than they did before those weeks.
+- **A date at 85% is the end of the first week by which at least 85% of the futures had finished,**
+  and likewise at every level. With a fan, each level that's asked for gets a date, unless the
+  futures miss it in all the weeks in sight. Each future starts from the open work and replays the
+  weeks that the seed draws, and the fan's figures are their percentiles. That the draws are fair is
+  only tested, against exact probabilities.
+- **A more confident date is never earlier** than a less confident one, and is never given without it.
+- **The summary ends with a table of those same levels and dates.** Its other words are only tested.
+- **A stage counts as piling up exactly when the rule above says so,** and no open stage is given the
+  finished band's color. Putting those marks and colors on the page is only tested.
+- **The same log, options and seed give the same output,** in that the code that makes it can't reach
+  the clock, the environment or any file. Passing the options to that code is only tested.
 
-Only tested: that the dates are met as often as they say (against exact probabilities), that a seed
-repeats its chart, refusing a bad log, marking pile-ups, never overwriting the log, and all that's
-drawn or printed. The built program is also tried on half a million events, and on 9,990 years.
+Checked on every run: that `--out` isn't the log, by any name or link. It's proved that no file is
+written without that check. Another program could still swap the files between the check and the save.
+
+Only tested: the CSV of bands, and all of the chart, including the dates on its flags. On made-up
+teams with up to twelve stages, the CSV and the summary are compared with a separate count, and the
+bands, hatching, legend, fan, flags and axes are read back from the SVG and compared with the
+numbers. The built program is also tried on half a million events, and on 9,990 years.
