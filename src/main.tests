@@ -77,6 +77,23 @@ test "a log whose stages can't be told is refused" with scenarios {
   })
 }
 
+test "new tickets wait in Backlog, even if the log opens with a finished one" with scenarios {
+  with_tool(() => {
+    write_file(
+      "old.csv",
+      """
+        date,ticket,event,stage
+        2026-03-02,OLD,created,Done
+        2026-03-02,A,created,
+        2026-03-02,B,created,
+        2026-03-03,A,moved,Doing
+        """,
+    )
+    expect run_command("old.csv -f csv").stdout
+      == "date,Backlog,Doing,Done\n2026-03-02,2,0,1\n2026-03-03,1,1,1\n"
+  })
+}
+
 test "a bad command exits with 2, and a failed save with 3" with scenarios {
   with_tool(() => {
     expect run_command("x") == refused(2, "\"x\": no such file or folder")
