@@ -115,3 +115,16 @@ test "any number of stages are inferred in order of first use" (used: List<Stage
   rows = names.map(name => "2026-01-01,a,created,{name}\n".repeat(100)).join("")
   expect stages_in(rows) == expected + ["Done"]
 }
+
+type UsedStage = doing | review | done
+
+test "later rows never change the band that a ticket with no stage waits in" (
+  earlier: List<UsedStage>,
+  later: List<UsedStage?>,
+) {
+  var rows = earlier.map(stage => "2026-01-01,a,created,{stage.name}\n").join("")
+  rows.add("2026-01-01,b,created,\n2026-01-01,c,created,done\n")
+  band = stages_in(rows)[0]
+  for stage in later { rows.add("2026-01-02,c,reopened,{stage?.name else ""}\n") }
+  expect stages_in(rows)[0] == band
+}
