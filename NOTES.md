@@ -35,7 +35,8 @@
 - Columns, events and stages are matched whatever their case, and "cancelled" is accepted. Tickets
   have to match exactly. Cells may be separated by commas, semicolons, tabs or bars.
 - A finished ticket can be canceled, which takes it off the chart. A canceled row's stage is ignored.
-- Without `--stages`, a log whose first row names no stage gets a first stage called Backlog.
+- Without `--stages`, a log gets a first stage called Backlog if a ticket is created or reopened with
+  no stage before any stage but Done has been named.
 - Open stages have seven colors, which then repeat. The finished band's color is its own.
 - The forecast takes between 20% and 65% of the chart's width. If that gives it a different time
   scale from the history, the caption says so.

@@ -24,12 +24,14 @@ pub fn parse(list: Str) -> Workflow { from_names(list.split(',').map(name => uni
 // Takes the stages in the order that the log first uses them, but with Done last.
 pub fn infer(entries: [log.Entry]) -> Workflow {
   var names = Map<Text, Text>()
-
-  // Without a band of their own, new tickets would be counted in the first stage that one moved to.
-  if entries.first() is some(first) and first.stage.is_empty() { names["backlog"] = "Backlog" }
   for entry in entries {
-    if entry.kind == :canceled or entry.stage.is_empty() { continue }
-    _ = names.get_or_insert(unicode.name_key(entry.stage), entry.stage)
+    if entry.kind == :canceled { continue }
+    if not entry.stage.is_empty() {
+      _ = names.get_or_insert(unicode.name_key(entry.stage), entry.stage)
+    } else if names.all((key, _) => key == "done") {
+      // With no band of its own, this ticket would be counted in the first stage that any moved to.
+      names["backlog"] = "Backlog"
+    }
   }
 
   done = names.get("done") else fail Problem.cannot_tell
