@@ -42,6 +42,19 @@ test "a time may be left out, or have an offset" {
   expect time_of("9999-12-31T23:00:00-08:00") == "refused"
 }
 
+test "rows within a millisecond of each other are sorted by their times" {
+  expect tickets_in_order("""
+    2026-01-01,a,created,
+    2026-01-02 10:00:00.000900,c,created,
+    2026-01-02 10:00:00.000100,b,created,
+    """)
+    == "a b c"
+}
+
+test "a time with an offset needs no seconds" {
+  expect time_of("2026-03-09 14:30+01:00") == "2026-03-09T13:30:00Z"
+}
+
 test "rows are sorted by time, and ties keep their order" {
   expect tickets_in_order("""
     2026-01-02,c,created,
