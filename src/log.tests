@@ -55,6 +55,30 @@ test "a time with an offset needs no seconds" {
   expect time_of("2026-03-09 14:30+01:00") == "2026-03-09T13:30:00Z"
 }
 
+type MicrosecondOfDay = Int where 0 <= it < 86_400_000_000
+type OffsetHours = Int where -12 <= it <= 14
+
+test "a time is the moment that it names, however it's written" (
+  micros: MicrosecondOfDay,
+  hours_ahead: OffsetHours,
+) {
+  seconds = micros / 1_000_000
+  minute = "{(seconds / 3600).zero_pad(2)}:{(seconds / 60 % 60).zero_pad(2)}"
+  second = "{minute}:{(seconds % 60).zero_pad(2)}"
+  (clock, since_midnight) = each(
+    (copy minute, 1m * (seconds / 60)),
+    (copy second, 1s * seconds),
+    ("{second}.{(micros % 1_000_000).zero_pad(6)}", 1us * micros),
+  )
+
+  hours = "{if hours_ahead < 0 { "-" } else { "+" }}{hours_ahead.abs().zero_pad(2)}"
+  (offset, ahead) =
+    each((copy "", 0h), (copy "Z", 0h), ("{hours}{each(":00", "00", "")}", 1h * hours_ahead))
+
+  expect parse_time("1970-01-01{each(" ", "T")}{clock}{offset}")
+    == Moment.epoch() + since_midnight - ahead
+}
+
 test "rows are sorted by time, and ties keep their order" {
   expect tickets_in_order("""
     2026-01-02,c,created,
