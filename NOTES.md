@@ -29,8 +29,8 @@
 - If nothing is open, there's no forecast.
 - A time with an offset counts on its day in UTC. One without is taken as written, and a date alone
   is the start of that day.
-- Rows are sorted by time, and ties keep the log's order. A log that runs wholly from newest to
-  oldest is read from the bottom.
+- Rows are sorted by time, to the microsecond, and ties keep the log's order. A log that runs wholly
+  from newest to oldest is read from the bottom, unless all its rows have the same time.
 - The whole log is checked, even the rows after `--as-of`.
 - Columns, events and stages are matched whatever their case, and "cancelled" is accepted. Tickets
   have to match exactly. Cells may be separated by commas, semicolons, tabs or bars.

@@ -106,11 +106,16 @@ fn parse_kind(word: Str) -> Kind? {
   if name == "cancelled" { :canceled } else { Kind.from_name(name) }
 }
 
+const offset_start = ascii_set("Zz+-")
+
 // Reads a date, with or without a time. One that has no offset is taken to be in UTC.
 fn parse_time(text: Str) -> Moment? {
-  (date_text, time_text) = text.cut(if text.has('T') { 'T' } else { ' ' })
-  date = try time.Date.parse(date_text)
-  clock = time_text else return date.start_of_day()
-  if time.TimeOfDay.parse(clock) is some(time_of_day) { return date.at(time_of_day) }
-  time.parse("{date_text}T{clock}")
+  (date, after_date) = text.cut(if text.has('T') { 'T' } else { ' ' })
+  rest = after_date else "00:00"
+  split = rest.find_in(offset_start) else rest.size
+  (clock, offset) = (rest[..split], rest[split..])
+
+  // The parser needs both the seconds and an offset.
+  seconds = if clock.count(":") == 1 { ":00" } else { "" }
+  time.parse("{date}T{clock}{seconds}{if offset.is_empty() { "Z" } else { offset }}")
 }
