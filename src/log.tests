@@ -15,6 +15,13 @@ test "columns are found by name, whatever their order, case, spacing or separato
     == [Entry { line: 2, at: Moment.epoch(), ticket: "A-1", kind: :moved, stage: "In review" }]
 }
 
+const one_entry = Entry { line: 2, at: Moment.epoch(), ticket: "a", kind: :created, stage: "Doing" }
+
+test "other columns may share a name" {
+  expect read("date,ticket,event,stage,Labels,Labels\n1970-01-01,a,created,Doing,bug,urgent")
+    == [one_entry]
+}
+
 test "tickets are kept exactly as they're written, so that two never become one" {
   tickets: List<Text> = [
     "a-1",
