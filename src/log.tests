@@ -22,6 +22,37 @@ test "other columns may share a name" {
     == [one_entry]
 }
 
+table Heading | text: Str {
+  labels      | "Labels"
+  lower_case  | "labels"
+  empty       | ""
+  space       | " "
+  similar     | "Due date"
+}
+
+data OtherColumn { position: u8, heading: Heading }
+
+test "other columns make no difference to what's read" (others: List<OtherColumn>) {
+  var names = copy columns, cells: List<Text> = ["1970-01-01", "a", "created", "Doing"]
+  for other in others {
+    at = Int(other.position) % (names.size + 1)
+    names.insert(at, other.heading.text)
+    cells.insert(at, "x")
+  }
+
+  var writer = csv.Writer.for_programs(each(',', ';', '\t', '|'))
+  writer.write_row(names)
+  writer.write_row(cells)
+  expect read(writer.take_text()) == [one_entry]
+}
+
+test "a log with one of its own columns twice is refused, since either could be meant" {
+  name = each(columns)
+  expect read(
+    "date,ticket,event,stage,{name.upper_ascii()}\n1970-01-01,a,created,,"
+  ) fails BadLine { line: 1, .. }
+}
+
 test "tickets are kept exactly as they're written, so that two never become one" {
   tickets: List<Text> = [
     "a-1",
