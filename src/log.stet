@@ -61,10 +61,17 @@ fn is_newest_first(entries: [Entry]) -> Bool {
 fn read_rows(text: Str) -> List<Entry> {
   claim if succeeds { result.size == rows_below_header(text) }
 
-  var reader = csv.named_reader(text, csv.guess_separator(text))
-  reader.rename_columns(name => unicode.name_key(name))
-  if columns.first_where(name => not reader.names.has(name)) is some(missing) {
-    fail BadLine { line: 1, reason: "the header has no \"{missing}\" column" }
+  var reader = csv.reader(text, csv.guess_separator(text))
+  names = read_header(edit reader)
+  for column in columns {
+    count = names.count(name => name == column)
+    if count == 0 {
+      fail BadLine { line: 1, reason: "the header has no \"{column}\" column" }
+    }
+
+    if count > 1 {
+      fail BadLine { line: 1, reason: "the header has two \"{column}\" columns" }
+    }
   }
 
   var entries = List<Entry>()
@@ -73,32 +80,41 @@ fn read_rows(text: Str) -> List<Entry> {
     invariant entries.size + filled_rows(reader.remaining(), reader.separator_byte())
       == rows_below_header(text)
 
+    if reader.row.size != names.size {
+      fail BadLine { line: reader.line, reason: "{csv.ErrorKind.wrong_cell_count.message()}" }
+    }
+
     // Spreadsheets often end an export with rows of empty cells.
-    if not reader.row.all(value => value.is_blank()) { entries.push(read_entry(reader)) }
+    if not reader.row.all(value => value.is_blank()) { entries.push(read_entry(reader, names)) }
   }
 
   entries
 }
 
-fn read_entry(reader: csv.Reader) -> Entry {
+// Returns the columns' names, in the form that they're matched in. Those that we ignore may repeat.
+fn read_header(edit reader: csv.Reader) -> List<Text> {
+  if reader.next() { reader.row.map(name => unicode.name_key(name)) } else { [] }
+}
+
+fn read_entry(reader: csv.Reader, names: [Text]) -> Entry {
   line = reader.line
-  date = cell(reader, "date")
+  date = cell(reader, names, "date")
   at = parse_time(date) else fail BadLine {
     line,
     reason: "\"{date}\" isn't a date like 2026-03-09 or 2026-03-09 14:30",
   }
 
-  event = cell(reader, "event")
+  event = cell(reader, names, "event")
   kind = parse_kind(event)
     else fail BadLine { line, reason: "\"{event}\" isn't created, moved, reopened or canceled" }
 
-  ticket = cell(reader, "ticket")
+  ticket = cell(reader, names, "ticket")
   if ticket.is_empty() { fail BadLine { line, reason: "the ticket is blank" } }
-  Entry { line, at, ticket, kind, stage: cell(reader, "stage") }
+  Entry { line, at, ticket, kind, stage: cell(reader, names, "stage") }
 }
 
-fn cell(reader: csv.Reader, column: Str) -> Text {
-  unicode.trim(reader.get(column) else panic("the header has every column"))
+fn cell(reader: csv.Reader, names: [Text], column: Str) -> Text {
+  unicode.trim(reader.row[names.find(column) else panic("the header has every column")])
 }
 
 fn parse_kind(word: Str) -> Kind? {
