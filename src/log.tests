@@ -22,6 +22,12 @@ test "other columns may share a name" {
     == [one_entry]
 }
 
+test "a description of several lines doesn't decide the separator" {
+  crash = "Crash\n\tat a\n\tat b\n\tat c"
+  expect read("date,ticket,event,stage,description\n1970-01-01,a,created,Doing,\"{crash}\"")
+    == [one_entry]
+}
+
 table Heading | text: Str {
   labels      | "Labels"
   lower_case  | "labels"
