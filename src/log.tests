@@ -28,28 +28,36 @@ test "a description of several lines doesn't decide the separator" {
     == [one_entry]
 }
 
-table Heading | text: Str {
-  labels      | "Labels"
-  lower_case  | "labels"
-  empty       | ""
-  space       | " "
-  similar     | "Due date"
+table Piece  | text: Str {
+  word       | "Labels"
+  lower_case | "labels"
+  similar    | "Due date"
+  space      | " "
+  comma      | ","
+  semicolon  | ";"
+  tab        | "\t"
+  bar        | "|"
+  quote      | "\""
+  line_break | "\n"
 }
 
-data OtherColumn { position: u8, heading: Heading }
+fn text_of(pieces: [Piece]) -> Text { pieces.map(piece => piece.text).join("") }
+
+data OtherColumn { position: u8, heading: List<Piece>, value: List<Piece> }
 
 test "other columns make no difference to what's read" (others: List<OtherColumn>) {
   var names = copy columns, cells: List<Text> = ["1970-01-01", "a", "created", "Doing"]
   for other in others {
     at = Int(other.position) % (names.size + 1)
-    names.insert(at, other.heading.text)
-    cells.insert(at, "x")
+    names.insert(at, text_of(other.heading))
+    cells.insert(at, text_of(other.value))
   }
 
   var writer = csv.Writer.for_programs(each(',', ';', '\t', '|'))
   writer.write_row(names)
   writer.write_row(cells)
-  expect read(writer.take_text()) == [one_entry]
+  line = 2 + names.sum(name => name.count("\n"))
+  expect read(writer.take_text()) == [Entry { ..one_entry, line }]
 }
 
 test "a log with one of its own columns twice is refused, since either could be meant" {
