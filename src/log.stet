@@ -19,6 +19,7 @@ pub fn Entry.day(self) -> time.DayNumber {
 pub data BadLine { line: Int, reason: Text }
 
 const columns: List<Text> = ["date", "ticket", "event", "stage"]
+const separators: [csv.Separator; 4] = [',', ';', '\t', '|']
 
 // How many rows of this CSV text have anything in them.
 spec fn filled_rows(text: [u8], separator: u8) -> Int {
@@ -28,7 +29,7 @@ spec fn filled_rows(text: [u8], separator: u8) -> Int {
 }
 
 pub spec fn rows_below_header(text: Str) -> Int {
-  separator = csv.guess_separator(text)
+  separator = separator_of(text)
   filled_rows(csv.after_records(csv.without_bom(text, true), separator, false, 1), separator)
 }
 
@@ -61,7 +62,7 @@ fn is_newest_first(entries: [Entry]) -> Bool {
 fn read_rows(text: Str) -> List<Entry> {
   claim if succeeds { result.size == rows_below_header(text) }
 
-  var reader = csv.reader(text, csv.guess_separator(text))
+  var reader = csv.reader(text, separator_of(text))
   names = read_header(edit reader)
   for column in columns {
     count = names.count(name => name == column)
@@ -76,7 +77,7 @@ fn read_rows(text: Str) -> List<Entry> {
 
   var entries = List<Entry>()
   while reader.next() {
-    invariant not reader.is_exact() and reader.separator_byte() == csv.guess_separator(text)
+    invariant not reader.is_exact() and reader.separator_byte() == separator_of(text)
     invariant entries.size + filled_rows(reader.remaining(), reader.separator_byte())
       == rows_below_header(text)
 
@@ -89,6 +90,16 @@ fn read_rows(text: Str) -> List<Entry> {
   }
 
   entries
+}
+
+// Returns the separator that finds the most of our columns in the header. The rows below have no
+// say, since their cells may hold anything.
+fn separator_of(text: Str) -> csv.Separator {
+  separators.max_by(separator => {
+    var reader = csv.reader(text, separator)
+    names = read_header(edit reader) catch csv.ParseError(_) { return 0 }
+    columns.count(column => names.has(column))
+  }) else panic("there are four separators")
 }
 
 // Returns the columns' names, in the form that they're matched in. Those that we ignore may repeat.
