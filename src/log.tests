@@ -171,6 +171,14 @@ test "every row is read as it was written, and goes where its time puts it" (dra
 
 expect tickets_in_order("\n2026-01-01,a,created,\n,,,\n") == "a"
 
+test "a line with only a space in it is blank" {
+  expect tickets_in_order("2026-01-01,a,created,\n \n") == "a"
+}
+
+test "a bad header is blamed on its own line" {
+  expect read("\n\ndate,ticket,stage\n") fails BadLine { line: 3, .. }
+}
+
 test "a bad row is refused with its line" {
   expect read("date,ticket,stage\n") fails BadLine {
     line: 1,
