@@ -179,6 +179,28 @@ test "a bad header is blamed on its own line" {
   expect read("\n\ndate,ticket,stage\n") fails BadLine { line: 3, .. }
 }
 
+// Each of a blank row's cells is either empty or padded.
+data BlankRow { position: u8, is_padded: List<Bool> }
+
+fn line_of(lines: [Text], wanted: Str) -> Int { 1 + (lines.find(wanted) else panic("it's there")) }
+
+test "blank rows change nothing but the line numbers" (blanks: List<BlankRow>) {
+  separator = each(",", ";", "\t", "|")
+  (heading, row) = ("date,ticket,event,stage", "1970-01-01,a,created,Doing")
+  var lines: List<Text> = [heading, row]
+  for blank in blanks {
+    cells = blank.is_padded.map(is_padded => if is_padded { " " } else { "" })
+    lines.insert(Int(blank.position) % (lines.size + 1), cells.join(","))
+  }
+
+  text = lines.join("\n").replace(",", separator)
+  expect read(text) == [Entry { ..one_entry, line: line_of(lines, row) }]
+  expect read(text.replace("event", "action")) fails BadLine {
+    line: line_of(lines, heading),
+    reason: "the header has no \"event\" column",
+  }
+}
+
 test "a bad row is refused with its line" {
   expect read("date,ticket,stage\n") fails BadLine {
     line: 1,
