@@ -28,9 +28,13 @@ spec fn filled_rows(text: [u8], separator: u8) -> Int {
   })
 }
 
+spec fn rows_left(reader: csv.Reader) -> Int {
+  filled_rows(reader.remaining(), reader.separator_byte())
+}
+
+// The first row with anything in it is the header.
 pub spec fn rows_below_header(text: Str) -> Int {
-  separator = separator_of(text)
-  filled_rows(csv.after_records(csv.without_bom(text, true), separator, false, 1), separator)
+  filled_rows(csv.without_bom(text, true), separator_of(text)) - 1
 }
 
 // Returns the rows from oldest to newest. Rows with the same time keep the log's own order.
@@ -66,30 +70,36 @@ fn read_rows(text: Str) -> List<Entry> {
   names = read_header(edit reader)
   for column in columns {
     count = names.count(name => name == column)
-    if count == 0 {
-      fail BadLine { line: 1, reason: "the header has no \"{column}\" column" }
-    }
-
-    if count > 1 {
-      fail BadLine { line: 1, reason: "the header has two \"{column}\" columns" }
-    }
+    if count == 1 { continue }
+    fault = if count == 0 { "no \"{column}\" column" } else { "two \"{column}\" columns" }
+    fail BadLine { line: reader.line, reason: "the header has {fault}" }
   }
 
   var entries = List<Entry>()
-  while reader.next() {
-    invariant not reader.is_exact() and reader.separator_byte() == separator_of(text)
-    invariant entries.size + filled_rows(reader.remaining(), reader.separator_byte())
-      == rows_below_header(text)
+  while next_filled_row(edit reader) {
+    invariant not reader.is_exact() and entries.size + rows_left(reader) == rows_below_header(text)
 
-    if reader.row.size != names.size {
-      fail BadLine { line: reader.line, reason: "{csv.ErrorKind.wrong_cell_count.message()}" }
-    }
-
-    // Spreadsheets often end an export with rows of empty cells.
-    if not reader.row.all(value => value.is_blank()) { entries.push(read_entry(reader, names)) }
+    entries.push(read_entry(reader, names))
   }
 
   entries
+}
+
+// Spreadsheets often pad an export with rows of empty cells.
+fn next_filled_row(edit reader: csv.Reader) -> Bool {
+  proved require not reader.is_exact()
+  claim not reader.is_exact()
+  claim if succeeds {
+    rows_left(old reader) == if result { 1 + rows_left(reader) } else { 0 }
+  }
+
+  while reader.next() {
+    invariant not reader.is_exact() and rows_left(reader) == rows_left(old reader)
+
+    if not reader.row.all(value => value.is_blank()) { return true }
+  }
+
+  false
 }
 
 // Returns the separator that finds the most of our columns in the header. The rows below have no
@@ -104,11 +114,19 @@ fn separator_of(text: Str) -> csv.Separator {
 
 // Returns the columns' names, in the form that they're matched in. Those that we ignore may repeat.
 fn read_header(edit reader: csv.Reader) -> List<Text> {
-  if reader.next() { reader.row.map(name => unicode.name_key(name)) } else { [] }
+  proved require not reader.is_exact()
+  claim not reader.is_exact()
+  claim if succeeds and not result.is_empty() { rows_left(reader) == rows_left(old reader) - 1 }
+
+  if next_filled_row(edit reader) { reader.row.map(name => unicode.name_key(name)) } else { [] }
 }
 
 fn read_entry(reader: csv.Reader, names: [Text]) -> Entry {
   line = reader.line
+  if reader.row.size != names.size {
+    fail BadLine { line, reason: "{csv.ErrorKind.wrong_cell_count.message()}" }
+  }
+
   date = cell(reader, names, "date")
   at = parse_time(date) else fail BadLine {
     line,
