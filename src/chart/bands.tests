@@ -116,3 +116,17 @@ test "the page grows to hold a long legend" {
   expect rows.size == 30
   expect number(between(rows[29], " ", ")")) + 30.0 < number(attribute(chart, "height"))
 }
+
+// Returns the pixels from the start of a stage's name to the end of its count, in the legend.
+fn legend_room(name: Str, tickets: Size) -> F64 {
+  rows = List.filled_by(tickets, ticket => "2026-01-01,{ticket},created,\n").join("")
+  stages = workflow.parse("{name},Done")
+  chart = svg.render(report.build("date,ticket,event,stage\n" + rows, Choices { stages }))
+  texts = elements(between(chart, "<g transform=", "</g>"), "<text")
+  number(attribute(texts[1], "x")) - number(attribute(texts[0], "x"))
+}
+
+test "a name in capitals doesn't run into its count" {
+  // In 14-pixel Helvetica, this name is 140 pixels wide, and the count is 16.
+  expect legend_room("READY FOR REVIEW", 31) > 140.0 + 16.0
+}
