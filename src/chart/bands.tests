@@ -117,16 +117,55 @@ test "the page grows to hold a long legend" {
   expect number(between(rows[29], " ", ")")) + 30.0 < number(attribute(chart, "height"))
 }
 
-// Returns the pixels from the start of a stage's name to the end of its count, in the legend.
-fn legend_room(name: Str, tickets: Size) -> F64 {
-  rows = List.filled_by(tickets, ticket => "2026-01-01,{ticket},created,\n").join("")
-  stages = workflow.parse("{name},Done")
-  chart = svg.render(report.build("date,ticket,event,stage\n" + rows, Choices { stages }))
-  texts = elements(between(chart, "<g transform=", "</g>"), "<text")
-  number(attribute(texts[1], "x")) - number(attribute(texts[0], "x"))
+// How wide some letters are in Helvetica, in thousandths of the font's size. Digits are 556.
+table Letter | text: Str | width: Int {
+  i          | "i"       | 222
+  e          | "e"       | 556
+  r          | "R"       | 722
+  m          | "m"       | 833
+  w          | "W"       | 944
+  zhe        | "Ж"       | 923
+  han        | "漢"      | 1000
+  dots       | "…"       | 1000
 }
 
+fn width_of(text: Str) -> F64 {
+  14.0 / 1000.0 * F64(Letter.all.sum(letter => text.count(letter.text) * letter.width))
+}
+
+// Returns a chart whose first stage has this name, and this many tickets.
+fn chart_with(name: Str, tickets: Size) -> Text {
+  rows = List.filled_by(tickets, ticket => "2026-01-01,{ticket},created,\n").join("")
+  stages = workflow.parse("{name},Done")
+  svg.render(report.build("date,ticket,event,stage\n" + rows, Choices { stages }))
+}
+
+// Returns the name and the count in the legend's first row.
+fn legend_texts(chart: Str) -> List<Text> {
+  elements(between(chart, "<g transform=", "</g>"), "<text")
+}
+
+fn x_of(element: Str) -> F64 { number(attribute(element, "x")) }
+
 test "a name in capitals doesn't run into its count" {
+  texts = legend_texts(chart_with("READY FOR REVIEW", 31))
+
   // In 14-pixel Helvetica, this name is 140 pixels wide, and the count is 16.
-  expect legend_room("READY FOR REVIEW", 31) > 140.0 + 16.0
+  expect x_of(texts[1]) - x_of(texts[0]) > 140.0 + 16.0
+}
+
+type Repeats = Int where 1 <= it <= 24
+
+test "any name ends before its count begins, and the count is on the page" (
+  start: List<Letter>,
+  last: Letter,
+  repeats: Repeats,
+) {
+  name = start.map(letter => letter.text).join("") + last.text.repeat(repeats)
+  chart = chart_with(name, each(1, 31, 1000))
+  [label, count] = legend_texts(chart)[..] else panic("a row has a name and a count")
+  name_end = x_of(label) + width_of(between(label, ">", "<"))
+  count_start = x_of(count) - 14.0 * 0.556 * F64(between(count, ">", "<").size)
+  expect name_end < count_start
+  expect number(between(chart, "translate(", " ")) + x_of(count) < number(attribute(chart, "width"))
 }
