@@ -38,5 +38,6 @@
 - Without `--stages`, a log gets a first stage called Backlog if a ticket is created or reopened with
   no stage before any stage but Done has been named.
 - Open stages have seven colors, which then repeat. The finished band's color is its own.
+- The legend cuts a name that's longer than 18 letters, and the page widens to fit what's left.
 - The forecast takes between 20% and 65% of the chart's width. If that gives it a different time
   scale from the history, the caption says so.

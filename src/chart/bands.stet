@@ -10,6 +10,7 @@ import ./frame { Frame, px }
 const done_color = "#6fb59b"
 const open_colors = ["#c9d3df", "#7ea6d8", "#f2cd7e", "#b3a0d6", "#8fd0dc", "#d8b49c", "#c5d48a"]
 
+pub const legend_left = frame.right + 24.0
 pub const legend_row_height = 44.0
 const longest_name = 18
 
@@ -69,15 +70,28 @@ fn edge(history: History, frame: Frame, stage: Size, from: Int) -> List<Text> {
   points
 }
 
+// The viewer chooses the font, so each letter gets room for the widest: 14 pixels, or 8 for a
+// digit.
+pub fn legend_width(report: Report) -> F64 {
+  var width = 176
+  for stage, name in report.stages {
+    count = report.history.latest()[stage].with_commas()
+    width = max(width, 24 + 14 * unicode.display_width(shortened(name)) + 8 * (1 + count.size))
+  }
+
+  F64(width)
+}
+
 pub fn legend(report: Report, top: F64) -> Html {
+  width = legend_width(report)
   rows = List.filled_by(report.stages.size, stage => {
-    legend_row(report, stage, top + F64(stage) * legend_row_height)
+    legend_row(report, stage, top + F64(stage) * legend_row_height, width)
   })
 
   Html.join(rows)
 }
 
-fn legend_row(report: Report, stage: Size, top: F64) -> Html {
+fn legend_row(report: Report, stage: Size, top: F64, width: F64) -> Html {
   var mark: Html = ""
   if summary.pileup_warning(report, stage) is some(warning) {
     mark = """
@@ -87,10 +101,10 @@ fn legend_row(report: Report, stage: Size, top: F64) -> Html {
   }
 
   """
-    <g transform="translate({px(frame.right + 24.0)} {px(top)})">
+    <g transform="translate({px(legend_left)} {px(top)})">
     <rect width="16" height="16" rx="3" fill="{color(report, stage)}"/>{mark}
     <text x="24" y="13">{shortened(report.stages[stage])}</text>
-    <text x="176" y="13" text-anchor="end" font-weight="600">{report.history.latest()[stage].with_commas()}</text>
+    <text x="{width}" y="13" text-anchor="end" font-weight="600">{report.history.latest()[stage].with_commas()}</text>
     </g>
 
     """

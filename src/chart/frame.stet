@@ -4,7 +4,6 @@ import /src/forecast { Confidence }
 import /src/report { Report }
 import ./axis
 
-pub const page_width = 1200
 pub const left = 64.0
 pub const right = 980.0
 const plot_height = 420.0

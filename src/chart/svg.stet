@@ -5,14 +5,15 @@ import /src/summary
 import ./axis
 import ./bands
 import ./fan
-import ./frame { Frame, page_width, px }
+import ./frame { Frame, px }
 
 pub fn render(report: Report) -> Text {
   plot = Frame(report)
   legend_bottom = plot.top + F64(report.stages.size) * bands.legend_row_height
+  width = bands.legend_left + bands.legend_width(report) + 20.0
   height = px(max(plot.bottom(), legend_bottom) + 96.0)
   page: Html = """
-    <svg xmlns="http://www.w3.org/2000/svg" width="{page_width}" height="{height}" viewBox="0 0 {page_width} {height}"
+    <svg xmlns="http://www.w3.org/2000/svg" width="{width}" height="{height}" viewBox="0 0 {width} {height}"
       role="img" font-family="Helvetica, Arial, sans-serif" font-size="14" fill="#1d2733">
     <title>Work flow and finish dates</title>
     <desc>{summary.render(report)}</desc>
