@@ -100,6 +100,8 @@ fn simulate_futures(open: Size, past: [Flow], settings: Settings) -> Fan {
   var weeks: List<Spread> = [spread_of(futures)]
   while weeks.size <= settings.max_weeks and weeks[weeks.size - 1].at(99) > 0 {
     invariant identical(rng, model.generator((weeks.size - 1) * future_count))
+
+    // Each week so far shows the model's futures, which is what the claim says of the whole fan.
     invariant every week, spread in weeks { spread.is_of(model.all_left(week)) }
 
     for future in 0..future_count {
