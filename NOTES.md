@@ -6,6 +6,24 @@
   promises less. A team that cancels much of its work gets late dates, or none.
 - **Over which weeks is "arrived at least as fast as it was finished" judged?** Over the weeks that
   are resampled. Over a whole log, no team could ever have finished more than arrived.
+- **Should a stage that comes after Done count as finished?** Without `--stages`, only Done does. So
+  tickets moved on to Released, or to Won't Do, are open work, can be marked as piling up, and can
+  cost the team its dates. A misspelled or cut-off name becomes a stage too. The alternative is to
+  require `--stages`, or to let several stages mean finished.
+- **Should a log be refused when the order of a ticket's moves is in doubt?** Moves with the same time
+  are read from the top, or from the bottom if the whole log is newest first, and a date alone comes
+  before that day's times. So if a log of dates was sorted newest first in a spreadsheet, or is newest
+  first with one row added at the bottom, a ticket that went to Review and Done in a day stays in
+  Review, with no warning. Refusing ties would turn away most logs that have only dates.
+- **Should a ticket with no stage always wait in Backlog?** It goes in the first stage. If the log
+  opens with a ticket that's created in Review, that's Review, unless `--stages` says otherwise. But
+  always adding a Backlog would give a second one to a team whose own is called To Do.
+- **Should stray dates be refused?** They're believed. One row dated 2062 for 2026 moves the chart's
+  last day there, and one row on the day before a bulk import makes the whole import new work. Either
+  can cost the team its dates. The alternative is a limit on gaps, and a way to say when to start.
+- **Should quotes in a log with tabs be plain text?** They follow CSV's rules, whatever the separator.
+  So an unquoted `27" monitor` is refused, and a title that opens a quote takes in all the rows up to
+  one that closes it, with no warning. As plain text, cells of several lines would be refused.
 
 ## Rules that must always hold
 1. On any day, each live ticket is counted in exactly one band: the stage where the log last put it.
@@ -33,7 +51,10 @@
   from newest to oldest is read from the bottom, unless all its rows have the same time.
 - The whole log is checked, even the rows after `--as-of`.
 - Columns, events and stages are matched whatever their case, and "cancelled" is accepted. Tickets
-  have to match exactly. Cells may be separated by commas, semicolons, tabs or bars.
+  have to match exactly. Cells may be separated by commas, semicolons, tabs or bars, and
+  the header decides which.
+- Blank rows are skipped, even above the header. Any other row needs as many cells as the header.
+  Columns that are ignored may share a name, but the four that are read can't be repeated.
 - A finished ticket can be canceled, which takes it off the chart. A canceled row's stage is ignored.
 - Without `--stages`, a log gets a first stage called Backlog if a ticket is created or reopened with
   no stage before any stage but Done has been named.
