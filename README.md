@@ -43,8 +43,8 @@ either of those names no stage, the ticket goes in the first one.
 ## Reading the chart
 
 - **Bands** count the tickets in each stage at the end of each day. Canceled tickets are left out.
-- **Red hatching** marks a stage that grew in at least three of the last four weeks, gained at least
-  three tickets in all, and holds more than it did two weeks ago.
+- **Red hatching** marks an open stage that grew in at least three of the last four weeks, gained at
+  least three tickets in all, and holds more than it did two weeks ago. It needs 29 days of history.
 - **The fan** comes from 10,000 futures. Each starts with the open tickets, and replays past weeks
   drawn at random, adding that week's new work and taking away its completions, until none is open.
 - **A flag** such as "85% by 30 Apr" is the end of the first week by which 85% of them had finished.
@@ -54,8 +54,9 @@ either of those names no stage, the ticket goes in the first one.
 
 Proved, for every run that ends without crashing:
 - **No row is dropped.** As many rows are read as the log has, apart from blank ones. They're put in
-  order of time, and each moves its own ticket to its own stage on its own day. Reading a row's
-  cells, the order of ties, and working out the list of stages are only tested.
+  order of time, and each moves its own ticket to its own stage on its own day. Choosing the
+  separator, reading a row's cells, the order of ties, and working out the list of stages are only
+  tested, and so is that a good log can be read at all. Lines between quotes are one cell, not rows.
 - **A log that contradicts itself is refused.** The check fails exactly when a row can't follow its
   ticket's previous one or has no usable stage, and it blames the first such row. Refusing a row that
   can't be read, and the messages, are only tested.
