@@ -19,7 +19,9 @@ pub fn Entry.day(self) -> time.DayNumber {
 pub data BadLine { line: Int, reason: Text }
 
 const columns: List<Text> = ["date", "ticket", "event", "stage"]
-const separators: [csv.Separator; 4] = [',', ';', '\t', '|']
+
+// A tab wins a tie, since another separator finds the same names only by trimming the tabs off.
+const separators: [csv.Separator; 4] = ['\t', ',', ';', '|']
 
 // How many rows of this CSV text have anything in them.
 spec fn filled_rows(text: [u8], separator: u8) -> Int {
@@ -107,7 +109,7 @@ fn next_filled_row(edit reader: csv.Reader) -> Bool {
 fn separator_of(text: Str) -> csv.Separator {
   separators.max_by(separator => {
     var reader = csv.reader(text, separator)
-    names = read_header(edit reader) catch csv.ParseError(_) { return 0 }
+    names = read_header(edit reader) catch csv.ParseError(_) { return -1 }
     columns.count(column => names.has(column))
   }) else panic("there are four separators")
 }

@@ -28,6 +28,18 @@ test "a description of several lines doesn't decide the separator" {
     == [one_entry]
 }
 
+test "tabs that separate the header's names aren't taken for padding" {
+  expect read("date\t,\tticket\t,\tevent\t,\tstage\n1970-01-01\t\ta\t\tcreated\t\tDoing")
+    == [one_entry]
+}
+
+test "a quoted header with the wrong names is refused for its names, and not its quotes" {
+  expect read("\"when\"{each(",", ";", "\t", "|")}\"key\"\n") fails BadLine {
+    line: 1,
+    reason: "the header has no \"date\" column",
+  }
+}
+
 table Piece  | text: Str {
   word       | "Labels"
   lower_case | "labels"
