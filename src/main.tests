@@ -94,6 +94,49 @@ test "new tickets wait in Backlog, even if the log opens with a finished one" wi
   })
 }
 
+const released_log = """
+  date,ticket,event,stage
+  2026-01-01,a,created,Backlog
+  2026-01-01,b,created,Backlog
+  2026-01-02,a,moved,Done
+  2026-01-08,a,moved,Released
+  """
+
+test "a stage that comes after Done needs --stages, even after --as-of" with scenarios {
+  with_tool(() => {
+    write_file("log.csv", released_log)
+    reason = "the first ticket in \"Released\" was moved there from Done, so give --stages"
+    for options in ["--format text", "--as-of 2026-01-02 -o out"] {
+      expect run_command("log.csv {options}")
+        == refused(1, "line 5: {reason} to say which stage means finished")
+    }
+
+    expect read_file("out") is none
+    expect run_command("log.csv -f csv --stages Backlog,Done,Released").stdout
+      .ends_with("2026-01-08,1,0,1\n")
+  })
+}
+
+test "a finished ticket may move back, or be reopened into a new stage" with scenarios {
+  with_tool(() => {
+    write_file(
+      "log.csv",
+      """
+        date,ticket,event,stage
+        2026-01-01,a,created,
+        2026-01-01,b,created,
+        2026-01-02,a,moved,Done
+        2026-01-02,b,moved,Done
+        2026-01-03,a,moved,Backlog
+        2026-01-03,b,reopened,Rework
+        """,
+    )
+    expect run_command("log.csv --format csv") == CommandResult {
+      stdout: "date,Backlog,Rework,Done\n2026-01-01,2,0,0\n2026-01-02,0,0,2\n2026-01-03,1,1,0\n",
+    }
+  })
+}
+
 test "a bad command exits with 2, and a failed save with 3" with scenarios {
   with_tool(() => {
     expect run_command("x") == refused(2, "\"x\": no such file or folder")
