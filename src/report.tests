@@ -50,3 +50,45 @@ test "a date doesn't depend on which other levels are asked for" {
   text = weekly_log(30, [(1, 6), (3, 1), (0, 4)])
   expect dates(build(text, Choices { levels: [85] }))[0] == dates(build(text, Choices {}))[2]
 }
+
+// Sends a ticket to a stage or cancels it, by whichever event makes sense.
+data Step { ticket: Ticket, to: Stage, way: Way, is_in_capitals: Bool }
+type Ticket = a | b
+type Stage = done | backlog | doing | released
+type Way = plainly | by_reopening | with_no_stage | by_canceling
+
+test "finished work is only moved to a stage that a ticket has been in" (steps: List<Step>) {
+  var text = "date,ticket,event,stage\n"
+  for row in ["a,created,Done", "b,created,Doing"] { text.add("2026-01-01,{row}\n") }
+  var places: List<Stage?> = [:done, :doing], entered: List<Stage> = [:done, :doing]
+  var faults = List<(Int, Text)>()
+  for i, step in steps {
+    from = places[Int(step.ticket)]
+    event = if from is none or (from == :done and step.way is :by_reopening | :with_no_stage) {
+      "reopened"
+    } else if step.way == :by_canceling {
+      "canceled"
+    } else {
+      "moved"
+    }
+
+    var name = if step.is_in_capitals { step.to.name.upper_ascii() } else { copy step.to.name }
+    if event == "reopened" and step.way == :with_no_stage and step.to == :backlog { name = "" }
+    text.add("2026-01-02,{step.ticket.name},{event},{name}\n")
+    if event == "moved" and from == :done and not entered.has(step.to) {
+      faults.push((i + 4, name))
+    }
+
+    places[Int(step.ticket)] = if event == "canceled" { none } else { step.to }
+    if event != "canceled" { entered.push(step.to) }
+  }
+
+  _ = build(text, Choices {}) catch log.BadLine(bad) {
+    expect faults.first() is some((line, name))
+      and bad.line == line
+      and bad.reason.contains("\"{name}\"")
+    return
+  }
+
+  expect faults == []
+}
