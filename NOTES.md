@@ -6,10 +6,6 @@
   promises less. A team that cancels much of its work gets late dates, or none.
 - **Over which weeks is "arrived at least as fast as it was finished" judged?** Over the weeks that
   are resampled. Over a whole log, no team could ever have finished more than arrived.
-- **Should a stage that comes after Done count as finished?** Without `--stages`, only Done does. So
-  tickets moved on to Released, or to Won't Do, are open work, can be marked as piling up, and can
-  cost the team its dates. A misspelled or cut-off name becomes a stage too. The alternative is to
-  require `--stages`, or to let several stages mean finished.
 - **Should a log be refused when the order of a ticket's moves is in doubt?** Moves with the same time
   are read from the top, or from the bottom if the whole log is newest first, and a date alone comes
   before that day's times. So if a log of dates was sorted newest first in a spreadsheet, or is newest
@@ -58,6 +54,8 @@
 - A finished ticket can be canceled, which takes it off the chart. A canceled row's stage is ignored.
 - Without `--stages`, a log gets a first stage called Backlog if a ticket is created or reopened with
   no stage before any stage but Done has been named.
+- When a move from Done is judged, a ticket with no stage has entered Backlog, and a canceled row has
+  entered no stage.
 - Open stages have seven colors, which then repeat. The finished band's color is its own.
 - The legend cuts a name that's longer than 18 letters, and the page widens to fit what's left.
 - The forecast takes between 20% and 65% of the chart's width. If that gives it a different time

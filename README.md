@@ -40,6 +40,13 @@ It's a CSV file with these four columns, in any order. Other columns are ignored
 A ticket's first event has to be `created`. Only a finished or canceled ticket can be `reopened`. If
 either of those names no stage, the ticket goes in the first one.
 
+### Stages
+
+Without `--stages`, only Done means finished. **Any other name is an open stage,** even a misspelling
+or Won't Do, so dropped work must be logged as `canceled`. If the first ticket to enter a stage is
+`moved` there from Done, as to Released, the log is refused until you give `--stages`. A ticket may
+still be `reopened` into a new stage.
+
 ## Reading the chart
 
 - **Bands** count the tickets in each stage at the end of each day. Canceled tickets are left out.

@@ -23,9 +23,10 @@ pub fn parse(list: Str) -> Workflow { from_names(list.split(',').map(name => uni
 
 // Takes the stages in the order that the log first uses them, but with Done last.
 pub fn infer(entries: [log.Entry]) -> Workflow {
-  var names = Map<Text, Text>()
-  for entry in entries {
-    if entry.kind == :canceled { continue }
+  var names = Map<Text, Text>(), spellings = Set<Text>(), settled_at = 0
+  for at, entry in entries {
+    if entry.kind == :canceled or not spellings.add(entry.stage) { continue }
+    settled_at = at + 1
     if not entry.stage.is_empty() {
       _ = names.get_or_insert(unicode.name_key(entry.stage), entry.stage)
     } else if names.all((key, _) => key == "done") {
@@ -34,11 +35,37 @@ pub fn infer(entries: [log.Entry]) -> Workflow {
     }
   }
 
+  check_done_is_last(entries[..settled_at])  // No later row is the first in its stage.
   done = names.get("done") else fail Problem.cannot_tell
   var ordered = names.filter((key, _) => key != "done").values()
   if ordered.is_empty() { fail Problem.cannot_tell }
   ordered.push(done)
   from_names(ordered.map(name => name[..]))
+}
+
+// A stage that's first reached by a move from Done, such as Released, would count as open work.
+fn check_done_is_last(entries: [log.Entry]) {
+  var entered = Set<Text>(), finished = Set<Text>()
+  for entry in entries {
+    was_done = finished.swap_remove(entry.ticket)
+    if entry.kind == :canceled { continue }
+    if entry.stage.is_empty() {
+      entered.add("backlog")
+      continue
+    }
+
+    key = unicode.name_key(entry.stage)
+    is_first = entered.add(key)
+    if is_first and was_done and entry.kind == :moved {
+      fault = "the first ticket in \"{entry.stage}\" was moved there from Done"
+      fail log.BadLine {
+        line: entry.line,
+        reason: "{fault}, so give --stages to say which stage means finished",
+      }
+    }
+
+    if key == "done" { finished.add(entry.ticket) }
+  }
 }
 
 fn from_names(names: [Str]) -> Workflow {
