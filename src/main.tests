@@ -137,6 +137,39 @@ test "a finished ticket may move back, or be reopened into a new stage" with sce
   })
 }
 
+test "quotes in a log with tabs swallow no rows" with scenarios {
+  with_tool(() => {
+    write_file(
+      "log.tsv",
+      """
+        date\tticket\tevent\tstage\ttitle
+        2026-01-01\ta\tcreated\tBacklog\t"Big screen
+        2026-01-01\tb\tcreated\tBacklog\tCable
+        2026-01-02\tc\tcreated\tBacklog\tmonitor 27"
+        2026-01-03\ta\tmoved\tDone\t
+        """,
+    )
+    expect run_command("log.tsv --format csv") == CommandResult {
+      stdout: "date,Backlog,Done\n2026-01-01,2,0\n2026-01-02,3,0\n2026-01-03,2,1\n",
+    }
+  })
+}
+
+test "a log with tabs may still have quotes around whole cells" with scenarios {
+  with_tool(() => {
+    write_file(
+      "log.tsv",
+      """
+        "date"\t"ticket"\t"event"\t"stage"\t"title"
+        "2026-01-01"\t"a""1"\t"created"\t""\t"
+        2026-01-02\ta"1\tmoved\t"Done"\tMend the "Save" button
+        """,
+    )
+    expect run_command("log.tsv --format csv")
+      == CommandResult { stdout: "date,Backlog,Done\n2026-01-01,1,0\n2026-01-02,0,1\n" }
+  })
+}
+
 test "a bad command exits with 2, and a failed save with 3" with scenarios {
   with_tool(() => {
     expect run_command("x") == refused(2, "\"x\": no such file or folder")
