@@ -72,6 +72,37 @@ test "other columns make no difference to what's read" (others: List<OtherColumn
   expect read(writer.take_text()) == [Entry { ..one_entry, line }]
 }
 
+fn fits_between_tabs(piece: Piece) -> Bool { piece is not :tab | :line_break }
+
+data TabbedCell { pieces: List<Piece>, is_quoted: Bool }
+
+fn TabbedCell.value(self) -> Text { text_of(@pieces.filter(fits_between_tabs)) }
+
+// A value only needs quotes if it has a pair of its own around it.
+fn TabbedCell.written(self) -> Text {
+  value = @value()
+  needs_quotes = value.size >= 2 and value[0] == '"' and value[value.size - 1] == '"'
+  if @is_quoted or needs_quotes { "\"{value.replace(`"`, `""`)}\"" } else { value }
+}
+
+data TabbedRow { title: TabbedCell, ticket: TabbedCell, note: TabbedCell }
+
+test "with tabs, each line is one row, whatever quotes it has" (
+  heading: TabbedCell,
+  rows: List<TabbedRow>,
+) {
+  var lines: List<Text> = ["{heading.written()}\tdate\t\"ticket\"\tevent\tstage\tnote"]
+  var written = List<Entry>()
+  for TabbedRow { title, ticket, note } in rows.filter(row => not row.ticket.value().is_blank()) {
+    lines.push(
+      "{title.written()}\t1970-01-01\t{ticket.written()}\tcreated\tDoing\t{note.written()}"
+    )
+    written.push(Entry { ..one_entry, line: lines.size, ticket: ticket.value().trim() })
+  }
+
+  expect read(lines.join(each("\n", "\r\n"))) == written
+}
+
 test "a log with one of its own columns twice is refused, since either could be meant" {
   name = each(columns)
   expect read(
