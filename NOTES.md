@@ -17,9 +17,6 @@
 - **Should stray dates be refused?** They're believed. One row dated 2062 for 2026 moves the chart's
   last day there, and one row on the day before a bulk import makes the whole import new work. Either
   can cost the team its dates. The alternative is a limit on gaps, and a way to say when to start.
-- **Should quotes in a log with tabs be plain text?** They follow CSV's rules, whatever the separator.
-  So an unquoted `27" monitor` is refused, and a title that opens a quote takes in all the rows up to
-  one that closes it, with no warning. As plain text, cells of several lines would be refused.
 
 ## Rules that must always hold
 1. On any day, each live ticket is counted in exactly one band: the stage where the log last put it.
@@ -30,6 +27,8 @@
 5. The same log, options and seed always give the same chart.
 6. A log that contradicts itself is refused, with the line at fault. No row is silently dropped.
 7. My log is never overwritten.
+8. In a log with tabs that's accepted, every line below the header is read as one row, unless its
+   cells are all blank.
 
 ## Other rules
 - Work arrives when a ticket is created, is reopened, or moves back out of the last stage. It's
@@ -51,6 +50,8 @@
   the header decides which.
 - Blank rows are skipped, even above the header. Any other row needs as many cells as the header.
   Columns that are ignored may share a name, but the four that are read can't be repeated.
+- With tabs, a CR that has no LF after it is refused, even between quotes, since it could hide a row.
+  A cell with a space outside its quotes keeps them.
 - A finished ticket can be canceled, which takes it off the chart. A canceled row's stage is ignored.
 - Without `--stages`, a log gets a first stage called Backlog if a ticket is created or reopened with
   no stage before any stage but Done has been named.

@@ -40,6 +40,12 @@ It's a CSV file with these four columns, in any order. Other columns are ignored
 A ticket's first event has to be `created`. Only a finished or canceled ticket can be `reopened`. If
 either of those names no stage, the ticket goes in the first one.
 
+### Logs with tabs
+
+With tabs, each line is one row and each tab ends a cell, so **a cell can't hold a tab or a line
+break.** Quotes are plain text, except that a cell that begins with one quote and ends with another
+loses those two, and each doubled quote inside it becomes one. Other separators follow CSV's rules.
+
 ### Stages
 
 Without `--stages`, only Done means finished. **Any other name is an open stage,** even a misspelling
@@ -63,7 +69,10 @@ Proved, for every run that ends without crashing:
 - **No row is dropped.** As many rows are read as the log has, apart from blank ones. They're put in
   order of time, and each moves its own ticket to its own stage on its own day. Choosing the
   separator, reading a row's cells, the order of ties, and working out the list of stages are only
-  tested, and so is that a good log can be read at all. Lines between quotes are one cell, not rows.
+  tested, and so is that a good log can be read at all.
+- **With tabs, there's a row for each line** below the header, unless its cells are all blank, and
+  lines are split into cells by the rule above. With other separators, lines between quotes are one
+  cell, not rows.
 - **A log that contradicts itself is refused.** The check fails exactly when a row can't follow its
   ticket's previous one or has no usable stage, and it blames the first such row. Refusing a row that
   can't be read, and the messages, are only tested.

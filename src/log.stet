@@ -2,6 +2,7 @@
 import csv
 import time
 import unicode
+import ./rows { Reader, count_filled }
 
 pub type Kind = created | moved | reopened | canceled
 
@@ -23,21 +24,8 @@ const columns: List<Text> = ["date", "ticket", "event", "stage"]
 // A tab wins a tie, since another separator finds the same names only by trimming the tabs off.
 const separators: [csv.Separator; 4] = ['\t', ',', ';', '|']
 
-// How many rows of this CSV text have anything in them.
-spec fn filled_rows(text: [u8], separator: u8) -> Int {
-  csv.table_of(text, separator).count(row => any value in row {
-    any letter in utf8_chars(value) { not is_blank_char(letter) }
-  })
-}
-
-spec fn rows_left(reader: csv.Reader) -> Int {
-  filled_rows(reader.remaining(), reader.separator_byte())
-}
-
 // The first row with anything in it is the header.
-pub spec fn rows_below_header(text: Str) -> Int {
-  filled_rows(csv.without_bom(text, true), separator_of(text)) - 1
-}
+pub spec fn rows_below_header(text: Str) -> Int { count_filled(text, separator_of(text)) - 1 }
 
 // Returns the rows from oldest to newest. Rows with the same time keep the log's own order.
 pub fn read(text: Str) -> List<Entry> {
@@ -68,18 +56,18 @@ fn is_newest_first(entries: [Entry]) -> Bool {
 fn read_rows(text: Str) -> List<Entry> {
   claim if succeeds { result.size == rows_below_header(text) }
 
-  var reader = csv.reader(text, separator_of(text))
+  var reader = Reader(text, separator_of(text))
   names = read_header(edit reader)
   for column in columns {
     count = names.count(name => name == column)
     if count == 1 { continue }
     fault = if count == 0 { "no \"{column}\" column" } else { "two \"{column}\" columns" }
-    fail BadLine { line: reader.line, reason: "the header has {fault}" }
+    fail BadLine { line: reader.line(), reason: "the header has {fault}" }
   }
 
   var entries = List<Entry>()
-  while next_filled_row(edit reader) {
-    invariant not reader.is_exact() and entries.size + rows_left(reader) == rows_below_header(text)
+  while reader.next_filled() {
+    invariant entries.size + reader.rows_left() == rows_below_header(text)
 
     entries.push(read_entry(reader, names))
   }
@@ -87,45 +75,29 @@ fn read_rows(text: Str) -> List<Entry> {
   entries
 }
 
-// Spreadsheets often pad an export with rows of empty cells.
-fn next_filled_row(edit reader: csv.Reader) -> Bool {
-  proved require not reader.is_exact()
-  claim not reader.is_exact()
-  claim if succeeds {
-    rows_left(old reader) == if result { 1 + rows_left(reader) } else { 0 }
-  }
-
-  while reader.next() {
-    invariant not reader.is_exact() and rows_left(reader) == rows_left(old reader)
-
-    if not reader.row.all(value => value.is_blank()) { return true }
-  }
-
-  false
-}
-
 // Returns the separator that finds the most of our columns in the header. The rows below have no
 // say, since their cells may hold anything.
 fn separator_of(text: Str) -> csv.Separator {
   separators.max_by(separator => {
-    var reader = csv.reader(text, separator)
+    var reader = Reader(text, separator)
     names = read_header(edit reader) catch csv.ParseError(_) { return -1 }
+
+    // Tabs put up with any quotes, and mustn't hide a bad one in a header that has no tabs.
+    if separator == '\t' and names.size < 2 { return -2 }
     columns.count(column => names.has(column))
   }) else panic("there are four separators")
 }
 
 // Returns the columns' names, in the form that they're matched in. Those that we ignore may repeat.
-fn read_header(edit reader: csv.Reader) -> List<Text> {
-  proved require not reader.is_exact()
-  claim not reader.is_exact()
-  claim if succeeds and not result.is_empty() { rows_left(reader) == rows_left(old reader) - 1 }
+fn read_header(edit reader: Reader) -> List<Text> {
+  claim if succeeds and not result.is_empty() { reader.rows_left() == (old reader).rows_left() - 1 }
 
-  if next_filled_row(edit reader) { reader.row.map(name => unicode.name_key(name)) } else { [] }
+  if reader.next_filled() { reader.row().map(name => unicode.name_key(name)) } else { [] }
 }
 
-fn read_entry(reader: csv.Reader, names: [Text]) -> Entry {
-  line = reader.line
-  if reader.row.size != names.size {
+fn read_entry(reader: Reader, names: [Text]) -> Entry {
+  line = reader.line()
+  if reader.row().size != names.size {
     fail BadLine { line, reason: "{csv.ErrorKind.wrong_cell_count.message()}" }
   }
 
@@ -144,8 +116,8 @@ fn read_entry(reader: csv.Reader, names: [Text]) -> Entry {
   Entry { line, at, ticket, kind, stage: cell(reader, names, "stage") }
 }
 
-fn cell(reader: csv.Reader, names: [Text], column: Str) -> Text {
-  unicode.trim(reader.row[names.find(column) else panic("the header has every column")])
+fn cell(reader: Reader, names: [Text], column: Str) -> Text {
+  unicode.trim(reader.row()[names.find(column) else panic("the header has every column")])
 }
 
 fn parse_kind(word: Str) -> Kind? {

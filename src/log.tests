@@ -53,30 +53,33 @@ table Piece  | text: Str {
   line_break | "\n"
 }
 
-fn text_of(pieces: [Piece]) -> Text { pieces.map(piece => piece.text).join("") }
+// With tabs, a cell can't hold a tab or a line break.
+fn text_of(pieces: [Piece], separator: u8) -> Text {
+  usable = pieces.filter(piece => separator != '\t' or piece is not :tab | :line_break)
+  usable.map(piece => piece.text).join("")
+}
 
 data OtherColumn { position: u8, heading: List<Piece>, value: List<Piece> }
 
 test "other columns make no difference to what's read" (others: List<OtherColumn>) {
+  separator: csv.Separator = each(',', ';', '\t', '|')
   var names = copy columns, cells: List<Text> = ["1970-01-01", "a", "created", "Doing"]
   for other in others {
     at = Int(other.position) % (names.size + 1)
-    names.insert(at, text_of(other.heading))
-    cells.insert(at, text_of(other.value))
+    names.insert(at, text_of(other.heading, separator))
+    cells.insert(at, text_of(other.value, separator))
   }
 
-  var writer = csv.Writer.for_programs(each(',', ';', '\t', '|'))
+  var writer = csv.Writer.for_programs(separator)
   writer.write_row(names)
   writer.write_row(cells)
   line = 2 + names.sum(name => name.count("\n"))
   expect read(writer.take_text()) == [Entry { ..one_entry, line }]
 }
 
-fn fits_between_tabs(piece: Piece) -> Bool { piece is not :tab | :line_break }
-
 data TabbedCell { pieces: List<Piece>, is_quoted: Bool }
 
-fn TabbedCell.value(self) -> Text { text_of(@pieces.filter(fits_between_tabs)) }
+fn TabbedCell.value(self) -> Text { text_of(@pieces, '\t') }
 
 // A value only needs quotes if it has a pair of its own around it.
 fn TabbedCell.written(self) -> Text {
@@ -101,6 +104,28 @@ test "with tabs, each line is one row, whatever quotes it has" (
   }
 
   expect read(lines.join(each("\n", "\r\n"))) == written
+}
+
+const tabbed_start = "date\tticket\tevent\tstage\ttitle\n1970-01-01\ta\tcreated\tDoing\t"
+
+test "with tabs, quotes don't let a cell hold a tab or a line break" {
+  expect read("{tabbed_start}\"Big{each("\t", "\r")}screen\"") fails BadLine { line: 2, .. }
+  expect read("{tabbed_start}\"Big\nscreen\"") fails BadLine { line: 3, .. }
+}
+
+test "with tabs, a row of quoted blanks is skipped, but a lone quote isn't blank" {
+  expect read("{tabbed_start}\n\"\"\t\" \"") == [one_entry]
+  expect read("{tabbed_start}\n\"\t") fails BadLine { line: 3, .. }
+}
+
+test "without tabs, a bad quote in the header is refused as that" {
+  expect read(`date,ticket,event,stage,"title`) fails BadLine {
+    line: 1,
+    reason: "a quote isn't closed",
+  }
+
+  stray = `date,ticket,event,stage,27" title`.replace(",", each(",", ";", "|"))
+  expect read(stray) fails BadLine { line: 1, reason: "an unquoted cell contains a quote" }
 }
 
 test "a log with one of its own columns twice is refused, since either could be meant" {
