@@ -170,6 +170,49 @@ test "a log with tabs may still have quotes around whole cells" with scenarios {
   })
 }
 
+test "a log that may have a day's moves backward is refused, even after --as-of" with scenarios {
+  with_tool(() => {
+    write_file(
+      "log.csv",
+      """
+        date,ticket,event,stage
+        2026-01-03,SHOP-1,moved,Done
+        2026-01-03,SHOP-1,moved,Doing
+        2026-01-01,SHOP-1,created,Backlog
+        2026-01-04,SHOP-2,moved,Done
+        2026-01-02,SHOP-2,moved,Doing
+        2026-01-01,SHOP-2,created,Backlog
+        """,
+    )
+    fault = "ticket SHOP-1 has rows out of order and two with the same time"
+    for options in ["--format csv", "--as-of 2026-01-02 --stages Backlog,Doing,Done -o out"] {
+      expect run_command("log.csv {options}")
+        == refused(1, "line 3: {fault}, so make a fresh export, oldest first")
+    }
+
+    expect read_file("out") is none
+  })
+}
+
+test "one ticket may have rows out of order, and another two with the same time" with scenarios {
+  with_tool(() => {
+    write_file(
+      "log.csv",
+      """
+        date,ticket,event,stage
+        2026-01-03 16:00,SHOP-1,moved,Done
+        2026-01-03 09:00,SHOP-1,moved,Doing
+        2026-01-01,SHOP-1,created,Backlog
+        2026-01-02,SHOP-2,created,Backlog
+        2026-01-02,SHOP-2,moved,Doing
+        """,
+    )
+    expect run_command("log.csv --format csv") == CommandResult {
+      stdout: "date,Backlog,Doing,Done\n2026-01-01,1,0,0\n2026-01-02,1,1,0\n2026-01-03,0,1,1\n",
+    }
+  })
+}
+
 test "a bad command exits with 2, and a failed save with 3" with scenarios {
   with_tool(() => {
     expect run_command("x") == refused(2, "\"x\": no such file or folder")
