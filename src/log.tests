@@ -237,6 +237,53 @@ test "every row is read as it was written, and goes where its time puts it" (dra
   )
 }
 
+data Event { ticket: Ticket, hour: Hour }
+type Ticket = a | b
+
+// Each row's stage is its number, so that a test can see where it ends up.
+fn log_of(numbered: [(Int, Event)]) -> Text {
+  lines = numbered.map(((n, event)) => "1970-01-01 0{event.hour}:00,{event.ticket.name},moved,{n}")
+  header + lines.join("\n")
+}
+
+fn with_numbers(events: [Event]) -> List<(Int, Event)> {
+  List.filled_by(events.size, i => (Int(i), events[i]))
+}
+
+test "an export that's grouped by ticket is refused, or read as it happened" (later: List<Event>) {
+  // Both tickets start before their other events.
+  starts = Ticket.all.map(ticket => Event { ticket, hour: 0 })
+  past = with_numbers(starts + later.filter(event => event.hour > 0).sorted_by(event => event.hour))
+  backward = past.filter(((_, event)) => event.ticket == :a).reversed()
+  other = past.filter(((_, event)) => event.ticket == :b)
+  entries = read(log_of(backward + each(copy other, other.reversed()))) catch BadLine(_) { return }
+  for ticket in Ticket.all {
+    expect entries.filter(entry => entry.ticket == ticket.name).map(entry => entry.stage)
+      == past.filter(((_, event)) => event.ticket == ticket).map(((n, _)) => "{n}")
+  }
+}
+
+test "a log is refused at the first repeated time of a ticket that's out of order" (
+  drawn: List<Event>,
+) {
+  events = each(copy drawn, drawn.sorted_by(event => -event.hour))
+  var faults = List<(Int, Ticket)>()
+  for i, event in events {
+    hours = events.filter(other => other.ticket == event.ticket).map(other => other.hour)
+    if events[..i].has(event) and not hours.is_sorted() { faults.push((i + 2, event.ticket)) }
+  }
+
+  if events.map(event => -event.hour).is_sorted() { faults.clear() }
+  _ = read(log_of(with_numbers(events))) catch BadLine(bad) {
+    expect faults.first() is some((line, ticket))
+      and bad.line == line
+      and bad.reason.starts_with("ticket {ticket.name} ")
+    return
+  }
+
+  expect faults == []
+}
+
 expect tickets_in_order("\n2026-01-01,a,created,\n,,,\n") == "a"
 
 test "a line with only a space in it is blank" {
