@@ -6,11 +6,6 @@
   promises less. A team that cancels much of its work gets late dates, or none.
 - **Over which weeks is "arrived at least as fast as it was finished" judged?** Over the weeks that
   are resampled. Over a whole log, no team could ever have finished more than arrived.
-- **Should a log be refused when the order of a ticket's moves is in doubt?** Moves with the same time
-  are read from the top, or from the bottom if the whole log is newest first, and a date alone comes
-  before that day's times. So if a log of dates was sorted newest first in a spreadsheet, or is newest
-  first with one row added at the bottom, a ticket that went to Review and Done in a day stays in
-  Review, with no warning. Refusing ties would turn away most logs that have only dates.
 - **Should a ticket with no stage always wait in Backlog?** It goes in the first stage. If the log
   opens with a ticket that's created in Review, that's Review, unless `--stages` says otherwise. But
   always adding a Backlog would give a second one to a team whose own is called To Do.

@@ -46,6 +46,15 @@ With tabs, each line is one row and each tab ends a cell, so **a cell can't hold
 break.** Quotes are plain text, except that a cell that begins with one quote and ends with another
 loses those two, and each doubled quote inside it becomes one. Other separators follow CSV's rules.
 
+### The order of rows
+
+Export the log oldest first. Rows are sorted by time, and those with the same time keep their order.
+So a log is refused if one ticket has both two rows with the same time and a row above an older one
+of its own. A log that runs wholly from newest to oldest is exempt, and is read from the bottom.
+
+**Sorting a log of dates in a spreadsheet can swap a day's moves,** and that can't always be detected.
+Also, **a date alone comes before that day's times,** wherever its row is.
+
 ### Stages
 
 Without `--stages`, only Done means finished. **Any other name is an open stage,** even a misspelling
