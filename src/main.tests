@@ -94,6 +94,27 @@ test "new tickets wait in Backlog, even if the log opens with a finished one" wi
   })
 }
 
+test "new tickets wait in Backlog, even if the log opens with one in Review" with scenarios {
+  with_tool(() => {
+    write_file(
+      "log.csv",
+      """
+        date,ticket,event,stage
+        2026-01-01,a,created,Review
+        2026-01-01,b,created,
+        2026-01-02,a,moved,Done
+        2026-01-03,a,reopened,
+        """,
+    )
+    expect run_command("log.csv --format csv") == CommandResult {
+      stdout: "date,Backlog,Review,Done\n2026-01-01,1,1,0\n2026-01-02,1,0,1\n2026-01-03,2,0,0\n",
+    }
+
+    expect run_command("log.csv --format csv --stages Review,Backlog,Done").stdout
+      == "date,Review,Backlog,Done\n2026-01-01,2,0,0\n2026-01-02,1,0,1\n2026-01-03,2,0,0\n"
+  })
+}
+
 const released_log = """
   date,ticket,event,stage
   2026-01-01,a,created,Backlog
