@@ -70,6 +70,18 @@ pub fn build(text: Str, choices: Choices) -> Report {
     result.stages == stages.names and result.is_about(moves.from_entries(entries, stages), choices)
   }
 
+  // Without --stages, a ticket that's given no stage is counted in Backlog.
+  claim if succeeds and choices.stages is none {
+    entries = log.read(text)
+    stages = workflow.infer(entries)
+    checked = moves.from_entries(entries, stages)
+    every i, entry in entries {
+      if entry.kind is :created | :reopened and entry.stage.is_empty() {
+        checked[i].to is :in_stage(stage) and stages.is_called(stage, "Backlog")
+      }
+    }
+  }
+
   // No level that was asked for is left out, and the seed is the user's.
   claim if succeeds { result.answers(choices) and result.seed == choices.seed }
 

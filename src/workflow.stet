@@ -23,6 +23,12 @@ pub fn parse(list: Str) -> Workflow { from_names(list.split(',').map(name => uni
 
 // Takes the stages in the order that the log first uses them, but with Done last.
 pub fn infer(entries: [log.Entry]) -> Workflow {
+  claim if succeeds and any entry in entries {
+    entry.kind is :created | :reopened and entry.stage.is_empty()
+  } {
+    result.is_called(0, "Backlog")
+  }
+
   var names = Map<Text, Text>(), spellings = Set<Text>(), settled_at = 0
   for at, entry in entries {
     if entry.kind == :canceled or not spellings.add(entry.stage) { continue }
@@ -156,4 +162,24 @@ test "later rows never change the band that a ticket with no stage waits in" (
   band = stages_in(rows)[0]
   for stage in later { rows.add("2026-01-02,c,reopened,{stage?.name else ""}\n") }
   expect stages_in(rows)[0] == band
+}
+
+type OpenStage = to_do | backlog | review
+
+test "Backlog comes first if a ticket has no stage, and the rest keep their order" (
+  drawn: List<OpenStage?>,
+) {
+  var rows = "2026-01-01,a,created,review\n", expected: List<Text> = ["review"]
+  event = each("created", "reopened")
+  for stage in drawn {
+    rows.add("2026-01-01,a,{event},{stage?.name else ""}\n")
+    if stage is some(named) { expected.push_unique(named.name) }
+  }
+
+  rows.add("2026-01-01,a,moved,done\n2026-01-01,a,canceled,\n")
+  if drawn.has(none) {
+    expected = ["backlog"] + expected.filter(name => name != "backlog")
+  }
+
+  expect stages_in(rows).map(name => name.lower_ascii()) == expected + ["done"]
 }
