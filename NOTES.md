@@ -6,9 +6,6 @@
   promises less. A team that cancels much of its work gets late dates, or none.
 - **Over which weeks is "arrived at least as fast as it was finished" judged?** Over the weeks that
   are resampled. Over a whole log, no team could ever have finished more than arrived.
-- **Should a ticket with no stage always wait in Backlog?** It goes in the first stage. If the log
-  opens with a ticket that's created in Review, that's Review, unless `--stages` says otherwise. But
-  always adding a Backlog would give a second one to a team whose own is called To Do.
 - **Should stray dates be refused?** They're believed. One row dated 2062 for 2026 moves the chart's
   last day there, and one row on the day before a bulk import makes the whole import new work. Either
   can cost the team its dates. The alternative is a limit on gaps, and a way to say when to start.
@@ -24,6 +21,7 @@
 7. My log is never overwritten.
 8. In a log with tabs that's accepted, every line below the header is read as one row, unless its
    cells are all blank.
+9. Without `--stages`, a ticket that's given no stage is counted in Backlog.
 
 ## Other rules
 - Work arrives when a ticket is created, is reopened, or moves back out of the last stage. It's
@@ -48,8 +46,8 @@
 - With tabs, a CR that has no LF after it is refused, even between quotes, since it could hide a row.
   A cell with a space outside its quotes keeps them.
 - A finished ticket can be canceled, which takes it off the chart. A canceled row's stage is ignored.
-- Without `--stages`, a log gets a first stage called Backlog if a ticket is created or reopened with
-  no stage before any stage but Done has been named.
+- Without `--stages`, a stage is spelled as the log first writes it. But Backlog is spelled that way
+  if a ticket is given no stage before any stage but Done has been named.
 - When a move from Done is judged, a ticket with no stage has entered Backlog, and a canceled row has
   entered no stage.
 - Open stages have seven colors, which then repeat. The finished band's color is its own.

@@ -62,6 +62,9 @@ or Won't Do, so dropped work must be logged as `canceled`. If the first ticket t
 `moved` there from Done, as to Released, the log is refused until you give `--stages`. A ticket may
 still be `reopened` into a new stage.
 
+Without `--stages`, if any ticket is created or reopened with no stage, the first stage is Backlog.
+It's moved to the front if the log names it, and added if not, even beside a To Do.
+
 ## Reading the chart
 
 - **Bands** count the tickets in each stage at the end of each day. Canceled tickets are left out.
@@ -87,6 +90,7 @@ Proved, for every run that ends without crashing:
   can't be read, and the messages, are only tested.
 - **On every day, each live ticket is in exactly one band,** that of its latest row, and a canceled
   one is in none.
+- **Without `--stages`, a ticket that's given no stage is counted in Backlog.**
 - **There's a fan exactly when work is open, and the log's resampled weeks finished more than
   arrived.** Without a fan there are no dates. Each week's flow is that of its rows, and there's
   never a fan unless the open bands hold fewer tickets than they did before those weeks.

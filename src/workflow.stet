@@ -21,7 +21,8 @@ pub table Problem | message: Str {
 // Reads a list such as "Backlog, Doing, Done".
 pub fn parse(list: Str) -> Workflow { from_names(list.split(',').map(name => unicode.trim(name))) }
 
-// Takes the stages in the order that the log first uses them, but with Done last.
+// Takes the stages in the order that the log first uses them, but with Done last, and with Backlog
+// first if any ticket is given no stage.
 pub fn infer(entries: [log.Entry]) -> Workflow {
   claim if succeeds and any entry in entries {
     entry.kind is :created | :reopened and entry.stage.is_empty()
@@ -36,17 +37,27 @@ pub fn infer(entries: [log.Entry]) -> Workflow {
     if not entry.stage.is_empty() {
       _ = names.get_or_insert(unicode.name_key(entry.stage), entry.stage)
     } else if names.all((key, _) => key == "done") {
-      // With no band of its own, this ticket would be counted in the first stage that any moved to.
-      names["backlog"] = "Backlog"
+      names["backlog"] = "Backlog"  // It keeps this spelling, however a later row writes it.
     }
   }
 
   check_done_is_last(entries[..settled_at])  // No later row is the first in its stage.
   done = names.get("done") else fail Problem.cannot_tell
   var ordered = names.filter((key, _) => key != "done").values()
+  if entries.any(entry => entry.kind != :canceled and entry.stage.is_empty()) {
+    ordered = with_backlog_first(ordered)
+  }
+
   if ordered.is_empty() { fail Problem.cannot_tell }
   ordered.push(done)
   from_names(ordered.map(name => name[..]))
+}
+
+fn with_backlog_first(take names: List<Text>) -> List<Text> {
+  named_at = names.find_where(name => unicode.name_key(name) == unicode.name_key("Backlog"))
+  backlog: Text = if named_at is some(at) { names.remove(at) } else { "Backlog" }
+  names.insert(0, backlog)
+  names
 }
 
 // A stage that's first reached by a move from Done, such as Released, would count as open work.
@@ -162,6 +173,12 @@ test "later rows never change the band that a ticket with no stage waits in" (
   band = stages_in(rows)[0]
   for stage in later { rows.add("2026-01-02,c,reopened,{stage?.name else ""}\n") }
   expect stages_in(rows)[0] == band
+}
+
+test "a Backlog that's moved to the front keeps the log's spelling" {
+  rows = ["To Do", "", "BACKLOG", "Done"].map(stage => "2026-01-01,a,created,{stage}\n")
+  expect stages_in(rows.join("")) == ["BACKLOG", "To Do", "Done"]
+  expect stages_in(rows[1..].join("")) == ["Backlog", "Done"]
 }
 
 type OpenStage = to_do | backlog | review
