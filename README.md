@@ -85,6 +85,7 @@ Proved, for every run that ends without crashing:
 - **With tabs, there's a row for each line** below the header, unless its cells are all blank, and
   lines are split into cells by the rule above. With other separators, lines between quotes are one
   cell, not rows.
+- **A row is only read if it has as many cells as the header.**
 - **A log that contradicts itself is refused.** The check fails exactly when a row can't follow its
   ticket's previous one or has no usable stage, and it blames the first such row. Refusing a row that
   can't be read, and the messages, are only tested.

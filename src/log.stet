@@ -120,6 +120,9 @@ fn read_header(edit reader: Reader) -> List<Text> {
 }
 
 fn read_entry(reader: Reader, names: [Text]) -> Entry {
+  // An extra cell may be the rest of one that was cut short, as in `Done, pending review`.
+  claim if succeeds { reader.row().size == names.size }
+
   line = reader.line()
   if reader.row().size != names.size {
     fail BadLine { line, reason: "{csv.ErrorKind.wrong_cell_count.message()}" }

@@ -333,6 +333,19 @@ test "a bad row is refused with its line" {
   expect read("{header}2026-01-01,a,created,\n\n{bad_row}") fails BadLine { line: 4, .. }
 }
 
+test "a row is only read if it has as many cells as the header" {
+  (others, value) = (each(0..4), each(",", ",x"))
+  text = "date,ticket,event,stage,title\n1970-01-01,a,created,Doing{value.repeat(others)}".replace(
+    ",",
+    each(",", ";", "\t", "|"),
+  )
+  if others == 1 {
+    expect read(text) == [one_entry]
+  } else {
+    expect read(text) fails BadLine { line: 2, .. }
+  }
+}
+
 test "a damaged log is read or refused, and never hangs" (position: u16, new_byte: u8?) {
   var input =
     concat([header, "2026-01-01T09:00:00+01:00,\"a\",created,\r\n2026-01-02,a,moved,Done"])

@@ -234,6 +234,21 @@ test "one ticket may have rows out of order, and another two with the same time"
   })
 }
 
+test "a stray comma doesn't finish a ticket" with scenarios {
+  with_tool(() => {
+    write_file(
+      "log.csv",
+      """
+        date,ticket,event,stage
+        2026-01-01,a,created,Backlog
+        2026-01-02,a,moved,Done, pending review
+        """,
+    )
+    expect run_command("log.csv --format csv")
+      == refused(1, "line 3: a row has a different number of cells than the header")
+  })
+}
+
 test "a bad command exits with 2, and a failed save with 3" with scenarios {
   with_tool(() => {
     expect run_command("x") == refused(2, "\"x\": no such file or folder")
