@@ -10,14 +10,15 @@ import xml.etree.ElementTree as xml
 STAGES = ["Backlog", "R&D <new>", "Review", "Done"]
 
 
-def run(*arguments):
-    command = [os.environ["PROGRAM"], "log.csv", "--stages", ",".join(STAGES), *arguments]
+def run(*arguments, stages=("--stages", ",".join(STAGES))):
+    command = [os.environ["PROGRAM"], "log.csv", *stages, *arguments]
     return subprocess.run(command, check=True, capture_output=True, text=True).stdout
 
 
-def write_log(rows):
+def write_log(rows, separator=","):
+    text = "date,ticket,event,stage\n" + "".join(row + "\n" for row in rows)
     with open("log.csv", "w") as log:
-        log.write("date,ticket,event,stage\n" + "".join(row + "\n" for row in rows))
+        log.write(text.replace(",", separator))
 
 
 def busy_decade():
@@ -56,6 +57,12 @@ xml.fromstring(chart)
 
 write_log(reversed(rows))
 assert run() == chart, "a log that's newest first should give the same chart"
+
+# With tabs, grouped by ticket, and without --stages. A canceled ticket enters each stage first.
+tour = ["created,"] + [f"moved,{stage}" for stage in STAGES] + ["canceled,"]
+grouped = sorted(rows, key=lambda row: row.split(",")[1])
+write_log([f'2016-01-01,"Tour,{event}' for event in tour] + grouped, separator="\t")
+assert run(stages=()) == chart, "the same events should give the same chart"
 
 # The longest history that dates allow, with a forecast at every level of confidence.
 write_log(["0000-01-01,a,created,", "0000-01-01,b,created,", "9989-12-31,a,moved,Done"])
