@@ -1,20 +1,14 @@
 # Notes
 
 ## Open questions
-- **Should cancellations speed up the forecast?** The spec resamples "completions and new work", so
-  they don't: a canceled ticket leaves the chart, but still arrived, and was never finished. That
-  promises less. A team that cancels much of its work gets late dates, or none.
-- **Over which weeks is "arrived at least as fast as it was finished" judged?** Over the weeks that
-  are resampled. Over a whole log, no team could ever have finished more than arrived.
-- **Should stray dates be refused?** They're believed. One row dated 2062 for 2026 moves the chart's
-  last day there, and one row on the day before a bulk import makes the whole import new work. Either
-  can cost the team its dates. The alternative is a limit on gaps, and a way to say when to start.
+None.
 
 ## Rules that must always hold
 1. On any day, each live ticket is counted in exactly one band: the stage where the log last put it.
    A canceled ticket is in none.
 2. A more confident finish date is never earlier than a less confident one.
-3. If work has arrived at least as fast as it was finished, no date is promised.
+3. If work has arrived at least as fast as it was finished, over the weeks that are resampled, no
+   date is promised.
 4. A date given with 85% confidence is one that at least 85% of the simulated futures met.
 5. The same log, options and seed always give the same chart.
 6. A log that contradicts itself is refused, with the line at fault. No row is silently dropped.
@@ -27,6 +21,8 @@
 - Work arrives when a ticket is created, is reopened, or moves back out of the last stage. It's
   finished when a ticket reaches the last stage, so one that's created there does both. So does a
   canceled one that's reopened there, but a finished one that's reopened there does neither.
+- Cancellations don't speed up the forecast, since one purge of the backlog would be replayed again
+  and again. A canceled ticket leaves the chart, but it still arrived, and canceling isn't finishing.
 - Weeks are seven days each, counted back from the last day. The log's first day is the opening
   backlog and is never resampled, so a forecast needs eight days of history.
 - Dates from fewer than five weeks come with a caution.

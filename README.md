@@ -16,7 +16,7 @@ keeps piling up, and adds a fan of likely finish dates, drawn from the team's ow
 |-|-|
 | `-o`, `--out PATH` | Saves the output, instead of printing it. |
 | `-f`, `--format NAME` | `svg` for the chart (the default), `text` for a summary, or `csv` for each day's bands. |
-| `--stages NAMES` | The stages in order, such as `Backlog,Doing,Live`. The last one means finished. By default they're in the order that the log first uses them, with `Done` last. |
+| `--stages NAMES` | The stages in order, such as `Backlog,Doing,Live`. The last one means finished. By default they're in the order that the log first uses them, with `Done` last (see [Stages](#stages)). |
 | `--as-of DATE` | The last day of history. By default it's the day of the log's latest row. |
 | `--weeks N` | How many recent weeks to resample (12). |
 | `--seed N` | Decides which weeks are drawn (1). |
@@ -55,6 +55,12 @@ of its own. A log that runs wholly from newest to oldest is exempt, and is read 
 **Sorting a log of dates in a spreadsheet can swap a day's moves,** and that can't always be detected.
 Also, **a date alone comes before that day's times,** wherever its row is.
 
+### Stray dates
+
+Stray dates are believed, and one can cost you the forecast. A late one, such as 2062 for 2026, becomes
+the chart's last day, but `--as-of` leaves it out. An early one makes a bulk import after it count as
+new work, but `--weeks` can leave that import out of the weeks that are resampled.
+
 ### Stages
 
 Without `--stages`, only Done means finished. **Any other name is an open stage,** even a misspelling
@@ -88,7 +94,8 @@ Proved, for every run that ends without crashing:
 - **A row is only read if it has as many cells as the header.**
 - **A log that contradicts itself is refused.** The check fails exactly when a row can't follow its
   ticket's previous one or has no usable stage, and it blames the first such row. Refusing a row that
-  can't be read, and the messages, are only tested.
+  can't be read, a ticket whose order is in doubt or a stage after Done is only tested, and so are the
+  messages.
 - **On every day, each live ticket is in exactly one band,** that of its latest row, and a canceled
   one is in none.
 - **Without `--stages`, a ticket that's given no stage is counted in Backlog.**
