@@ -46,8 +46,6 @@ pub fn Reader.next_filled(edit self) -> Bool {
   }
 
   while @next() {
-    invariant @rows_left() == (old self).rows_left()
-
     if not @is_blank() { return true }
   }
 

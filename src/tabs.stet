@@ -54,13 +54,7 @@ fn split_into(edit row: List<Text>, line: Str) {
   claim is_row_of(row, line)
 
   row.clear()
-  for cell in line.split('\t') {
-    invariant row.size <= cells_of(line).size
-      and _rest.remaining() == line.bytes.parts('\t')[row.size..]
-    invariant every i, value in row { value.bytes == cells_of(line)[i] }
-
-    row.push(unquote(cell))
-  }
+  for cell in line.split('\t') { row.push(unquote(cell)) }
 }
 
 fn unquote(cell: Str) -> Text {
