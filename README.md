@@ -88,9 +88,9 @@ Proved, for every run that ends without crashing:
   order of time, and each moves its own ticket to its own stage on its own day. Choosing the
   separator, reading a row's cells, the order of ties, and working out the list of stages are only
   tested, and so is that a good log can be read at all.
-- **With tabs, there's a row for each line** below the header, unless its cells are all blank, and
-  lines are split into cells by the rule above. With other separators, lines between quotes are one
-  cell, not rows.
+- **With tabs, as many rows are read as there are lines** below the header, apart from those whose
+  cells are all blank. Each line is split into cells by the rule above. With other separators, lines
+  between quotes are one cell, not rows.
 - **A row is only read if it has as many cells as the header.**
 - **A log that contradicts itself is refused.** The check fails exactly when a row can't follow its
   ticket's previous one or has no usable stage, and it blames the first such row. Refusing a row that
