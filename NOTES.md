@@ -16,6 +16,11 @@ None.
 8. In a log with tabs that's accepted, every line below the header is read as one row, unless its
    cells are all blank.
 9. Without `--stages`, a ticket that's given no stage is counted in Backlog.
+10. An advised cut is enough, and no more than is needed: added to `--cut`, it puts that level's date
+    on or before the deadline, and one ticket fewer doesn't.
+11. Whenever a chance is given, it's at least a level exactly when that level's date is on or before
+    the deadline.
+12. Neither `--cut` nor `--deadline` changes which weeks a seed draws, and `--cut 0` changes nothing.
 
 ## Other rules
 - Work arrives when a ticket is created, is reopened, or moves back out of the last stage. It's
@@ -50,3 +55,11 @@ None.
 - The legend cuts a name that's longer than 18 letters, and the page widens to fit what's left.
 - The forecast takes between 20% and 65% of the chart's width. If that gives it a different time
   scale from the history, the caption says so.
+- `--cut` and `--deadline` are checked against the last day of history even if there's no forecast,
+  and even for the CSV. So with nothing open, only `--cut 0` is allowed.
+- A deadline that's before the last day is "already past". Otherwise it's "no forecast" if there's
+  none, whatever is cut, and then "too near to judge" if it's under a week away, or on the last day.
+- The started tickets in a row of advice are only those among the further ones that it advises.
+- On the chart, a deadline's label flies among the flags, just above those that are on time. The time
+  axis extends to a deadline that's at most twice as far off as the fan's end. A later one gets an
+  arrow.
