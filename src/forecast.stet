@@ -25,7 +25,7 @@ pub type Forecast = nothing_open | too_little_history | not_gaining | fan(Fan)
 pub data Settings { seed: Int, max_weeks: Size }
 
 // All that the futures depend on. Only claims use it, to say what each future is.
-pub data Futures { open: Size, past: List<Flow>, seed: Int }
+pub spec data Futures { open: Int, past: List<Flow>, seed: Int }
 
 // The seed's generator after this many draws.
 spec fn Futures.generator(self, draws: Int) -> random.Rng {
@@ -47,7 +47,7 @@ spec fn Futures.drawn(self, future: Int, weeks: Int) -> Flow {
 spec fn Futures.left(self, future: Int, weeks: Int) -> Int {
   claim result >= 0
 
-  if weeks <= 0 { return @open }
+  if weeks <= 0 { return max(@open, 0) }
   before = @left(future, weeks - 1)
   week = @drawn(future, weeks - 1)
   if before == 0 { 0 } else { max(before + week.arrived - week.finished, 0) }

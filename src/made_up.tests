@@ -100,6 +100,9 @@ pub fn Story.latest(self) -> [Int] { @days[@today()].bands }
 
 pub fn Story.open(self) -> Size { @latest()[..@done()].sum() }
 
+// Turns any number into a cut that leaves a ticket open, or into 0.
+pub fn Story.allowed_cut(self, wanted: Size) -> Size { wanted % max(@open(), 1) }
+
 // Returns the work that arrived and was finished in each recent week, latest first.
 pub fn Story.weeks(self, limit: Size) -> List<(Int, Int)> {
   whole = @days[1..].reversed().chunks(7).filter(week => week.size == 7)

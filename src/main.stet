@@ -21,6 +21,7 @@ data Options {
   weeks: report.WeekCount = 12,  // how many recent weeks to resample
   seed: Int = 1,  // decides which weeks are drawn
   confidence: List<Confidence>,  // a level to give a date for; by default 50, 70, 85 and 95
+  cut: report.TicketCount = 0,  // leave this many of the open tickets out of the forecast
 }
 
 type Format = svg | text | csv
@@ -42,7 +43,13 @@ claim never uses files except [io.is_same_file, io.read, io.save_or_print]
 claim never uses io.save_or_print except [run]
 
 fn read_choices(options: Options) -> report.Choices {
-  var choices = report.Choices { as_of: options.as_of, weeks: options.weeks, seed: options.seed }
+  var choices = report.Choices {
+    as_of: options.as_of,
+    weeks: options.weeks,
+    seed: options.seed,
+    cut: options.cut,
+  }
+
   if not options.confidence.is_empty() { choices.levels = options.confidence }
   if options.stages is some(list) {
     choices.stages = workflow.parse(list) catch problem {
@@ -65,11 +72,13 @@ fn read_log(options: Options) -> List<u8> {
 fn make_output(bytes: [u8], choices: report.Choices, format: Format) -> Text uses nothing {
   text = bytes.utf8() else fail Failure.bad_log("the log isn't UTF-8 text")
   findings = report.build(text, choices) catch e {
-    fail Failure.bad_log(match e {
-      log.BadLine(bad) => "line {bad.line}: {bad.reason}"
-      workflow.Problem(problem) => "{problem.message}"
-      report.NoHistory(_) => "the log has no events to chart"
-    })
+    fail match e {
+      log.BadLine(bad) => Failure.bad_log("line {bad.line}: {bad.reason}")
+      workflow.Problem(problem) => Failure.bad_log("{problem.message}")
+      report.NoHistory(_) => Failure.bad_log("the log has no events to chart")
+      report.CutTooLarge(cut) =>
+        Failure.cannot_start("--cut has to leave a ticket open, out of {cut.open.with_commas()}")
+    }
   }
 
   match format {

@@ -387,7 +387,13 @@ test "the table has each day's bands, for any team" (team: Team) with scenarios 
 }
 
 // Works out the summary's lines from a story's own counts, with one space between words.
-fn expected_summary(story: Story, week_count: Size, seed: Int, level: Confidence) -> List<Text> {
+fn expected_summary(
+  story: Story,
+  week_count: Size,
+  seed: Int,
+  level: Confidence,
+  cut: Size,
+) -> List<Text> {
   var lines: List<Text> = [
     "{story.open().with_noun("ticket", "tickets")} open on {made_up.date(story.today())}.",
   ]
@@ -416,13 +422,20 @@ fn expected_summary(story: Story, week_count: Size, seed: Int, level: Confidence
     return lines + ["No date is promised: work has arrived at least as fast as it was finished."]
   }
 
+  if cut > 0 {
+    lines.push("This forecast leaves out {cut} of the open tickets.")
+  }
+
   if weeks.size < 5 {
     lines.push("That's little history, so treat these dates with caution.")
   }
 
   // What a fan holds is proved, so this only checks what goes into it and what's printed from it.
-  :fan(fan) = forecast.project(story.open(), weeks, forecast.Settings { seed, max_weeks: 520 })
-    else panic("the team is gaining")
+  :fan(fan) = forecast.project(story.open() - cut, weeks, forecast.Settings {
+    seed,
+    max_weeks: 520,
+  }) else panic("the team is gaining")
+
   wait = fan.finish_week(level) else return lines + ["{level}% no date in sight"]
   lines
     + ["{level}% by {made_up.date(story.today() + 7 * wait)} in {wait.with_noun("week", "weeks")}"]
@@ -435,13 +448,102 @@ test "the summary has the counts, piles, pace and date, for any team" (
   weeks: FewWeeks,
   seed: u32,
   level: Confidence,
+  wanted_cut: u8,
 ) with scenarios {
   set_time_limit(120s)
   story = Story(team)
+  cut = each(0, story.allowed_cut(wanted_cut))
   with_tool(() => {
-    printed = output_for(story, "-f text --weeks {weeks} --seed {seed} -c {level}")
+    printed = output_for(story, "-f text --weeks {weeks} --seed {seed} -c {level} --cut {cut}")
     lines =
       printed.lines().filter(line => not line.is_empty()).map(line => line.words().list().join(" "))
-    expect lines == expected_summary(story, weeks, seed, level)
+    expect lines == expected_summary(story, weeks, seed, level, cut)
+  })
+}
+
+// Writes the rows in which this happens to each ticket from `first` to `last`.
+fn rows_of(date: Str, first: Int, last: Int, event: Str) -> Text {
+  List.filled_by(last - first + 1, at => "{date},T{first + at},{event}\n").join("")
+}
+
+// This team gains two tickets every week, and has seven open on 2026-03-16.
+fn steady_log() -> Text {
+  "date,ticket,event,stage\n"
+    + rows_of("2026-03-02", 1, 11, "created,Backlog")
+    + rows_of("2026-03-05", 12, 12, "created,Backlog")
+    + rows_of("2026-03-09", 1, 3, "moved,Done")
+    + rows_of("2026-03-12", 13, 13, "created,Backlog")
+    + rows_of("2026-03-16", 4, 6, "moved,Done")
+    + rows_of("2026-03-16", 7, 8, "moved,Doing")
+}
+
+// This one finishes just as much as arrives.
+fn stalled_log() -> Text {
+  "date,ticket,event,stage\n"
+    + rows_of("2026-03-02", 1, 4, "created,Backlog")
+    + rows_of("2026-03-05", 5, 6, "created,Backlog")
+    + "2026-03-09,T1,moved,Done\n2026-03-16,T2,moved,Done\n2026-03-16,T3,moved,Doing\n"
+}
+
+test "a cut brings the dates forward, and leaves the counts alone" with scenarios {
+  with_tool(() => {
+    write_file("log.csv", steady_log())
+    expect run_command("log.csv -f text --cut 3 -c 85") == CommandResult {
+      stdout: """
+        7 tickets open on 2026-03-16.
+
+        Backlog  5
+        Doing    2
+        Done     6
+
+        In the last 2 weeks, 2 arrived and 6 were finished.
+        This forecast leaves out 3 of the open tickets.
+        That's little history, so treat these dates with caution.
+
+        85%  by 2026-03-30  in 2 weeks
+
+        """,
+    }
+
+    expect run_command("log.csv -f csv --cut 6") == run_command("log.csv -f csv")
+  })
+}
+
+test "a cut has to leave a ticket open, in every format" with scenarios {
+  format = each("svg", "text", "csv")
+  with_tool(() => {
+    write_file("log.csv", steady_log())
+    for cut in [7, 8, Int.max_value()] {
+      expect run_command("log.csv --format {format} --cut {cut}")
+        == refused(2, "--cut has to leave a ticket open, out of 7")
+    }
+
+    for cut in ["7", "-1", "1.5", "some", "99999999999999999999"] {
+      ended = run_command("log.csv --format {format} --cut {cut} -o out")
+      expect ended.exit_code == 2 and ended.stdout == "" and ended.stderr.contains("--cut")
+    }
+
+    expect read_file("out") is none
+  })
+}
+
+test "--cut 0 changes nothing, even if nothing is open" with scenarios {
+  format = each("svg", "text", "csv")
+  with_tool(() => {
+    write_file("steady.csv", steady_log())
+    for log in ["steady.csv", "log.csv --as-of 2026-03-05"] {
+      expect run_command("{log} -f {format} --cut 0") == run_command("{log} -f {format}")
+    }
+
+    expect run_command("log.csv --as-of 2026-03-05 -f {format} --cut 1")
+      == refused(2, "--cut has to leave a ticket open, out of 0")
+  })
+}
+
+test "no cut brings a forecast back" with scenarios {
+  format = each("svg", "text")
+  with_tool(() => {
+    write_file("log.csv", stalled_log())
+    expect run_command("log.csv -f {format} --cut 3") == run_command("log.csv -f {format}")
   })
 }

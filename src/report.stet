@@ -13,6 +13,7 @@ const horizon_weeks = 520
 const last_calendar_day = 2_932_896  // 9999-12-31
 
 pub type WeekCount = Int where it >= 1
+pub type TicketCount = Int where it >= 0
 
 pub data Choices {
   stages: Workflow? = none,
@@ -20,6 +21,7 @@ pub data Choices {
   weeks: WeekCount = 12,
   seed: Int = 1,
   levels: List<Confidence> = [50, 70, 85, 95],
+  cut: TicketCount = 0,
 }
 
 // Its day is none if the forecast stopped before this share of the futures had finished.
@@ -30,6 +32,7 @@ pub type Report {
   pub readonly history: History,
   pub readonly sample: List<Flow>,  // The weeks that were resampled.
   pub readonly seed: Int,
+  pub readonly cut: TicketCount,  // How many of the open tickets the forecast leaves out.
   pub readonly forecast: Forecast,
   pub readonly milestones: List<Milestone>,
 }
@@ -43,14 +46,17 @@ pub type Report {
     @milestones.is_empty() and @forecast is not :fan(_)
   }
 
-  // The fan and the dates come from futures that start with today's open work.
+  // A cut leaves a ticket open.
+  claim @cut == 0 or @cut < @history.open()
+
+  // The fan and the dates come from futures that start with today's open work, less the cut.
   claim if @forecast is :fan(fan) {
-    fan.shows(futures_of(@history, @sample, @seed), weeks_in_sight(@history.last_day()))
+    fan.shows(futures_of(@history, @sample, @seed, @cut), weeks_in_sight(@history.last_day()))
   }
 
   // A date given with 85% confidence is the first that at least 85% of those futures met.
   claim every given in @milestones {
-    is_first_met(given, futures_of(@history, @sample, @seed), @history.last_day())
+    is_first_met(given, futures_of(@history, @sample, @seed, @cut), @history.last_day())
   }
 
   // The weeks that are resampled are the chart's own last weeks.
@@ -61,6 +67,9 @@ pub type Report {
 
 // The log has no rows, or none up to the day that was asked for.
 pub data NoHistory {}
+
+// The cut would leave none of these tickets open.
+pub data CutTooLarge { open: Size }
 
 pub fn build(text: Str, choices: Choices) -> Report {
   // The report is about every row of the log.
@@ -82,8 +91,8 @@ pub fn build(text: Str, choices: Choices) -> Report {
     }
   }
 
-  // No level that was asked for is left out, and the seed is the user's.
-  claim if succeeds { result.answers(choices) and result.seed == choices.seed }
+  // No level that was asked for is left out, and the seed and the cut are the user's.
+  claim if succeeds { result.answers(choices) and result.follows(choices) }
 
   entries = log.read(text)
   if entries.is_empty() { fail NoHistory {} }
@@ -94,26 +103,34 @@ pub fn build(text: Str, choices: Choices) -> Report {
 fn from_moves(checked: [Move], stages: Workflow, choices: Choices) -> Report {
   require not checked.is_empty()
   proved require every i in 1..checked.size { checked[i - 1].day <= checked[i].day }
-  claim succeeds == ((choices.as_of?.day_number() else checked[0].day) >= checked[0].day)
+  claim (fails NoHistory) == ((choices.as_of?.day_number() else checked[0].day) < checked[0].day)
+  claim if fails CutTooLarge(_) { choices.cut > 0 }
   claim if succeeds {
     result.stages == stages.names and result.is_about(checked, choices)
   }
 
-  claim if succeeds { result.answers(choices) and result.seed == choices.seed }
+  claim if succeeds { result.answers(choices) and result.follows(choices) }
 
   first_day = checked[0].day
   last_day = choices.as_of?.day_number() else checked[checked.size - 1].day
   if last_day < first_day { fail NoHistory {} }
-  report =
-    analyze(stages.names, history.replay(checked, stages.names.size, first_day, last_day), choices)
+  past = history.replay(checked, stages.names.size, first_day, last_day)
+  check_choices(past, choices)
+  report = analyze(stages.names, past, choices)
   proof history.weeks_match_moves(report.history, report.sample, checked, stages.names.size - 1)
   report
 }
 
+fn check_choices(past: History, choices: Choices) {
+  claim succeeds == choices.suit(past)
+
+  if choices.cut > 0 and choices.cut >= past.open() { fail CutTooLarge { open: past.open() } }
+}
+
 fn analyze(take stages: List<Text>, take past: History, choices: Choices) -> Report {
-  proved require past.is_never_rosier()
+  proved require past.is_never_rosier() and choices.suit(past)
   claim result.stages == stages and result.history == past
-  claim result.answers(choices) and result.seed == choices.seed
+  claim result.answers(choices) and result.follows(choices)
   claim result.sample.size == min(choices.weeks, (past.days.size - 1) / 7)
   claim (result.forecast is :fan(_))
     == (past.open() > 0
@@ -123,21 +140,29 @@ fn analyze(take stages: List<Text>, take past: History, choices: Choices) -> Rep
   sample = past.recent_weeks(choices.weeks)
   proof history.weeks_are_no_rosier(past, sample)
   max_weeks = min(horizon_weeks, (last_calendar_day - today) / 7)
-  outlook =
-    forecast.project(past.open(), sample, forecast.Settings { seed: choices.seed, max_weeks })
+  open = past.open() - choices.cut
+  outlook = forecast.project(open, sample, forecast.Settings { seed: choices.seed, max_weeks })
 
   var milestones = List<Milestone>()
   if outlook is :fan(fan) {
     levels = in_order(choices.levels)
     milestones = levels.map(level => milestone(fan, today, level))
     prove milestones.map(given => given.confidence) == levels
-    spec futures = futures_of(past, sample, choices.seed)
+    spec futures = futures_of(past, sample, choices.seed, choices.cut)
     prove every given in milestones { is_first_met(given, futures, today) } by {
       forecast.zero_means_met(fan, futures, max_weeks, given.confidence)
     }
   }
 
-  Report { stages, history: past, sample, seed: choices.seed, forecast: outlook, milestones }
+  Report {
+    stages,
+    history: past,
+    sample,
+    seed: choices.seed,
+    cut: choices.cut,
+    forecast: outlook,
+    milestones,
+  }
 }
 
 fn in_order(levels: [Confidence]) -> List<Confidence> {

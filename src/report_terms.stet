@@ -30,8 +30,15 @@ spec fn is_gaining(checked: [Move], done: Int, today: Int, weeks: Int) -> Bool {
   end.finished - start.finished > end.arrived - start.arrived
 }
 
-spec fn futures_of(past: History, sample: List<Flow>, seed: Int) -> Futures {
-  Futures { open: past.open(), past: sample, seed }
+spec fn Report.follows(self, choices: Choices) -> Bool {
+  @seed == choices.seed and @cut == choices.cut
+}
+
+// Any cut leaves a ticket open.
+spec fn Choices.suit(self, past: History) -> Bool { @cut == 0 or past.open() - @cut >= 1 }
+
+spec fn futures_of(past: History, sample: List<Flow>, seed: Int, cut: Int) -> Futures {
+  Futures { open: past.open() - cut, past: sample, seed }
 }
 
 // The forecast looks 520 weeks ahead, and not past the year 9999.

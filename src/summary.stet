@@ -15,7 +15,7 @@ pub fn render(report: Report) -> Text {
 
   stage_rows = List.filled_by(report.stages.size, stage => stage_row(report, stage))
   var text = "{open_work(report)}.\n\n{unicode.format_table(stage_rows, [:left, :right])}\n"
-  for sentence in [pace(report), caveat(report)] {
+  for sentence in [pace(report), left_out(report), caveat(report)] {
     if sentence is some(line) { text.add("{line}\n") }
   }
 
@@ -45,6 +45,12 @@ pub fn pace(report: Report) -> Text? {
   period = if report.sample.size == 1 { "week" } else { "{report.sample.size} weeks" }
   finished = "{flow.finished.with_commas()} {if flow.finished == 1 { "was" } else { "were" }}"
   "In the last {period}, {flow.arrived.with_commas()} arrived and {finished} finished."
+}
+
+// Says how many tickets were cut, if any were and there's a forecast.
+pub fn left_out(report: Report) -> Text? {
+  if report.cut == 0 or report.forecast is not :fan(_) { return none }
+  "This forecast leaves out {report.cut.with_commas()} of the open tickets."
 }
 
 // Says why there are no dates, or why they're doubtful.
