@@ -1,5 +1,6 @@
 // Draws the forecast. It shows progress less new work, so each future starts from the top of the
-// finished band, and reaches the level of today's total on the day that nothing is left open.
+// finished band, and reaches the level of today's total, less any cut, on the day that nothing is
+// left open.
 import markup
 import /src/forecast { Confidence, Fan }
 import /src/report { Milestone, Report }
@@ -12,13 +13,13 @@ const shades: [Confidence; 3] = [fan_edge, 85, 70]
 
 pub fn draw(report: Report, frame: Frame) -> Html {
   :fan(fan) = report.forecast else return ""
-  total = report.history.latest().sum()
+  goal = report.history.latest().sum() - report.cut
 
   var parts = List<Html>()
   for level in shades {
     end = last_week(fan, frame, level)
-    lucky = curve(fan, frame, total, 100 - level, end)
-    points = lucky + curve(fan, frame, total, level, end).reversed()
+    lucky = curve(fan, frame, goal, 100 - level, end)
+    points = lucky + curve(fan, frame, goal, level, end).reversed()
     parts.push("""
       <polygon class="shade" points="{points.join(" ")}" fill="#2e8b6b" opacity="0.18"/>
 
@@ -27,21 +28,21 @@ pub fn draw(report: Report, frame: Frame) -> Html {
 
   for milestone in report.milestones {
     end = last_week(fan, frame, milestone.confidence)
-    points = curve(fan, frame, total, milestone.confidence, end)
+    points = curve(fan, frame, goal, milestone.confidence, end)
     parts.push("""
       <polyline class="level" points="{points.join(" ")}" fill="none" stroke="#1f6b52" stroke-linejoin="round"/>
 
       """)
   }
 
-  flags = List.filled_by(report.milestones.size, row => flag(report, frame, total, row))
+  flags = List.filled_by(report.milestones.size, row => flag(report, frame, goal, row))
   x = px(frame.today_x)
 
   // An unlucky future can fall below the axis, so the fan is clipped there.
   """
     <clipPath id="plot"><rect width="{px(right + 2.0)}" height="{px(frame.bottom())}"/></clipPath>
     <g clip-path="url(#plot)">{parts}</g>
-    <path d="M{x},{px(frame.bottom())} V{px(frame.y(total))} H{px(right)}" fill="none" stroke="#566170" stroke-dasharray="4 3"/>
+    <path d="M{x},{px(frame.bottom())} V{px(frame.y(goal))} H{px(right)}" fill="none" stroke="#566170" stroke-dasharray="4 3"/>
     <text x="{px(frame.today_x + 8.0)}" y="{px(frame.bottom() - 8.0)}" font-size="12" fill="#566170">Forecast</text>
     {flags}
     {caption(report, frame)}
@@ -53,20 +54,20 @@ fn last_week(fan: Fan, frame: Frame, confidence: Confidence) -> Int {
 }
 
 // Follows the progress that this share of the futures had made, from today to the week `end`.
-fn curve(fan: Fan, frame: Frame, total: Int, confidence: Confidence, end: Int) -> List<Text> {
+fn curve(fan: Fan, frame: Frame, goal: Int, confidence: Confidence, end: Int) -> List<Text> {
   List.filled_by(end + 1, week => {
-    frame.point(frame.today + 7 * week, total - fan.weeks[week].at(confidence))
+    frame.point(frame.today + 7 * week, goal - fan.weeks[week].at(confidence))
   })
 }
 
 // Later dates fly higher, and every label points left, so that no pole crosses a label.
-fn flag(report: Report, frame: Frame, total: Int, row: Size) -> Html {
+fn flag(report: Report, frame: Frame, goal: Int, row: Size) -> Html {
   milestone = report.milestones[row]
   baseline = frame.top - 12.0 - flag_height * F64(row)
   day = milestone.day else return label(milestone, "no date in sight", right, baseline)
 
   x = frame.x(day)
-  y = px(frame.y(total))
+  y = px(frame.y(goal))
   """
     <path d="M{px(x)},{y} V{px(baseline - 12.0)}" stroke="#1f6b52"/>
     <circle class="finish" cx="{px(x)}" cy="{y}" r="4" fill="#1f6b52" stroke="#ffffff"><title>{summary.wait(report, day)}</title></circle>
@@ -82,12 +83,40 @@ fn label(milestone: Milestone, words: Str, x: F64, baseline: F64) -> Html {
 }
 
 fn caption(report: Report, frame: Frame) -> Html {
-  x = px(left)
-  scale = if frame.is_to_scale { "" } else { " The forecast has its own time scale." }
+  var lines = List<Html>()
+  for row, line in caption_lines(report, frame) {
+    lines.push("""
+      <text x="{px(left)}" y="{px(caption_y(frame, row))}">{line}</text>
+
+      """)
+  }
+
   """
     <g font-size="12" fill="#566170">
-    <text x="{x}" y="{px(frame.bottom() + 54.0)}">The fan shows work finished, less new work. It meets the dashed line, which is today's total, when nothing is left open.{scale}</text>
-    <text x="{x}" y="{px(frame.bottom() + 72.0)}">Its shades hold the middle 40%, 70% and 90% of {forecast.future_count.with_commas()} futures, each made of past weeks drawn at random (seed {report.seed}).</text>
-    </g>
+    {lines}</g>
     """
+}
+
+fn caption_lines(report: Report, frame: Frame) -> List<Html> {
+  goal: Html = if report.cut == 0 { ", which is today's total," } else { "" }
+  scale = if frame.is_to_scale { "" } else { " The forecast has its own time scale." }
+  var lines: List<Html> = [
+    "The fan shows work finished, less new work. It meets the dashed line{goal} when nothing is left open.{scale}",
+    "Its shades hold the middle 40%, 70% and 90% of {forecast.future_count.with_commas()} futures, each made of past weeks drawn at random (seed {report.seed}).",
+  ]
+  if summary.left_out(report) is not none {
+    cut = report.cut.with_noun("ticket", "tickets")
+    lines.push(
+      "The dashed line is {cut} below today's total, because the forecast leaves out that much work."
+    )
+  }
+
+  lines
+}
+
+fn caption_y(frame: Frame, row: Int) -> F64 { frame.bottom() + 54.0 + 18.0 * F64(row) }
+
+// The baseline of the caption's last line. Its room is kept even if there's no fan.
+pub fn caption_bottom(report: Report, frame: Frame) -> F64 {
+  caption_y(frame, caption_lines(report, frame).size - 1)
 }

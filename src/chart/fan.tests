@@ -35,8 +35,10 @@ fn Reading.x(self, day: Int) -> F64 {
   @axes.today_x + (@axes.right - @axes.today_x) * F64(day - @today()) / F64(7 * @weeks)
 }
 
-// Returns the height at which this much work is still open.
-fn Reading.y(self, open: Int) -> F64 { @axes.y(@report.history.latest().sum() - open) }
+// Returns the height at which this much work is still open, not counting what was cut.
+fn Reading.y(self, open: Int) -> F64 {
+  @axes.y(@report.history.latest().sum() - @report.cut - open)
+}
 
 // Whether a curve has one level's figure for every week, until another level finishes or the
 // forecast stops.
@@ -63,8 +65,10 @@ fn Reading.check_fan(self) {
     expect @follows(lucky, low, until: high) and @follows(unlucky, high, until: high)
   }
 
+  done = @report.history.latest()[@report.stages.size - 1]
   for i, given in @report.milestones {
     expect @follows(points(lines[i]), given.confidence, until: given.confidence)
+    expect is_near(points(lines[i])[0].y, @axes.y(done))
   }
 
   if @chart.lines().first_where(line => line.contains("stroke-dasharray")) is some(goal) {
@@ -123,6 +127,15 @@ fn Reading.check_dates(self) {
   }
 }
 
+// Returns the heading's bold sentences.
+fn Reading.notes(self) -> List<Text> {
+  lines = elements(@chart.replace("&#39;", "'"), "<text x=\"64.0\"")
+  lines
+    .filter(line => line.contains("font-weight=\"600\""))
+    .map(line => between(line, ">", "<"))
+    .filter(note => not note.is_empty())
+}
+
 fn check(report: Report) {
   reading = Reading(report)
   reading.check_fan()
@@ -133,8 +146,14 @@ fn check(report: Report) {
   // The heading says what the summary does, whose words have their own test.
   pace = summary.pace(report) else ""
   expect reading.chart.contains("\">{open} open on {spelled(reading.today())}. {pace}</text>")
-  expect reading.chart.replace("&#39;", "'")
-    .contains("font-weight=\"600\">{summary.caveat(report) else ""}</text>")
+  sentences: List<Text?> = [summary.left_out(report), summary.caveat(report)]
+  expect reading.notes() == sentences.filter_map(sentence => sentence)
+
+  // The caption only calls the dashed line today's total if it is.
+  has_fan = report.forecast is :fan(_)
+  cut = report.cut.with_noun("ticket", "tickets")
+  expect reading.chart.contains("which is today") == (has_fan and report.cut == 0)
+  expect reading.chart.contains(">The dashed line is {cut} below") == (has_fan and report.cut > 0)
 }
 
 type Levels = List<Confidence> where 1 <= it.size <= 5
@@ -143,6 +162,7 @@ test "the fan and the flags show the forecast, for any team" (
   team: Team,
   levels: Levels,
   seed: u32,
+  wanted_cut: u8,
 ) {
   set_time_limit(120s)
   story = Story(team)
@@ -152,6 +172,7 @@ test "the fan and the flags show the forecast, for any team" (
     as_of: made_up.date(story.today()),
     levels,
     seed,
+    cut: each(0, story.allowed_cut(wanted_cut)),
   }))
 }
 

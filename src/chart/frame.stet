@@ -3,6 +3,7 @@ import markup
 import /src/forecast { Confidence }
 import /src/report { Report }
 import ./axis
+import ./heading
 
 pub const left = 64.0
 pub const right = 980.0
@@ -32,7 +33,7 @@ pub fn Frame.new(report: Report) -> Frame {
   true_share = F64(7 * future_weeks) / F64(7 * future_weeks + report.history.days.size)
   future_share = if future_weeks == 0 { 0.0 } else { true_share.clamp(0.2, 0.65) }
   Frame {
-    top: 130.0 + flag_height * F64(max(report.milestones.size - 1, 0)),
+    top: heading.bottom(report) + 38.0 + flag_height * F64(max(report.milestones.size - 1, 0)),
     first_day: report.history.first_day,
     today: report.history.last_day(),
     future_weeks,

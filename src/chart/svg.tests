@@ -56,6 +56,14 @@ test "a level's line runs from the finished band to its date, on today's total" 
   expect not chart.contains("its own time scale")
 }
 
+test "with a cut, the line still starts from the finished band, and ends that much lower" {
+  chart = chart_of(steady_rows(4), Choices { levels: [85], cut: 2 })
+  expect shapes(chart, "level") == ["552.5,467.0 980.0,362.0"]
+  expect chart.contains("<path d=\"M552.5,572.0 V362.0 H980.0\"")
+  expect chart.contains(">This forecast leaves out 2 of the open tickets.</text>")
+  expect chart.contains(">The dashed line is 2 tickets below today")
+}
+
 test "a team that isn't gaining gets the reason, and no fan or dates" {
   chart = chart_of(steady_rows(2) + "2026-01-08,new,created,")
   expect chart.contains(">No date is promised: work has arrived at least as fast")
