@@ -7,8 +7,8 @@ const per_percent = future_count / 100
 
 pub type Confidence = Int where 1 <= it <= 99
 
-// The open work at the end of one future week. Item `c - 1` is the least amount that c% of the
-// futures got down to.
+// The futures' open work, at the end of one week or at its lowest. Item `c - 1` is the least amount
+// that c% of them got down to.
 pub type Spread { pub readonly percentiles: List<Int> }
   claim @percentiles.size == 99
   claim every i, low in @percentiles {
@@ -16,6 +16,9 @@ pub type Spread { pub readonly percentiles: List<Int> }
   }
 
 pub fn Spread.at(self, confidence: Confidence) -> Int { @percentiles[confidence - 1] }
+
+// The percentage of the futures that got down to nothing, rounded down, and never above 99.
+pub fn Spread.percent_finished(self) -> Int { @percentiles.find_where(left => left > 0) else 99 }
 
 // Starts with today, and has a spread for each week after that.
 pub data Fan { weeks: List<Spread> }
@@ -118,6 +121,24 @@ fn simulate_futures(open: Size, past: [Flow], settings: Settings) -> Fan {
   }
 
   Fan { weeks }
+}
+
+// Replays the fan's futures for some weeks, and returns how near they came to finishing. That's how
+// many fewer tickets each would have had to start with. It's their lowest point that counts and not
+// their last, since a future that had reached nothing would have ended there.
+pub fn shortfall(open: Size, past: [Flow], seed: Int, weeks: Size) -> Spread {
+  require past.size > 0
+
+  var rng = random.new(seed)
+  var futures = List.filled(future_count, open), lowest = List.filled(future_count, open)
+  for _ in 0..weeks {
+    for future in 0..future_count {
+      futures[future] = after_week(futures[future], past[rng.below(past.size)])
+      lowest[future] = min(lowest[future], futures[future])
+    }
+  }
+
+  spread_of(lowest)
 }
 
 // A week's arrivals and completions are drawn together, since a busy week tends to have more of

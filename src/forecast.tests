@@ -73,3 +73,37 @@ test "each date is met about as often as its confidence says" {
     expect 100.0 * chances[week - 1] <= F64(confidence) + 2.0
   }
 }
+
+test "a steady team falls short by what arithmetic says" {
+  confidence = each(1, 50, 99)
+  expect shortfall(10, weeks_of([(2, 5)]), 1, weeks: 2).at(confidence) == 4
+  expect shortfall(10, weeks_of([(2, 5)]), 1, weeks: 3).percent_finished() == 0
+  expect shortfall(10, weeks_of([(2, 5)]), 1, weeks: 4).percent_finished() == 99
+}
+
+test "a future's shortfall is its lowest point, even if more work arrives after that" {
+  // In two weeks, a quarter each of the futures go 10-6-2, 10-6-9, 10-13-9 and 10-13-16.
+  spread = shortfall(10, weeks_of([(0, 4), (3, 0)]), 1, weeks: 2)
+  expect [20, 30, 45, 55, 70, 80, 99].map(level => spread.at(level)) == [2, 6, 6, 9, 9, 10, 10]
+}
+
+test "a shortfall is the least cut with which the fan finishes in time" {
+  past = weeks_of([(1, 9), (9, 2), (0, 3), (7, 8)])
+  weeks = each(1, 4, 9)
+  spread = shortfall(12, past, 7, weeks)
+  for cut in 0..12 {
+    fan = fan_of(12 - cut, past, seed: 7, max_weeks: weeks)
+    for level in 1..=99 {
+      expect (fan.finish_week(level) is not none) == (cut >= spread.at(level))
+    }
+  }
+}
+
+test "the share that finishes in time is close to the exact chance" {
+  past = weeks_of([(9, 0), (0, 8), (3, 9)])
+  for weeks, chance in exact_chances(12, past, 12) {
+    // It's rounded down, and two points is at least four standard errors.
+    percent = F64(shortfall(12, past, 1, weeks).percent_finished())
+    expect 100.0 * chance - 3.0 <= percent <= 100.0 * chance + 2.0
+  }
+}
