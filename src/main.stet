@@ -22,6 +22,7 @@ data Options {
   seed: Int = 1,  // decides which weeks are drawn
   confidence: List<Confidence>,  // a level to give a date for; by default 50, 70, 85 and 95
   cut: report.TicketCount = 0,  // leave this many of the open tickets out of the forecast
+  deadline: time.Date?,  // give the chance of finishing by this day
 }
 
 type Format = svg | text | csv
@@ -32,7 +33,8 @@ Options is cli.Cli {
   format as "-f --format",
   stages as "--stages NAMES",
   as_of as "--as-of DATE",
-  confidence as "-c --confidence PERCENT"
+  confidence as "-c --confidence PERCENT",
+  deadline as "--deadline DATE"
 }
 
 // The ways that a run can fail. Each one holds the message for the user.
@@ -48,6 +50,7 @@ fn read_choices(options: Options) -> report.Choices {
     weeks: options.weeks,
     seed: options.seed,
     cut: options.cut,
+    deadline: options.deadline,
   }
 
   if not options.confidence.is_empty() { choices.levels = options.confidence }
@@ -78,6 +81,8 @@ fn make_output(bytes: [u8], choices: report.Choices, format: Format) -> Text use
       report.NoHistory(_) => Failure.bad_log("the log has no events to chart")
       report.CutTooLarge(cut) =>
         Failure.cannot_start("--cut has to leave a ticket open, out of {cut.open.with_commas()}")
+      report.DeadlineTooFar(_) =>
+        Failure.cannot_start("--deadline is over {report.horizon_weeks} whole weeks away")
     }
   }
 

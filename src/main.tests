@@ -547,3 +547,98 @@ test "no cut brings a forecast back" with scenarios {
     expect run_command("log.csv -f {format} --cut 3") == run_command("log.csv -f {format}")
   })
 }
+
+// Returns what a deadline adds to the summary that these options give.
+fn added_by(deadline: Str, options: Str = "") -> Text {
+  plain = run_command("log.csv -f text {options}").stdout
+  ended = run_command("log.csv -f text {options} --deadline {deadline}")
+  expect ended.exit_code == 0 and ended.stdout.starts_with(plain)
+  ended.stdout[plain.size..]
+}
+
+test "a deadline counts whole weeks, and is never certain" with scenarios {
+  (date, verdict) = each(
+    ("0000-01-01", "already past"),
+    ("2026-03-15", "already past"),
+    ("2026-03-16", "too near to judge"),
+    ("2026-03-22", "too near to judge"),
+    ("2026-03-23", "0% chance in 1 whole week"),
+    ("2026-04-12", "0% chance in 3 whole weeks"),
+    ("2026-04-13", "99% chance in 4 whole weeks"),
+    ("2036-03-09", "99% chance in 520 whole weeks"),
+  )
+  with_tool(() => {
+    write_file("log.csv", steady_log())
+    expect added_by(date).starts_with("\nDeadline {date}: {verdict}.\n")
+    expect run_command("log.csv -f csv --deadline {date}") == run_command("log.csv -f csv")
+  })
+}
+
+test "without a forecast, a deadline that isn't past can't be judged" with scenarios {
+  with_tool(() => {
+    // This log has no whole week, and on the 5th it has nothing open.
+    expect added_by("2026-03-06") == "\nDeadline 2026-03-06: no forecast.\n"
+    expect added_by("2026-03-05") == "\nDeadline 2026-03-05: already past.\n"
+    expect added_by("2026-12-01", "--as-of 2026-03-05") == "\nDeadline 2026-12-01: no forecast.\n"
+
+    write_file("log.csv", stalled_log())
+    expect run_command("log.csv --format text --deadline 2026-12-01 --cut 3") == CommandResult {
+      stdout: """
+        4 tickets open on 2026-03-16.
+
+        Backlog  3
+        Doing    1
+        Done     2
+
+        In the last 2 weeks, 2 arrived and 2 were finished.
+        No date is promised: work has arrived at least as fast as it was finished.
+
+        Deadline 2026-12-01: no forecast.
+
+        """,
+    }
+  })
+}
+
+test "a deadline is counted from --as-of, and the cut from that day's tickets" with scenarios {
+  with_tool(() => {
+    write_file("log.csv", steady_log())
+    options = "--as-of 2026-03-09 --deadline 2026-03-15 --cut 8 -c 85"
+    expect run_command("log.csv --format text {options}") == CommandResult {
+      stdout: """
+        9 tickets open on 2026-03-09.
+
+        Backlog  9
+        Doing    0
+        Done     3
+
+        In the last week, 1 arrived and 3 were finished.
+        This forecast leaves out 8 of the open tickets.
+        That's little history, so treat these dates with caution.
+
+        85%  by 2026-03-16  in 1 week
+
+        Deadline 2026-03-15: too near to judge.
+
+        """,
+    }
+  })
+}
+
+test "a bad or distant deadline exits with 2, in every format" with scenarios {
+  format = each("svg", "text", "csv")
+  with_tool(() => {
+    for log in [steady_log(), stalled_log()] {
+      write_file("log.csv", log)
+      expect run_command("log.csv --format {format} --deadline 2036-03-10")
+        == refused(2, "--deadline is over 520 whole weeks away")
+    }
+
+    for date in ["9999-12-31", "2026-02-30", "1/3/27", "soon"] {
+      ended = run_command("log.csv --format {format} --deadline {date} -o out")
+      expect ended.exit_code == 2 and ended.stdout == "" and ended.stderr.contains("--deadline")
+    }
+
+    expect read_file("out") is none
+  })
+}

@@ -2,6 +2,7 @@
 part report_terms
 
 import time { Date, DayNumber }
+import ./deadline { Deadline, Verdict }
 import ./forecast { Confidence, Forecast, Futures }
 import ./history { Flow, History, is_flow, open_in, totals_on }
 import ./log
@@ -9,7 +10,7 @@ import ./moves { Move }
 import ./workflow { Workflow }
 
 // A team that's barely gaining could take centuries, so the forecast has to stop somewhere.
-const horizon_weeks = 520
+pub const horizon_weeks = 520
 const last_calendar_day = 2_932_896  // 9999-12-31
 
 pub type WeekCount = Int where it >= 1
@@ -22,6 +23,7 @@ pub data Choices {
   seed: Int = 1,
   levels: List<Confidence> = [50, 70, 85, 95],
   cut: TicketCount = 0,
+  deadline: Date? = none,
 }
 
 // Its day is none if the forecast stopped before this share of the futures had finished.
@@ -35,6 +37,7 @@ pub type Report {
   pub readonly cut: TicketCount,  // How many of the open tickets the forecast leaves out.
   pub readonly forecast: Forecast,
   pub readonly milestones: List<Milestone>,
+  pub readonly deadline: Deadline?,
 }
   // A more confident finish date is never earlier than a less confident one.
   claim every less in @milestones {
@@ -71,6 +74,9 @@ pub data NoHistory {}
 // The cut would leave none of these tickets open.
 pub data CutTooLarge { open: Size }
 
+// The deadline is beyond the forecast's horizon.
+pub data DeadlineTooFar {}
+
 pub fn build(text: Str, choices: Choices) -> Report {
   // The report is about every row of the log.
   claim if succeeds {
@@ -91,7 +97,7 @@ pub fn build(text: Str, choices: Choices) -> Report {
     }
   }
 
-  // No level that was asked for is left out, and the seed and the cut are the user's.
+  // No level that was asked for is left out, and the seed, cut and deadline are the user's.
   claim if succeeds { result.answers(choices) and result.follows(choices) }
 
   entries = log.read(text)
@@ -105,6 +111,7 @@ fn from_moves(checked: [Move], stages: Workflow, choices: Choices) -> Report {
   proved require every i in 1..checked.size { checked[i - 1].day <= checked[i].day }
   claim (fails NoHistory) == ((choices.as_of?.day_number() else checked[0].day) < checked[0].day)
   claim if fails CutTooLarge(_) { choices.cut > 0 }
+  claim if fails DeadlineTooFar(_) { choices.deadline is not none }
   claim if succeeds {
     result.stages == stages.names and result.is_about(checked, choices)
   }
@@ -125,6 +132,9 @@ fn check_choices(past: History, choices: Choices) {
   claim succeeds == choices.suit(past)
 
   if choices.cut > 0 and choices.cut >= past.open() { fail CutTooLarge { open: past.open() } }
+  if choices.deadline is some(date) and (date.day_number() - past.last_day()) / 7 > horizon_weeks {
+    fail DeadlineTooFar {}
+  }
 }
 
 fn analyze(take stages: List<Text>, take past: History, choices: Choices) -> Report {
@@ -154,6 +164,22 @@ fn analyze(take stages: List<Text>, take past: History, choices: Choices) -> Rep
     }
   }
 
+  var judged: Deadline? = none
+  if choices.deadline?.day_number() is some(day) {
+    weeks = (day - today) / 7
+    verdict: Verdict = if day < today {
+      :already_past
+    } else if outlook is not :fan(_) {
+      :no_forecast
+    } else if weeks == 0 {
+      :too_near
+    } else {
+      :chance(deadline.chance(forecast.shortfall(open, sample, choices.seed, weeks), weeks))
+    }
+
+    judged = Deadline { day, verdict }
+  }
+
   Report {
     stages,
     history: past,
@@ -162,6 +188,7 @@ fn analyze(take stages: List<Text>, take past: History, choices: Choices) -> Rep
     cut: choices.cut,
     forecast: outlook,
     milestones,
+    deadline: judged,
   }
 }
 

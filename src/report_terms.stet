@@ -31,11 +31,14 @@ spec fn is_gaining(checked: [Move], done: Int, today: Int, weeks: Int) -> Bool {
 }
 
 spec fn Report.follows(self, choices: Choices) -> Bool {
-  @seed == choices.seed and @cut == choices.cut
+  @seed == choices.seed and @cut == choices.cut and @deadline?.day == choices.deadline?.day_number()
 }
 
-// Any cut leaves a ticket open.
-spec fn Choices.suit(self, past: History) -> Bool { @cut == 0 or past.open() - @cut >= 1 }
+// Any cut leaves a ticket open, and any deadline is under 521 whole weeks away.
+spec fn Choices.suit(self, past: History) -> Bool {
+  (@cut == 0 or past.open() - @cut >= 1)
+    and if @deadline is some(date) { date.day_number() < past.last_day() + 7 * 521 } else { true }
+}
 
 spec fn futures_of(past: History, sample: List<Flow>, seed: Int, cut: Int) -> Futures {
   Futures { open: past.open() - cut, past: sample, seed }

@@ -1,6 +1,7 @@
 // Puts a report into words.
 import time { Date }
 import unicode
+import ./deadline { Verdict }
 import ./history
 import ./pileup
 import ./report { Milestone, Report }
@@ -9,9 +10,9 @@ import ./report { Milestone, Report }
 const enough_weeks = 5
 
 pub fn render(report: Report) -> Text {
-  // The summary ends with the table of dates.
+  // The summary ends with the table of dates, and then what it says of any deadline.
   claim report.milestones.is_empty()
-    or result.ends_with(unicode.format_table(date_rows(report), [:right]))
+    or result.ends_with(unicode.format_table(date_rows(report), [:right]) + deadline_part(report))
 
   stage_rows = List.filled_by(report.stages.size, stage => stage_row(report, stage))
   var text = "{open_work(report)}.\n\n{unicode.format_table(stage_rows, [:left, :right])}\n"
@@ -23,7 +24,24 @@ pub fn render(report: Report) -> Text {
     text.add("\n{unicode.format_table(date_rows(report), [:right])}")
   }
 
-  text
+  text + deadline_part(report)
+}
+
+fn deadline_part(report: Report) -> Text {
+  deadline = report.deadline else return ""
+  "\n{judgment(deadline.verdict, "{Date.from_day_number(deadline.day)}")}\n"
+}
+
+// The chart and the summary each write the date in their own way.
+pub fn judgment(verdict: Verdict, date: Str) -> Text {
+  words: Text = match verdict {
+    :already_past => "already past"
+    :no_forecast => "no forecast"
+    :too_near => "too near to judge"
+    :chance(chance) => "{chance.percent}% chance in {chance.weeks.with_noun("whole week")}"
+  }
+
+  "Deadline {date}: {words}."
 }
 
 fn date_rows(report: Report) -> List<List<Text>> {
