@@ -22,7 +22,7 @@ data Options {
   seed: Int = 1,  // decides which weeks are drawn
   confidence: List<Confidence>,  // a level to give a date for; by default 50, 70, 85 and 95
   cut: report.TicketCount = 0,  // leave this many of the open tickets out of the forecast
-  deadline: time.Date?,  // give the chance of finishing by this day
+  deadline: time.Date?,  // give the chance of finishing by this day, and what to cut to meet it
 }
 
 type Format = svg | text | csv

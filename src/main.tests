@@ -1,4 +1,5 @@
 // These tests run the real main on a simulated machine.
+import time { Date }
 import server/scenarios { CommandResult, check_all_or_nothing, read_file, run_command, write_file }
 import ./history { Flow }
 import ./made_up { Story, Team }
@@ -641,4 +642,229 @@ test "a bad or distant deadline exits with 2, in every format" with scenarios {
 
     expect read_file("out") is none
   })
+}
+
+test "a deadline on the day that the work ends is met" with scenarios {
+  with_tool(() => {
+    write_file("log.csv", steady_log())
+    expect run_command("log.csv --format text --deadline 2026-04-13") == CommandResult {
+      stdout: """
+        7 tickets open on 2026-03-16.
+
+        Backlog  5
+        Doing    2
+        Done     6
+
+        In the last 2 weeks, 2 arrived and 6 were finished.
+        That's little history, so treat these dates with caution.
+
+        50%  by 2026-04-13  in 4 weeks
+        70%  by 2026-04-13  in 4 weeks
+        85%  by 2026-04-13  in 4 weeks
+        95%  by 2026-04-13  in 4 weeks
+
+        Deadline 2026-04-13: 99% chance in 4 whole weeks.
+
+        50%  on time
+        70%  on time
+        85%  on time
+        95%  on time
+
+        """,
+    }
+  })
+}
+
+test "a deadline a day sooner needs a cut" with scenarios {
+  with_tool(() => {
+    write_file("log.csv", steady_log())
+    expect run_command("log.csv --format text --deadline 2026-04-12") == CommandResult {
+      stdout: """
+        7 tickets open on 2026-03-16.
+
+        Backlog  5
+        Doing    2
+        Done     6
+
+        In the last 2 weeks, 2 arrived and 6 were finished.
+        That's little history, so treat these dates with caution.
+
+        50%  by 2026-04-13  in 4 weeks
+        70%  by 2026-04-13  in 4 weeks
+        85%  by 2026-04-13  in 4 weeks
+        95%  by 2026-04-13  in 4 weeks
+
+        Deadline 2026-04-12: 0% chance in 3 whole weeks.
+
+        50%  cut 1
+        70%  cut 1
+        85%  cut 1
+        95%  cut 1
+
+        """,
+    }
+  })
+}
+
+// This team gains four tickets in one week and loses two in the next, and has ten open.
+fn bumpy_log() -> Text {
+  "date,ticket,event,stage\n"
+    + rows_of("2026-03-02", 1, 12, "created,Backlog")
+    + rows_of("2026-03-09", 1, 4, "moved,Done")
+    + rows_of("2026-03-12", 13, 15, "created,Backlog")
+    + rows_of("2026-03-16", 5, 5, "moved,Done")
+    + rows_of("2026-03-16", 6, 9, "moved,Doing")
+}
+
+test "more confidence takes a deeper cut, then started work, and then is out of reach"
+    with scenarios {
+  with_tool(() => {
+    write_file("log.csv", bumpy_log())
+    expect run_command("log.csv --format text --deadline 2026-04-01 -c 5 -c 40 -c 70 -c 90")
+      == CommandResult {
+        stdout: """
+          10 tickets open on 2026-03-16.
+
+          Backlog  6
+          Doing    4
+          Done     5
+
+          In the last 2 weeks, 3 arrived and 5 were finished.
+          That's little history, so treat these dates with caution.
+
+           5%  by 2026-04-06  in 3 weeks
+          40%  by 2026-04-27  in 6 weeks
+          70%  by 2026-06-08  in 12 weeks
+          90%  by 2026-08-17  in 22 weeks
+
+          Deadline 2026-04-01: 0% chance in 2 whole weeks.
+
+           5%  cut 2
+          40%  cut 6
+          70%  cut 8 (2 started)
+          90%  out of reach
+
+          """,
+      }
+  })
+}
+
+test "after --cut, the advice counts further tickets" with scenarios {
+  with_tool(() => {
+    write_file("log.csv", bumpy_log())
+    expect run_command(
+      "log.csv --format text --deadline 2026-04-06 --cut 5 -c 20 -c 55 -c 70 -c 90"
+    )
+      == CommandResult {
+        stdout: """
+          10 tickets open on 2026-03-16.
+
+          Backlog  6
+          Doing    4
+          Done     5
+
+          In the last 2 weeks, 3 arrived and 5 were finished.
+          This forecast leaves out 5 of the open tickets.
+          That's little history, so treat these dates with caution.
+
+          20%  by 2026-03-30  in 2 weeks
+          55%  by 2026-04-20  in 5 weeks
+          70%  by 2026-05-11  in 8 weeks
+          90%  by 2026-06-29  in 15 weeks
+
+          Deadline 2026-04-06: 49% chance in 3 whole weeks.
+
+          20%  on time
+          55%  cut 1 more
+          70%  cut 3 more (2 started)
+          90%  out of reach
+
+          """,
+      }
+  })
+}
+
+test "a level with no date in sight still gets advice, with commas in its thousands"
+    with scenarios {
+  with_tool(() => {
+    write_file(
+      "log.csv",
+      "date,ticket,event,stage\n"
+        + rows_of("2026-03-02", 1, 1500, "created,Backlog")
+        + rows_of("2026-03-02", 1501, 4001, "created,Doing")
+        + rows_of("2026-03-09", 4001, 4001, "moved,Done"),
+    )
+    for (cut, advice) in [
+      (0, "cut 3,999 (2,499 started)"),
+      (1000, "cut 2,999 more (2,499 started)"),
+      (2000, "cut 1,999 more (1,999 started)"),
+    ] {
+      expect added_by("2026-03-16", "-c 85 --cut {cut}").ends_with("week.\n\n85%  {advice}\n")
+    }
+
+    printed = run_command("log.csv -f text -c 85 --cut 2000").stdout
+    expect printed.contains("leaves out 2,000 of") and printed.ends_with("85%  no date in sight\n")
+  })
+}
+
+test "a deadline on the calendar's last day can be judged" with scenarios {
+  with_tool(() => {
+    write_file(
+      "log.csv",
+      "date,ticket,event,stage\n"
+        + rows_of("9999-12-17", 1, 3, "created,")
+        + "9999-12-24,T1,moved,Done",
+    )
+    expect added_by("9999-12-31", "-c 85")
+      == "\nDeadline 9999-12-31: 0% chance in 1 whole week.\n\n85%  cut 1\n"
+  })
+}
+
+type DaysAhead = Int where 7 <= it <= 150
+
+// This only uses the dates that are printed, as a user who doubted the advice would.
+test "the chance and the advice agree with the dates, for any team" (
+  team: Team,
+  seed: u32,
+  level: Confidence,
+  wanted_cut: u8,
+  days: DaysAhead,
+) with scenarios {
+  set_time_limit(120s)
+  story = Story(team)
+  cut = story.allowed_cut(wanted_cut)
+  deadline = made_up.date(story.today() + days)
+  options = "-f text --seed {seed} -c {level} --deadline {deadline}"
+  with_tool(() => {
+    lines = output_for(story, "{options} --cut {cut}").lines().map(line => copy line)
+    if lines.last() == "Deadline {deadline}: no forecast." { return }
+    [sentence, _, row] = lines.last_items(3) else panic("there's a chance and its advice")
+    percent = sentence.words().get(2)?.trim_suffix("%").to_int() else panic("there's a chance")
+    expect sentence.contains(" chance in {days / 7} whole week")
+    expect (percent >= level) == is_dated_in_time(story, options, cut, deadline)
+    expect (percent >= level) == (row == "{level}%  on time")
+    if percent >= level { return }
+    if row == "{level}%  out of reach" {
+      expect not is_dated_in_time(story, options, story.open() - 1, deadline)
+      return
+    }
+
+    advised = row.words().get(2)?.to_int() else panic("there's a cut")
+    expect is_dated_in_time(story, options, cut + advised, deadline)
+    expect not is_dated_in_time(story, options, cut + advised - 1, deadline)
+
+    // With the tickets in a line, first stage first, the advised ones come after those of --cut.
+    started = List.filled_by(advised, at => cut + at).count(place => place >= story.latest()[0])
+    more = if cut > 0 { " more" } else { "" }
+    expect row
+      == "{level}%  cut {advised}{more}{if started > 0 { " ({started} started)" } else { "" }}"
+  })
+}
+
+// Whether the one level in these options gets a date that's on or before the deadline.
+fn is_dated_in_time(story: Story, options: Str, cut: Int, deadline: Date) -> Bool {
+  printed = output_for(story, "{options} --cut {cut}")
+  if printed.contains("no date in sight") { return false }
+  rest = printed.cut_text("%  by ").1 else panic("there's a date")
+  Date.parse(rest.first_bytes(10)) is some(date) and date <= deadline
 }

@@ -164,21 +164,10 @@ fn analyze(take stages: List<Text>, take past: History, choices: Choices) -> Rep
     }
   }
 
-  var judged: Deadline? = none
-  if choices.deadline?.day_number() is some(day) {
-    weeks = (day - today) / 7
-    verdict: Verdict = if day < today {
-      :already_past
-    } else if outlook is not :fan(_) {
-      :no_forecast
-    } else if weeks == 0 {
-      :too_near
-    } else {
-      :chance(deadline.chance(forecast.shortfall(open, sample, choices.seed, weeks), weeks))
-    }
-
-    judged = Deadline { day, verdict }
-  }
+  judged = choices.deadline.map(date => {
+    day = date.day_number()
+    Deadline { day, verdict: judge(day, past, sample, outlook is :fan(_), choices) }
+  })
 
   Report {
     stages,
@@ -190,6 +179,28 @@ fn analyze(take stages: List<Text>, take past: History, choices: Choices) -> Rep
     milestones,
     deadline: judged,
   }
+}
+
+fn judge(
+  day: DayNumber,
+  past: History,
+  sample: List<Flow>,
+  has_forecast: Bool,
+  choices: Choices,
+) -> Verdict {
+  if day < past.last_day() { return :already_past }
+  if not has_forecast { return :no_forecast }
+  weeks = (day - past.last_day()) / 7
+  if weeks == 0 { return :too_near }
+
+  // Cuts use up the first stage first.
+  work = deadline.Work {
+    open: past.open() - choices.cut,
+    unstarted: max(past.latest()[0] - choices.cut, 0),
+  }
+
+  shortfall = forecast.shortfall(work.open, sample, choices.seed, weeks)
+  :chance(deadline.chance(shortfall, weeks, work, in_order(choices.levels)))
 }
 
 fn in_order(levels: [Confidence]) -> List<Confidence> {

@@ -1,7 +1,7 @@
 // Puts a report into words.
 import time { Date }
 import unicode
-import ./deadline { Verdict }
+import ./deadline { Advice, Verdict }
 import ./history
 import ./pileup
 import ./report { Milestone, Report }
@@ -29,7 +29,22 @@ pub fn render(report: Report) -> Text {
 
 fn deadline_part(report: Report) -> Text {
   deadline = report.deadline else return ""
-  "\n{judgment(deadline.verdict, "{Date.from_day_number(deadline.day)}")}\n"
+  sentence = "\n{judgment(deadline.verdict, "{Date.from_day_number(deadline.day)}")}\n"
+  rows: List<List<Text>> =
+    deadline.plans().map(plan => ["{plan.confidence}%", advice(report, plan.advice)])
+  if rows.is_empty() { sentence } else { "{sentence}\n{unicode.format_table(rows, [:right])}" }
+}
+
+pub fn advice(report: Report, given: Advice) -> Text {
+  match given {
+    :on_time => "on time"
+    :out_of_reach => "out of reach"
+    :cut(cut) => {
+      more = if report.cut > 0 { " more" } else { "" }
+      started = if cut.started > 0 { " ({cut.started.with_commas()} started)" } else { "" }
+      "cut {cut.tickets.with_commas()}{more}{started}"
+    }
+  }
 }
 
 // The chart and the summary each write the date in their own way.
