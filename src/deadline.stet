@@ -23,10 +23,6 @@ pub data Cut { tickets: Int, started: Int }
 // The tickets that are left after --cut, and how many of them are in the first stage.
 pub data Work { open: Size, unstarted: Size }
 
-pub fn Deadline.plans(self) -> [Plan] {
-  if @verdict is :chance(given) { given.plans } else { [] }
-}
-
 pub fn chance(shortfall: Spread, weeks: Size, work: Work, levels: [Confidence]) -> Chance {
   plans =
     levels.map(confidence => Plan { confidence, advice: advise(shortfall.at(confidence), work) })

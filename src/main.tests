@@ -868,3 +868,22 @@ fn is_dated_in_time(story: Story, options: Str, cut: Int, deadline: Date) -> Boo
   rest = printed.cut_text("%  by ").1 else panic("there's a date")
   Date.parse(rest.first_bytes(10)) is some(date) and date <= deadline
 }
+
+test "the chart gives the same sentences and advice, with its own dates" with scenarios {
+  with_tool(() => {
+    write_file("log.csv", bumpy_log())
+    chart = run_command("log.csv --deadline 2026-04-06 --cut 5 -c 20 -c 70 -c 90").stdout
+    for words in [
+      ">This forecast leaves out 5 of the open tickets.",
+      ">Deadline 6 Apr 2026: 49% chance in 3 whole weeks.",
+      ">20%</tspan> on time",
+      ">70%</tspan> cut 3 more (2 started)",
+      ">90%</tspan> out of reach",
+    ] {
+      expect chart.contains("{words}</text>")
+    }
+
+    expect run_command("log.csv --deadline 2026-03-15").stdout
+      .contains(">Deadline 15 Mar 2026: already past.</text>")
+  })
+}

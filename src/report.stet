@@ -2,7 +2,7 @@
 part report_terms
 
 import time { Date, DayNumber }
-import ./deadline { Deadline, Verdict }
+import ./deadline { Deadline, Plan, Verdict }
 import ./forecast { Confidence, Forecast, Futures }
 import ./history { Flow, History, is_flow, open_in, totals_on }
 import ./log
@@ -67,6 +67,11 @@ pub type Report {
 
   // However the flow is counted, there's no fan unless the chart's open work fell in those weeks.
   claim if @forecast is :fan(_) { has_fallen(@history, @sample.size) }
+
+// There's a plan for each level if a deadline was given a chance, and otherwise there are none.
+pub fn Report.plans(self) -> [Plan] {
+  if @deadline is some(given) and given.verdict is :chance(chance) { chance.plans } else { [] }
+}
 
 // The log has no rows, or none up to the day that was asked for.
 pub data NoHistory {}

@@ -31,7 +31,7 @@ fn deadline_part(report: Report) -> Text {
   deadline = report.deadline else return ""
   sentence = "\n{judgment(deadline.verdict, "{Date.from_day_number(deadline.day)}")}\n"
   rows: List<List<Text>> =
-    deadline.plans().map(plan => ["{plan.confidence}%", advice(report, plan.advice)])
+    report.plans().map(plan => ["{plan.confidence}%", advice(report, plan.advice)])
   if rows.is_empty() { sentence } else { "{sentence}\n{unicode.format_table(rows, [:right])}" }
 }
 

@@ -4,7 +4,7 @@ import /src/made_up { Story, Team }
 import /src/report { Choices }
 import /src/workflow
 import ./reading {
-  Axes, Point, attribute, between, elements, is_near, number, point, points, sides,
+  Axes, Point, attribute, between, elements, is_near, number, point, points, sides, words_of,
 }
 import ./svg
 
@@ -77,7 +77,8 @@ fn Reading.check_fan(self) {
 }
 
 fn Reading.check_flags(self) {
-  labels = @chart.split_text("<text").filter(text => text.contains("%</tspan>"))
+  labels = @chart.split_text("<text")
+    .filter(text => text.contains("%</tspan>") and not text.contains("class=\"advice\""))
   circles = elements(@chart, "class=\"finish\"")
   expect labels.size == @report.milestones.size
   expect circles.size == @report.milestones.count(given => given.day is not none)
@@ -146,8 +147,11 @@ fn check(report: Report) {
   // The heading says what the summary does, whose words have their own test.
   pace = summary.pace(report) else ""
   expect reading.chart.contains("\">{open} open on {spelled(reading.today())}. {pace}</text>")
-  sentences: List<Text?> = [summary.left_out(report), summary.caveat(report)]
+  judgment = report.deadline.map(given => summary.judgment(given.verdict, spelled(given.day)))
+  sentences: List<Text?> = [summary.left_out(report), summary.caveat(report), judgment]
   expect reading.notes() == sentences.filter_map(sentence => sentence)
+  expect elements(reading.chart, "class=\"advice\"").map(label => words_of(label))
+    == report.plans().map(plan => "{plan.confidence}% {summary.advice(report, plan.advice)}")
 
   // The caption only calls the dashed line today's total if it is.
   has_fan = report.forecast is :fan(_)
@@ -157,12 +161,14 @@ fn check(report: Report) {
 }
 
 type Levels = List<Confidence> where 1 <= it.size <= 5
+type DaysAhead = Int where -7 <= it <= 200
 
 test "the fan and the flags show the forecast, for any team" (
   team: Team,
   levels: Levels,
   seed: u32,
   wanted_cut: u8,
+  days_ahead: DaysAhead?,
 ) {
   set_time_limit(120s)
   story = Story(team)
@@ -172,6 +178,7 @@ test "the fan and the flags show the forecast, for any team" (
     as_of: made_up.date(story.today()),
     levels,
     seed,
+    deadline: days_ahead.map(days => made_up.date(story.today() + days)),
     cut: each(0, story.allowed_cut(wanted_cut)),
   }))
 }

@@ -1,12 +1,13 @@
-// Writes the title, and the summary's sentences below it.
+// Writes the title, and the summary's sentences and advice below it.
 import markup
 import /src/report { Report }
 import /src/summary
 import ./axis
-import ./frame { left, px }
+import ./frame { left, px, right }
 
 const first_note_y = 92.0
 const line_height = 22.0
+pub const deadline_color = "#5b3a9b"
 
 pub fn draw(report: Report) -> Html {
   open = report.history.open().with_noun("ticket", "tickets")
@@ -16,7 +17,17 @@ pub fn draw(report: Report) -> Html {
   for row, note in notes(report) {
     lines.push("""
 
-      <text x="{x}" y="{first_note_y + line_height * F64(row)}" font-weight="600">{note}</text>
+      <text x="{x}" y="{baseline(row)}" font-weight="600">{note}</text>
+      """)
+  }
+
+  columns = advice_columns(report)
+  for at, plan in report.plans() {
+    plan_x = px(left + (right - left) * F64(at % columns) / F64(columns))
+    y = baseline(notes(report).size + at / columns)
+    lines.push("""
+
+      <text class="advice" x="{plan_x}" y="{y}" font-size="13"><tspan font-weight="700" fill="{deadline_color}">{plan.confidence}%</tspan> {summary.advice(report, plan.advice)}</text>
       """)
   }
 
@@ -26,12 +37,25 @@ pub fn draw(report: Report) -> Html {
     """
 }
 
+fn baseline(row: Int) -> F64 { first_note_y + line_height * F64(row) }
+
 // The baseline of the heading's last line.
-pub fn bottom(report: Report) -> F64 { first_note_y + line_height * F64(notes(report).size - 1) }
+pub fn bottom(report: Report) -> F64 {
+  baseline(notes(report).size + report.plans().size.ceil_div(advice_columns(report)) - 1)
+}
+
+// The advice runs across the page, in as many columns as fit. The viewer chooses the font, so each
+// letter gets 8 pixels, and there's room for the level and a gap.
+fn advice_columns(report: Report) -> Int {
+  longest = report.plans().map(plan => summary.advice(report, plan.advice).size).max() else 0
+  ((right - left) / F64(8 * longest + 56)).to_int() else panic("a column has a width")
+}
 
 // One line is kept for these, even if there are none.
 fn notes(report: Report) -> List<Text> {
-  sentences: List<Text?> = [summary.left_out(report), summary.caveat(report)]
+  judgment =
+    report.deadline.map(given => summary.judgment(given.verdict, axis.spell_out(given.day)))
+  sentences: List<Text?> = [summary.left_out(report), summary.caveat(report), judgment]
   given = sentences.filter_map(sentence => sentence)
   if given.is_empty() { [""] } else { given }
 }

@@ -17,6 +17,12 @@ pub fn between(text: Str, start: Str, end: Str) -> Text {
 
 pub fn attribute(element: Str, name: Str) -> Text { between(element, " {name}=\"", "\"") }
 
+// Returns the words that a text element shows, given the element from inside its opening tag.
+pub fn words_of(element: Str) -> Text {
+  pieces = element.cut_text("</text>").0.split('<').map(piece => copy piece.cut('>').1 else "")
+  pieces.join("").replace("&#39;", "'")
+}
+
 pub fn number(text: Str) -> F64 {
   text.replace(",", "").to_float() else panic("{text} isn't a number")
 }
