@@ -7,6 +7,7 @@ import /src/report { Milestone, Report }
 import /src/summary
 import ./axis
 import ./frame { Frame, fan_edge, flag_height, left, px, right }
+import ./heading { deadline_color }
 
 // Each shade runs from one of these levels to its opposite, such as from 85% to 15%.
 const shades: [Confidence; 3] = [fan_edge, 85, 70]
@@ -35,7 +36,7 @@ pub fn draw(report: Report, frame: Frame) -> Html {
       """)
   }
 
-  flags = List.filled_by(report.milestones.size, row => flag(report, frame, goal, row))
+  flags = flags_of(report, frame, goal)
   x = px(frame.today_x)
 
   // An unlucky future can fall below the axis, so the fan is clipped there.
@@ -50,7 +51,7 @@ pub fn draw(report: Report, frame: Frame) -> Html {
 }
 
 fn last_week(fan: Fan, frame: Frame, confidence: Confidence) -> Int {
-  fan.finish_week(confidence) else frame.future_weeks
+  fan.finish_week(confidence) else frame.fan_weeks
 }
 
 // Follows the progress that this share of the futures had made, from today to the week `end`.
@@ -60,10 +61,43 @@ fn curve(fan: Fan, frame: Frame, goal: Int, confidence: Confidence, end: Int) ->
   })
 }
 
-// Later dates fly higher, and every label points left, so that no pole crosses a label.
-fn flag(report: Report, frame: Frame, goal: Int, row: Size) -> Html {
-  milestone = report.milestones[row]
-  baseline = frame.top - 12.0 - flag_height * F64(row)
+// Later dates fly higher, and every label points left, so that no pole crosses a label. That goes
+// for the deadline too, whose line is drawn first so that it hides no finish.
+fn flags_of(report: Report, frame: Frame, goal: Int) -> List<Html> {
+  var flags = List<Html>(), deadline_row = report.milestones.size
+  if frame.deadline is some(deadline) {
+    deadline_row = report.milestones.count(given => given.day is some(day) and day <= deadline)
+    flags.push(deadline_flag(frame, deadline, flag_baseline(frame, deadline_row)))
+  }
+
+  for at, milestone in report.milestones {
+    row = if at < deadline_row { at } else { at + 1 }
+    flags.push(flag(report, frame, goal, milestone, flag_baseline(frame, row)))
+  }
+
+  flags
+}
+
+fn flag_baseline(frame: Frame, row: Int) -> F64 { frame.top - 12.0 - flag_height * F64(row) }
+
+// A deadline that's beyond the axis gets an arrow at the right edge, in place of a line.
+fn deadline_flag(frame: Frame, day: Int, baseline: F64) -> Html {
+  is_beyond = day > frame.last_day()
+  x = if is_beyond { right - 24.0 } else { frame.x(day) }
+  (class, path) = if is_beyond {
+    ("deadline-arrow", "M{px(x)},{px(baseline - 4.0)} h24 m-6,-5 l6,5 l-6,5")
+  } else {
+    ("deadline-line", "M{px(x)},{px(frame.bottom())} V{px(baseline - 12.0)}")
+  }
+
+  """
+    <path class="{class}" d="{path}" fill="none" stroke="{deadline_color}" stroke-width="2"/>
+    <text class="deadline-label" x="{px(x - 6.0)}" y="{px(baseline)}" text-anchor="end" font-size="13" font-weight="700" fill="{deadline_color}">Deadline {axis.spell_out(day)}</text>
+
+    """
+}
+
+fn flag(report: Report, frame: Frame, goal: Int, milestone: Milestone, baseline: F64) -> Html {
   day = milestone.day else return label(milestone, "no date in sight", right, baseline)
 
   x = frame.x(day)

@@ -22,7 +22,7 @@ fn Reading.new(take report: Report) -> Reading {
   days = report.history.days
   axes = Axes(chart, days.size, days.map(day => day.bands.sum()).max() else panic("there's a day"))
 
-  // The longest curve reaches the right edge.
+  // The fan is as long as the longest curve.
   curves = elements(chart, "class=\"shade\"").map(shade => points(shade).size / 2)
     + elements(chart, "class=\"level\"").map(line => points(line).size)
   Reading { report, chart, axes, weeks: (curves.max() else 1) - 1 }
@@ -30,9 +30,21 @@ fn Reading.new(take report: Report) -> Reading {
 
 fn Reading.today(self) -> Int { @report.history.last_day() }
 
+// Returns the deadline's day, if it was given a chance.
+fn Reading.deadline(self) -> Int? {
+  given = try @report.deadline
+  if given.verdict is :chance(_) { given.day } else { none }
+}
+
+// The axis reaches the end of the fan, and a later deadline if the fan keeps half of the width.
+fn Reading.future_days(self) -> Int {
+  reach = max(7 * @weeks, (@deadline() else @today()) - @today())
+  if F64(7 * @weeks) < 0.5 * F64(reach) { 7 * @weeks } else { reach }
+}
+
 fn Reading.x(self, day: Int) -> F64 {
   if day <= @today() { return @axes.x(day - @report.history.first_day) }
-  @axes.today_x + (@axes.right - @axes.today_x) * F64(day - @today()) / F64(7 * @weeks)
+  @axes.today_x + (@axes.right - @axes.today_x) * F64(day - @today()) / F64(@future_days())
 }
 
 // Returns the height at which this much work is still open, not counting what was cut.
@@ -76,9 +88,13 @@ fn Reading.check_fan(self) {
   }
 }
 
-fn Reading.check_flags(self) {
-  labels = @chart.split_text("<text")
+fn Reading.flag_labels(self) -> List<Str> {
+  @chart.split_text("<text")
     .filter(text => text.contains("%</tspan>") and not text.contains("class=\"advice\""))
+}
+
+fn Reading.check_flags(self) {
+  labels = @flag_labels()
   circles = elements(@chart, "class=\"finish\"")
   expect labels.size == @report.milestones.size
   expect circles.size == @report.milestones.count(given => given.day is not none)
@@ -103,6 +119,35 @@ fn Reading.check_flags(self) {
   }
 }
 
+fn Reading.check_deadline(self) {
+  lines = elements(@chart, "class=\"deadline-line\"")
+  arrows = elements(@chart, "class=\"deadline-arrow\"")
+  labels = elements(@chart, "class=\"deadline-label\"")
+  day = @deadline() else {
+    expect lines.size + arrows.size + labels.size == 0
+    return
+  }
+
+  is_on_axis = day <= @today() + @future_days()
+  expect lines.size == Int(is_on_axis) and arrows.size == Int(not is_on_axis)
+  expect labels.map(label => words_of(label)) == ["Deadline {spelled(day)}"]
+  path = attribute((lines + arrows)[0], "d")
+  start = point(between(path, "M", " "))
+  label = Point { x: number(attribute(labels[0], "x")), y: number(attribute(labels[0], "y")) }
+  expect is_near(label.x + 6.0, start.x)
+  if is_on_axis {
+    expect is_near(start.x, @x(day)) and is_near(start.y, @axes.y(0))
+    expect number(between(path, " V", " ")) < label.y
+  } else {
+    expect is_near(start.x + number(between(path, " h", " ")), @axes.right)
+  }
+
+  // Just the flags that are on time fly below the deadline's label.
+  for i, flag in @flag_labels() {
+    expect (number(attribute(flag, "y")) > label.y) == (@report.plans()[i].advice == :on_time)
+  }
+}
+
 // A tick's label is a whole date, or the first day of a month or a year, with the rest left out.
 fn names(label: Str, day: Int) -> Bool {
   date = spelled(day)
@@ -111,7 +156,7 @@ fn names(label: Str, day: Int) -> Bool {
 
 fn Reading.check_dates(self) {
   first = @report.history.first_day
-  days = List.filled_by(@today() + 7 * @weeks - first + 1, at => first + at)
+  days = List.filled_by(@today() + @future_days() - first + 1, at => first + at)
   ticks = @chart.lines().filter(line => line.contains("text-anchor=\"middle\""))
   expect not ticks.is_empty()
   for tick in ticks {
@@ -141,6 +186,7 @@ fn check(report: Report) {
   reading = Reading(report)
   reading.check_fan()
   reading.check_flags()
+  reading.check_deadline()
   reading.check_dates()
   open = report.history.open().with_noun("ticket", "tickets")
 
@@ -205,4 +251,16 @@ test "a long fan rises all the way to its flags, or to the horizon" {
   findings = report.build(slow_log(open), Choices { levels: [10, 50, 85, 99] })
   expect findings.milestones.count(given => given.day is not none) == dated
   check(findings)
+}
+
+test "a deadline is marked wherever it falls: among the flags, on one, or after them all" {
+  set_time_limit(120s)
+  days = each(7, 10, 14, 40, 200, 400, 3646)
+  check(report.build(slow_log(8), Choices { cut: each(0, 3), deadline: made_up.date(14 + days) }))
+}
+
+test "a deadline is marked on a fan that reaches the horizon, even in the days after it" {
+  set_time_limit(120s)
+  deadline = made_up.date(14 + each(7, 3646))
+  check(report.build(slow_log(500), Choices { levels: [10, 85, 99], deadline }))
 }

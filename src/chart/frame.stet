@@ -12,14 +12,16 @@ const plot_height = 420.0
 // The fan's outermost shade ends at this level of confidence.
 pub const fan_edge: Confidence = 95
 
-// Each finish date has a row of its own above the plot, so that close dates can't overlap.
+// Each date that's marked has a row of its own above the plot, so that close dates can't overlap.
 pub const flag_height = 20.0
 
 pub data Frame {
   top: F64,
   first_day: Int,
   today: Int,
-  future_weeks: Int,  // This is 0 if there's no forecast.
+  fan_weeks: Int,    // This is 0 if there's no forecast.
+  future_days: Int,  // How far the axis goes past today.
+  deadline: Int?,    // A deadline is only marked if it was given a chance.
   today_x: F64,
   is_to_scale: Bool,  // Whether a day is as wide in the forecast as in the history.
   most_tickets: Int,
@@ -27,16 +29,27 @@ pub data Frame {
 
 pub fn Frame.new(report: Report) -> Frame {
   peak = report.history.days.map(day => day.bands.sum()).max() else panic("a history has a day")
-  future_weeks = weeks_to_draw(report)
+  today = report.history.last_day()
+  fan_weeks = weeks_to_draw(report)
+  deadline: Int? = if report.deadline is some(given) and given.verdict is :chance(_) {
+    given.day
+  } else {
+    none
+  }
+
+  future_days = days_to_draw(7 * fan_weeks, deadline.map(day => day - today))
+  flag_rows = report.milestones.size + Int(deadline is not none)
 
   // Neither a long history nor a distant finish may squeeze the other out of sight.
-  true_share = F64(7 * future_weeks) / F64(7 * future_weeks + report.history.days.size)
-  future_share = if future_weeks == 0 { 0.0 } else { true_share.clamp(0.2, 0.65) }
+  true_share = F64(future_days) / F64(future_days + report.history.days.size)
+  future_share = if future_days == 0 { 0.0 } else { true_share.clamp(0.2, 0.65) }
   Frame {
-    top: heading.bottom(report) + 38.0 + flag_height * F64(max(report.milestones.size - 1, 0)),
+    top: heading.bottom(report) + 38.0 + flag_height * F64(max(flag_rows - 1, 0)),
     first_day: report.history.first_day,
-    today: report.history.last_day(),
-    future_weeks,
+    today,
+    fan_weeks,
+    future_days,
+    deadline,
     today_x: right - future_share * (right - left),
     is_to_scale: future_share == true_share,
     most_tickets: max(peak, 1),
@@ -50,11 +63,18 @@ fn weeks_to_draw(report: Report) -> Int {
   fan.finish_week(max(highest, fan_edge)) else (fan.weeks.size - 1)
 }
 
+// Goes on to a later deadline, unless that would leave the fan under half of the forecast's width.
+fn days_to_draw(fan_days: Int, deadline_days: Int?) -> Int {
+  if deadline_days is some(days) and fan_days < days <= 2 * fan_days { days } else { fan_days }
+}
+
+pub fn Frame.last_day(self) -> Int { @today + @future_days }
+
 pub fn Frame.bottom(self) -> F64 { @top + plot_height }
 
 fn Frame.past_day_width(self) -> F64 { (@today_x - left) / F64(@today - @first_day + 1) }
 
-fn Frame.future_day_width(self) -> F64 { (right - @today_x) / F64(7 * @future_weeks) }
+fn Frame.future_day_width(self) -> F64 { (right - @today_x) / F64(@future_days) }
 
 // A day is placed at its end, which is when its bands are counted.
 pub fn Frame.x(self, day: Int) -> F64 {
@@ -70,7 +90,7 @@ pub fn Frame.point(self, day: Int, tickets: Int) -> Text { "{px(@x(day))},{px(@y
 pub fn px(length: F64) -> Text { length.to_fixed(1) }
 
 fn Frame.date_ticks(self) -> List<axis.Tick> {
-  end = @today + 7 * @future_weeks
+  end = @last_day()
   if @is_to_scale { return axis.date_ticks(@first_day, end, @past_day_width()) }
 
   // The two parts have their own ticks, which mustn't collide where they meet.

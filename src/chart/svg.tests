@@ -64,6 +64,18 @@ test "with a cut, the line still starts from the finished band, and ends that mu
   expect chart.contains(">The dashed line is 2 tickets below today")
 }
 
+test "the axis extends to a deadline until the fan has half of the width, and then there's an arrow" {
+  // The fan is a week long, and ends on the 15th.
+  extended = chart_of(steady_rows(2), Choices { levels: [85], deadline: time.Date.of(2026, 1, 22) })
+  expect shapes(extended, "level") == ["397.1,404.0 688.5,194.0"]
+  expect extended.contains("class=\"deadline-line\" d=\"M980.0,614.0 V")
+
+  kept = chart_of(steady_rows(2), Choices { levels: [85], deadline: time.Date.of(2026, 1, 23) })
+  expect shapes(kept, "level") == ["552.5,404.0 980.0,194.0"]
+  expect kept.contains("deadline-arrow") and not kept.contains("deadline-line")
+  expect kept.contains(">Deadline 23 Jan 2026</text>")
+}
+
 test "a team that isn't gaining gets the reason, and no fan or dates" {
   chart = chart_of(steady_rows(2) + "2026-01-08,new,created,")
   expect chart.contains(">No date is promised: work has arrived at least as fast")
