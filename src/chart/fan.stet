@@ -44,10 +44,16 @@ pub fn draw(report: Report, frame: Frame) -> Html {
     <clipPath id="plot"><rect width="{px(right + 2.0)}" height="{px(frame.bottom())}"/></clipPath>
     <g clip-path="url(#plot)">{parts}</g>
     <path d="M{x},{px(frame.bottom())} V{px(frame.y(goal))} H{px(right)}" fill="none" stroke="#566170" stroke-dasharray="4 3"/>
-    <text x="{px(frame.today_x + 8.0)}" y="{px(frame.bottom() - 8.0)}" font-size="12" fill="#566170">Forecast</text>
+    <text x="{px(forecast_label_x(frame))}" y="{px(frame.bottom() - 8.0)}" font-size="12" fill="#566170">Forecast</text>
     {flags}
     {caption(report, frame)}
     """
+}
+
+// The word "Forecast" steps past a deadline's line that would strike through it.
+fn forecast_label_x(frame: Frame) -> F64 {
+  line_x = frame.x(frame.deadline else frame.today)
+  8.0 + if line_x < frame.today_x + 72.0 { line_x } else { frame.today_x }
 }
 
 fn last_week(fan: Fan, frame: Frame, confidence: Confidence) -> Int {

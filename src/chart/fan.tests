@@ -4,7 +4,8 @@ import /src/made_up { Story, Team }
 import /src/report { Choices }
 import /src/workflow
 import ./reading {
-  Axes, Point, attribute, between, elements, is_near, number, point, points, sides, words_of,
+  Axes, Label, Point, attribute, between, elements, is_near, labels_of, number, point, points,
+  sides, words_of,
 }
 import ./svg
 
@@ -182,11 +183,34 @@ fn Reading.notes(self) -> List<Text> {
     .filter(note => not note.is_empty())
 }
 
+// No label overlaps another or leaves the page, and the deadline's line strikes through none.
+fn Reading.check_labels(self) {
+  found = labels_of(@chart)
+  expect found.size >= 6
+  width = number(attribute(@chart, "width"))
+  height = number(attribute(@chart, "height"))
+  for i, label in found {
+    expect 0.0 <= label.left
+      and label.right <= width
+      and 0.0 <= label.top
+      and label.bottom <= height
+    expect found[..i].filter(other => other.overlaps(label)) == []
+  }
+
+  for line in elements(@chart, "class=\"deadline-line\"") {
+    foot = point(between(line, "d=\"M", " "))
+    top = number(between(line, " V", "\""))
+    stroke = Label { words: "", left: foot.x - 1.0, right: foot.x + 1.0, top, bottom: foot.y }
+    expect found.filter(label => label.overlaps(stroke)) == []
+  }
+}
+
 fn check(report: Report) {
   reading = Reading(report)
   reading.check_fan()
   reading.check_flags()
   reading.check_deadline()
+  reading.check_labels()
   reading.check_dates()
   open = report.history.open().with_noun("ticket", "tickets")
 
@@ -263,4 +287,15 @@ test "a deadline is marked on a fan that reaches the horizon, even in the days a
   set_time_limit(120s)
   deadline = made_up.date(14 + each(7, 3646))
   check(report.build(slow_log(500), Choices { levels: [10, 85, 99], deadline }))
+}
+
+test "long advice for every level fits on the page, beside a long legend" {
+  set_time_limit(120s)
+  text = slow_log(3000).replace("created,\n", "created,S1\n")
+  stages = workflow.parse(List.filled_by(14, stage => "S{stage},").join("") + "Done")
+  levels: List<Confidence> = List.filled_by(99, i => i + 1)
+  findings =
+    report.build(text, Choices { stages, levels, cut: 1000, deadline: made_up.date(14 + 70) })
+  expect svg.render(findings).contains(" more (1,9")
+  check(findings)
 }

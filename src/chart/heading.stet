@@ -45,10 +45,10 @@ pub fn bottom(report: Report) -> F64 {
 }
 
 // The advice runs across the page, in as many columns as fit. The viewer chooses the font, so each
-// letter gets 8 pixels, and there's room for the level and a gap.
+// letter gets 7 pixels, and there's room for the level and a gap.
 fn advice_columns(report: Report) -> Int {
   longest = report.plans().map(plan => summary.advice(report, plan.advice).size).max() else 0
-  ((right - left) / F64(8 * longest + 56)).to_int() else panic("a column has a width")
+  ((right - left) / F64(7 * longest + 56)).to_int() else panic("a column has a width")
 }
 
 // One line is kept for these, even if there are none.

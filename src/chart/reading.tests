@@ -83,3 +83,63 @@ pub fn Axes.y(self, tickets: Int) -> F64 { @zero_y - @ticket_height * F64(ticket
 
 // Returns where a day of the history ends. The first is day 0.
 pub fn Axes.x(self, day: Int) -> F64 { @left + (@today_x - @left) * F64(day + 1) / F64(@past_days) }
+
+// The part of the page that a text takes up.
+pub data Label { words: Text, left: F64, right: F64, top: F64, bottom: F64 }
+
+pub fn Label.overlaps(self, other: Label) -> Bool {
+  @left < other.right and other.left < @right and @top < other.bottom and other.top < @bottom
+}
+
+// About how wide a letter is in bold Helvetica, in thousandths of the font's size.
+table letter_width(letter: u8) -> Int {
+  ' ' or ',' or '.' or ':' or '(' or ')' or 'f' or 'i' or 'j' or 'l' or 't' => 333
+  '0'..='9'                       => 556
+  '%' or 'm' or 'w' or 'M' or 'W' => 944
+  'A'..='Z'                       => 778
+  else                            => 611
+}
+
+fn font_size(tag: Str, inherited: F64) -> F64 {
+  if tag.contains(" font-size=") { number(attribute(tag, "font-size")) } else { inherited }
+}
+
+// Returns every text that the chart shows. A group that has texts in it has no other groups.
+pub fn labels_of(chart: Str) -> List<Label> {
+  page_size = font_size(chart, 16.0)
+  var found = List<Label>()
+  for part in chart.replace("</g>", "<g >").split_text("<g ").list() {
+    group = " {part.cut('>').0}"
+    origin = if group.contains("translate(") {
+      point(between(group, "(", ")").replace(" ", ","))
+    } else {
+      Point { x: 0.0, y: 0.0 }
+    }
+
+    for element in part.split_text("<text").list()[1..] {
+      tag = element.cut('>').0
+      size = font_size(tag, font_size(group, page_size))
+      words = words_of(element)
+      width = size / 1000.0 * F64(words.bytes.sum(letter => letter_width(letter)))
+      shift = if tag.contains("\"end\"") {
+        1.0
+      } else if tag.contains("\"middle\"") {
+        0.5
+      } else {
+        0.0
+      }
+
+      left = origin.x + number(attribute(tag, "x")) - shift * width
+      y = origin.y + number(attribute(tag, "y"))
+      found.push(Label {
+        words,
+        left,
+        right: left + width,
+        top: y - 0.9 * size,
+        bottom: y + 0.25 * size,
+      })
+    }
+  }
+
+  found.filter(label => not label.words.is_empty())
+}
