@@ -1,4 +1,6 @@
 // Projects the open work forward, by playing out many futures made of past weeks drawn at random.
+part proofs/forecast
+
 import random
 import ./history { Flow }
 
@@ -18,7 +20,11 @@ pub type Spread { pub readonly percentiles: List<Int> }
 pub fn Spread.at(self, confidence: Confidence) -> Int { @percentiles[confidence - 1] }
 
 // The percentage of the futures that got down to nothing, rounded down, and never above 99.
-pub fn Spread.percent_finished(self) -> Int { @percentiles.find_where(left => left > 0) else 99 }
+pub fn Spread.percent_finished(self) -> Int {
+  claim 0 <= result <= 99 and every c in 1..100 { (result >= c) == (@at(c) == 0) }
+
+  @percentiles.find_where(left => left > 0) else 99
+}
 
 // Starts with today, and has a spread for each week after that.
 pub data Fan { weeks: List<Spread> }
@@ -28,7 +34,12 @@ pub type Forecast = nothing_open | too_little_history | not_gaining | fan(Fan)
 pub data Settings { seed: Int, max_weeks: Size }
 
 // All that the futures depend on. Only claims use it, to say what each future is.
-pub spec data Futures { open: Int, past: List<Flow>, seed: Int }
+pub data Futures { open: Size, past: List<Flow>, seed: Int }
+
+// The same futures, started with fewer tickets.
+pub spec fn Futures.less(self, cut: Int) -> Futures {
+  Futures { ..self, open: if 0 <= cut <= @open { @open - cut } else { 0 } }
+}
 
 // The seed's generator after this many draws.
 spec fn Futures.generator(self, draws: Int) -> random.Rng {
@@ -50,7 +61,7 @@ spec fn Futures.drawn(self, future: Int, weeks: Int) -> Flow {
 spec fn Futures.left(self, future: Int, weeks: Int) -> Int {
   claim result >= 0
 
-  if weeks <= 0 { return max(@open, 0) }
+  if weeks <= 0 { return @open }
   before = @left(future, weeks - 1)
   week = @drawn(future, weeks - 1)
   if before == 0 { 0 } else { max(before + week.arrived - week.finished, 0) }
@@ -68,6 +79,14 @@ pub spec fn Futures.meet(self, confidence: Int, weeks: Int) -> Bool {
 // Whether each of a spread's figures is that percentile of the work that's left.
 spec fn Spread.is_of(self, futures: [Int]) -> Bool {
   every c in 1..100 { is_ranked(futures, @at(c), c * per_percent) }
+}
+
+// Whether each figure is the least cut with which that share of the futures finish within some
+// weeks. If no cut that leaves a ticket open would do, it's larger than any of those.
+pub spec fn Spread.is_least_cut(self, futures: Futures, weeks: Int) -> Bool {
+  every c in 1..100 {
+    every cut in 0..futures.open { (@at(c) <= cut) == futures.less(cut).meet(c, weeks) }
+  }
 }
 
 // Whether a fan shows these futures, until 99% of them have finished or it reaches the horizon.
@@ -128,17 +147,40 @@ fn simulate_futures(open: Size, past: [Flow], settings: Settings) -> Fan {
 // their last, since a future that had reached nothing would have ended there.
 pub fn shortfall(open: Size, past: [Flow], seed: Int, weeks: Size) -> Spread {
   require past.size > 0
+  spec model = Futures { open, past, seed }
+  claim result.is_least_cut(model, weeks)
 
   var rng = random.new(seed)
   var futures = List.filled(future_count, open), lowest = List.filled(future_count, open)
-  for _ in 0..weeks {
+  for week in 0..weeks {
+    invariant identical(rng, model.generator(week * future_count))
+    invariant every other, left in futures { left == model.left(other, week) }
+    invariant every other, low in lowest { low == model.lowest(other, week) }
+
     for future in 0..future_count {
+      invariant identical(rng, model.generator(week * future_count + future))
+      invariant every other, left in futures {
+        left == model.left(other, if other < future { week + 1 } else { week })
+      }
+
+      invariant every other, low in lowest {
+        low == model.lowest(other, if other < future { week + 1 } else { week })
+      }
+
       futures[future] = after_week(futures[future], past[rng.below(past.size)])
       lowest[future] = min(lowest[future], futures[future])
     }
   }
 
-  spread_of(lowest)
+  prove lowest == model.all_lowest(weeks)
+  spread = spread_of(lowest)
+  prove every c in 1..100 {
+    every cut in 0..open { (spread.at(c) <= cut) == model.less(cut).meet(c, weeks) }
+  } by {
+    lowest_is_least_cut(model, weeks, spread, c, cut)
+  }
+
+  spread
 }
 
 // A week's arrivals and completions are drawn together, since a busy week tends to have more of

@@ -41,7 +41,7 @@ spec fn Choices.suit(self, past: History) -> Bool {
 }
 
 spec fn futures_of(past: History, sample: List<Flow>, seed: Int, cut: Int) -> Futures {
-  Futures { open: past.open() - cut, past: sample, seed }
+  Futures { open: past.open(), past: sample, seed }.less(cut)
 }
 
 // The forecast looks 520 weeks ahead, and not past the year 9999.
