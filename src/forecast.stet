@@ -76,6 +76,11 @@ pub spec fn Futures.meet(self, confidence: Int, weeks: Int) -> Bool {
   100 * @all_left(weeks).count(left => left == 0) >= confidence * future_count
 }
 
+// The percentage of the futures that have finished within some weeks, rounded down.
+pub spec fn Futures.percent_finished(self, weeks: Int) -> Int {
+  100 * @all_left(weeks).count(left => left == 0) / future_count
+}
+
 // Whether each of a spread's figures is that percentile of the work that's left.
 spec fn Spread.is_of(self, futures: [Int]) -> Bool {
   every c in 1..100 { is_ranked(futures, @at(c), c * per_percent) }

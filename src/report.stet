@@ -1,8 +1,8 @@
 // Works out all that the outputs show, from a log and the user's choices.
-part report_terms
+part report_terms, proofs/deadline
 
 import time { Date, DayNumber }
-import ./deadline { Deadline, Plan, Verdict }
+import ./deadline { Advice, Deadline, Plan, Verdict }
 import ./forecast { Confidence, Forecast, Futures }
 import ./history { Flow, History, is_flow, open_in, totals_on }
 import ./log
@@ -49,8 +49,8 @@ pub type Report {
     @milestones.is_empty() and @forecast is not :fan(_)
   }
 
-  // A cut leaves a ticket open.
-  claim @cut == 0 or @cut < @history.open()
+  // Any cut leaves a ticket open, and a fan starts with at least one.
+  claim if @cut > 0 or @forecast is :fan(_) { @history.open() - @cut >= 1 }
 
   // The fan and the dates come from futures that start with today's open work, less the cut.
   claim if @forecast is :fan(fan) {
@@ -60,6 +60,22 @@ pub type Report {
   // A date given with 85% confidence is the first that at least 85% of those futures met.
   claim every given in @milestones {
     is_first_met(given, futures_of(@history, @sample, @seed, @cut), @history.last_day())
+  }
+
+  // A deadline is judged by those same futures, with advice for each level that has a date.
+  claim if @deadline is some(given) {
+    is_judged(
+      given.verdict,
+      given.day,
+      @history,
+      futures_of(@history, @sample, @seed, @cut),
+      @forecast is :fan(_),
+    )
+      and if given.verdict is :chance(chance) {
+        chance.plans.map(plan => plan.confidence) == @milestones.map(dated => dated.confidence)
+      } else {
+        true
+      }
   }
 
   // The weeks that are resampled are the chart's own last weeks.
@@ -193,6 +209,19 @@ fn judge(
   has_forecast: Bool,
   choices: Choices,
 ) -> Verdict {
+  proved require choices.suit(past) and day < past.last_day() + 7 * 521
+  proved require not has_forecast or past.open() > 0
+  claim is_judged(
+    result,
+    day,
+    past,
+    futures_of(past, sample, choices.seed, choices.cut),
+    has_forecast,
+  )
+  claim if result is :chance(chance) {
+    chance.plans.map(plan => plan.confidence) == in_order(choices.levels)
+  }
+
   if day < past.last_day() { return :already_past }
   if not has_forecast { return :no_forecast }
   weeks = (day - past.last_day()) / 7
