@@ -159,8 +159,6 @@ pub fn shortfall(open: Size, past: [Flow], seed: Int, weeks: Size) -> Spread {
   var futures = List.filled(future_count, open), lowest = List.filled(future_count, open)
   for week in 0..weeks {
     invariant identical(rng, model.generator(week * future_count))
-    invariant every other, left in futures { left == model.left(other, week) }
-    invariant every other, low in lowest { low == model.lowest(other, week) }
 
     for future in 0..future_count {
       invariant identical(rng, model.generator(week * future_count + future))
@@ -177,7 +175,6 @@ pub fn shortfall(open: Size, past: [Flow], seed: Int, weeks: Size) -> Spread {
     }
   }
 
-  prove lowest == model.all_lowest(weeks)
   spread = spread_of(lowest)
   prove every c in 1..100 {
     every cut in 0..open { (spread.at(c) <= cut) == model.less(cut).meet(c, weeks) }

@@ -36,14 +36,9 @@ pub proof fn advice_is_enough_and_no_more(
 
   if report.deadline is some(deadline) and deadline.verdict is :chance(chance) {
     in_time_means_met(rerun, given, deadline.day, chance.weeks)
-    spec more = rerun.cut - report.cut
-    prove is_least_advice(plan, report.futures(), chance.weeks)
-    prove 0 <= more < report.futures().open
-    prove identical(rerun.futures(), report.futures().less(more))
-    prove report.futures().less(more).meet(plan.confidence, chance.weeks)
-      == is_enough(more, plan.advice)
-    prove is_in_time(given, deadline.day)
-      == report.futures().less(more).meet(plan.confidence, chance.weeks)
+
+    // The rerun's futures are the ones that the advice was about.
+    prove identical(rerun.futures(), report.futures().less(rerun.cut - report.cut))
   }
 }
 

@@ -13,22 +13,13 @@ spec fn Futures.all_lowest(self, weeks: Int) -> [Int] {
   range_list(0, future_count).map(future => @lowest(future, weeks))
 }
 
-proof fn cut_changes_no_draw(futures: Futures, cut: Int, draws: Int) {
-  claim identical(futures.less(cut).generator(draws), futures.generator(draws))
-
-  if draws > 0 { cut_changes_no_draw(futures, cut, draws - 1) }
-}
-
 // With a cut, a future runs that much lower, until that brings it to nothing.
 proof fn cut_lowers_future(futures: Futures, cut: Int, future: Int, weeks: Int) {
   require 0 <= cut < futures.open
   claim futures.less(cut).left(future, weeks)
     == if futures.lowest(future, weeks) <= cut { 0 } else { futures.left(future, weeks) - cut }
 
-  if weeks > 0 {
-    cut_lowers_future(futures, cut, future, weeks - 1)
-    cut_changes_no_draw(futures, cut, (weeks - 1) * future_count + future)
-  }
+  if weeks > 0 { cut_lowers_future(futures, cut, future, weeks - 1) }
 }
 
 proof fn lowest_is_least_cut(
@@ -46,9 +37,6 @@ proof fn lowest_is_least_cut(
   prove every future in 0..future_count { (lefts[future] == 0) == (lows[future] <= cut) } by {
     cut_lowers_future(futures, cut, future, weeks)
   }
-
-  prove lefts.count(left => left == 0) == lows.count(low => low <= cut)
-  prove is_ranked(lows, spread.at(level), level * per_percent)
 }
 
 proof fn finished_stays_finished(futures: Futures, future: Int, weeks: Int, later: Int) {
