@@ -70,3 +70,19 @@ chart = run(*[f"--confidence={level}" for level in range(1, 100)])
 finishes = xml.fromstring(chart).findall(".//*[@class='finish']")
 positions = [float(finish.get("cx")) for finish in finishes]
 assert len(positions) == 99 and positions == sorted(positions)
+
+# The furthest deadline, with advice at every level, for 300,000 tickets that are barely shrinking.
+rows = [f"2026-01-01,T-{ticket},created," for ticket in range(300_000)]
+rows += [f"2026-01-08,T-{ticket},moved,Done" for ticket in range(900)]
+rows += [f"2026-01-15,N-{ticket},created," for ticket in range(800)]
+write_log(rows)
+deadline = str(datetime.date(2026, 1, 15) + datetime.timedelta(7 * 520 + 6))
+levels = [f"--confidence={level}" for level in range(1, 100)]
+planned = ["--cut=1000", f"--deadline={deadline}", *levels]
+advice = [row.strip().replace("%  ", "% ") for row in run("--format=text", *planned).splitlines()[-99:]]
+labels = xml.fromstring(run(*planned)).findall(".//*[@class='advice']")
+assert ["".join(label.itertext()) for label in labels] == advice
+for level in (1, 85):
+    cut = 1000 + int(advice[level - 1].split()[2].replace(",", ""))
+    enough, too_few = (run("--format=text", f"--cut={n}", f"--confidence={level}") for n in (cut, cut - 1))
+    assert enough.split("%  by ")[1][:10] <= deadline and "no date in sight" in too_few
