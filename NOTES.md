@@ -57,9 +57,6 @@ None.
   scale from the history, the caption says so.
 - `--cut` and `--deadline` are checked against the last day of history even if there's no forecast,
   and even for the CSV. So with nothing open, only `--cut 0` is allowed.
-- A deadline that's before the last day is "already past". Otherwise it's "no forecast" if there's
-  none, whatever is cut, and then "too near to judge" if it's under a week away, or on the last day.
 - The started tickets in a row of advice are only those among the further ones that it advises.
-- On the chart, a deadline's label flies among the flags, just above those that are on time. The time
-  axis extends to a deadline that's at most twice as far off as the fan's end. A later one gets an
-  arrow.
+- The fan's width, which decides between a deadline's line and its arrow, runs to the 95% date, or to
+  that of a higher level that's asked for. At exactly half of the forecast's width, it's a line.

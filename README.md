@@ -21,9 +21,47 @@ keeps piling up, and adds a fan of likely finish dates, drawn from the team's ow
 | `--weeks N` | How many recent weeks to resample (12). |
 | `--seed N` | Decides which weeks are drawn (1). |
 | `-c`, `--confidence PERCENT` | A level to give a date for, from 1 to 99. It can be repeated (50, 70, 85 and 95). |
+| `--cut N` | Leaves N of the open tickets out of the forecast (0). At least one has to be left. |
+| `--deadline DATE` | Gives the chance of finishing by this day, and what to cut. It can be up to 520 whole weeks away. |
 
 It exits with 1 for a bad log, 2 for a bad option or a file that can't be read, and 3 if the output
 can't be written. A forecast with no date isn't an error.
+
+## Planning for a deadline
+
+Say that the example's team is handed 1 March 2027.
+
+    ./flowcast example/tickets.csv --format text --deadline 2027-03-01
+
+The summary then ends with the chance of making it, and the fewest tickets to drop today for each level:
+
+    Deadline 2027-03-01: 29% chance in 10 whole weeks.
+
+    50%  cut 8 (8 started)
+    70%  cut 15 (15 started)
+    85%  cut 21 (21 started)
+    95%  cut 28 (28 started)
+
+Cuts use up the first stage first, and any that must come from later stages count as started. This
+team's Backlog is empty, so they all do. To try the plan for 85%, add `--cut 21`. The dates move, 85%
+becomes "by 2027-02-26", and the advice counts further tickets:
+
+    50%  on time
+    70%  on time
+    85%  on time
+    95%  cut 7 more (7 started)
+
+- Only whole weeks from the last day of history count. The chance is the share of the futures that
+  finish within them, rounded down, and never above 99%.
+- A level is "out of reach" if leaving just one ticket open isn't enough.
+- In place of a chance, a deadline is "already past" if it's before the last day, or else has "no
+  forecast" if there's none, or else is "too near to judge" if it's under a week away.
+- A cut changes the fan and the dates, but not the counts, the bands or the weeks that are drawn. It
+  never brings back a forecast for a team that isn't gaining. Neither option changes the CSV.
+
+**Every figure takes the resampled weeks as the whole truth, so high levels are met less often than
+they say.** No future has a week worse than the worst of those, and their average pace may itself have
+been luck. That goes for the dates, the chance and the cuts alike.
 
 ## The log
 
@@ -76,10 +114,13 @@ It's moved to the front if the log names it, and added if not, even beside a To 
 - **Bands** count the tickets in each stage at the end of each day. Canceled tickets are left out.
 - **Red hatching** marks an open stage that grew in at least three of the last four weeks, gained at
   least three tickets in all, and holds more than it did two weeks ago. It needs 29 days of history.
-- **The fan** comes from 10,000 futures. Each starts with the open tickets, and replays past weeks
-  drawn at random, adding that week's new work and taking away its completions, until none is open.
+- **The fan** comes from 10,000 futures. Each starts with the open tickets, less any cut, and replays
+  past weeks drawn at random, adding that week's new work and taking away its completions, until none
+  is open. With `--cut`, the dashed finish line is that much below today's total.
 - **A flag** such as "85% by 30 Apr" is the end of the first week by which 85% of them had finished.
   If work arrived at least as fast as it was finished in the resampled weeks, there are no flags.
+- **A purple line** marks a deadline that has a chance, and the flags below its label are on time. If
+  reaching it would leave the fan under half of the forecast's width, an arrow points to it instead.
 
 ## What's proved, and what's tested
 
@@ -104,11 +145,21 @@ Proved, for every run that ends without crashing:
   never a fan unless the open bands hold fewer tickets than they did before those weeks.
 - **A date at 85% is the end of the first week by which at least 85% of the futures had finished,**
   and likewise at every level. With a fan, each level that's asked for gets a date, unless the
-  futures miss it in all the weeks in sight. Each future starts from the open work and replays the
-  weeks that the seed draws, and the fan's figures are their percentiles. That the draws are fair is
-  only tested, against exact probabilities.
+  futures miss it in all the weeks in sight. Each future starts from the open work, less any cut,
+  and replays the weeks that the seed draws, which neither a cut nor a deadline changes. The fan's
+  figures are their percentiles. That the draws are fair is only tested, against exact probabilities.
 - **A more confident date is never earlier** than a less confident one, and is never given without it.
-- **The summary ends with a table of those same levels and dates.** Its other words are only tested.
+- **A deadline gets the first verdict that applies, and its chance is the share of those same futures
+  that meet it,** rounded down and at most 99%. The chance is at least a level exactly when that
+  level's date is on or before the deadline.
+- **An advised cut is enough, and no more than is needed.** With a chance, every level gets advice.
+  For the same history, weeks and seed, that level's date is on or before the deadline exactly when at
+  least that many more tickets are cut, and never if it's out of reach. The started tickets are counted
+  by the rule above.
+- **A cut that leaves nothing open, or a deadline over 520 whole weeks away, is refused.** The exit
+  code and the message are only tested.
+- **The summary has a table of the same levels and dates,** followed only by what it says of a
+  deadline. Its other words, including the printed chance and advice, are only tested.
 - **A stage counts as piling up exactly when the rule above says so,** and no open stage is given the
   finished band's color. Putting those marks and colors on the page is only tested.
 - **The same log, options and seed give the same output,** in that the code that makes it can't reach
@@ -119,5 +170,6 @@ written without that check. Another program could still swap the files between t
 
 Only tested: the CSV of bands, and all of the chart, including the dates on its flags. On made-up
 teams with up to twelve stages, the CSV and the summary are compared with a separate count, and the
-bands, hatching, legend, fan, flags and axes are read back from the SVG and compared with the
-numbers. The built program is also tried on half a million events, and on 9,990 years.
+bands, hatching, legend, fan, flags, deadline and axes are read back from the SVG and compared with
+the numbers. Labels are checked for overlaps by Helvetica's rough widths. The built program is also
+tried on half a million events, on 9,990 years, and on the furthest deadline for 300,000 tickets.

@@ -353,6 +353,31 @@ test "the example's summary marks Review, and no other stage" with scenarios {
   })
 }
 
+test "the README's plan for a deadline is what the example gives" with scenarios {
+  with_tool(() => {
+    write_file("tickets.csv", example_log)
+    command = "tickets.csv --format text --deadline 2027-03-01"
+    expect run_command(command).stdout.ends_with("""
+      Deadline 2027-03-01: 29% chance in 10 whole weeks.
+
+      50%  cut 8 (8 started)
+      70%  cut 15 (15 started)
+      85%  cut 21 (21 started)
+      95%  cut 28 (28 started)
+
+      """)
+
+    planned = run_command("{command} --cut 21").stdout
+    expect planned.contains("85%  by 2027-02-26")
+    expect planned.ends_with(
+      "50%  on time\n70%  on time\n85%  on time\n95%  cut 7 more (7 started)\n"
+    )
+
+    // This is the cut that the average pace suggests.
+    expect run_command("{command} --cut 9").stdout.contains(": 55% chance")
+  })
+}
+
 test "the chart is the default, and only another seed changes it" with scenarios {
   with_tool(() => {
     write_file("tickets.csv", example_log)
