@@ -1,14 +1,17 @@
 # Notes
 
 ## Open questions
-None.
+- **Should `--count-canceled` give dates to a team that only gains by canceling?** Say it adds 4
+  tickets a week, finishes 3 and cancels 2. Its open work falls, and the switch is meant to go by that.
+  But SPEC.md promises no date if work has arrived at least as fast as it was finished (rule 3), and the
+  ticket didn't lift that. So this team gets no date, even with the switch.
 
 ## Rules that must always hold
 1. On any day, each live ticket is counted in exactly one band: the stage where the log last put it.
    A canceled ticket is in none.
 2. A more confident finish date is never earlier than a less confident one.
 3. If work has arrived at least as fast as it was finished, over the weeks that are resampled, no
-   date is promised.
+   date is promised. That holds with `--count-canceled` too, since canceling isn't finishing.
 4. A date given with 85% confidence is one that at least 85% of the simulated futures met.
 5. The same log, options and seed always give the same chart.
 6. A log that contradicts itself is refused, with the line at fault. No row is silently dropped.
@@ -20,14 +23,19 @@ None.
     on or before the deadline, and one ticket fewer doesn't.
 11. Whenever a chance is given, it's at least a level exactly when that level's date is on or before
     the deadline.
-12. Neither `--cut` nor `--deadline` changes which weeks a seed draws, and `--cut 0` changes nothing.
+12. None of `--cut`, `--deadline` and `--count-canceled` changes which weeks a seed draws, and
+    `--cut 0` changes nothing.
+13. With `--count-canceled`, each resampled week stands for exactly the change that the chart's open
+    work had in that week.
+14. Adding `--count-canceled` never makes a date later, and never takes one away.
 
 ## Other rules
 - Work arrives when a ticket is created, is reopened, or moves back out of the last stage. It's
   finished when a ticket reaches the last stage, so one that's created there does both. So does a
   canceled one that's reopened there, but a finished one that's reopened there does neither.
-- Cancellations don't speed up the forecast, since one purge of the backlog would be replayed again
-  and again. A canceled ticket leaves the chart, but it still arrived, and canceling isn't finishing.
+- A canceled ticket leaves the chart, but it still arrived. Cancellations only speed up the forecast
+  with `--count-canceled`.
+- With `--count-canceled`, the line on the pace has its third figure even if there's no forecast.
 - Weeks are seven days each, counted back from the last day. The log's first day is the opening
   backlog and is never resampled, so a forecast needs eight days of history.
 - Dates from fewer than five weeks come with a caution.
