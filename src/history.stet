@@ -5,8 +5,8 @@ import time { Date, DayNumber }
 import ./board { Board, is_tally }
 import ./moves { Move, Place }
 
-// The work that arrived and was finished in some period.
-pub data Flow { arrived: Int = 0, finished: Int = 0 }
+// The work that arrived, was finished, and was canceled while it was open, in some period.
+pub data Flow { arrived: Int = 0, finished: Int = 0, canceled: Size = 0 }
 
 // The bands at the end of a day, and the flow during it.
 pub data Day { bands: List<Int>, flow: Flow }
@@ -36,6 +36,7 @@ pub spec fn History.ends_with_weeks(self, weeks: [Flow]) -> Bool {
     days = @days[@days.size - 7 * ago - 7..@days.size - 7 * ago]
     week.arrived == days.sum(day => day.flow.arrived)
       and week.finished == days.sum(day => day.flow.finished)
+      and week.canceled == days.sum(day => day.flow.canceled)
   }
 }
 
@@ -52,7 +53,11 @@ pub fn History.recent_weeks(self, limit: Int) -> List<Flow> {
 }
 
 pub fn total(flows: [Flow]) -> Flow {
-  Flow { arrived: flows.sum(flow => flow.arrived), finished: flows.sum(flow => flow.finished) }
+  Flow {
+    arrived: flows.sum(flow => flow.arrived),
+    finished: flows.sum(flow => flow.finished),
+    canceled: flows.sum(flow => flow.canceled),
+  }
 }
 
 // Where each ticket is at the end of a day: wherever its last move up to that day put it.
@@ -75,11 +80,15 @@ spec fn finishes(from: Place?, to: Place, done: Int) -> Bool {
   is_in(to, done) and not is_in(from, done)
 }
 
-pub spec data Totals { arrived: Int, finished: Int }
+spec fn cancels_open(from: Place?, to: Place, done: Int) -> Bool {
+  not is_live(to) and is_live(from) and not is_in(from, done)
+}
 
-// All the work that had arrived, and been finished, by the end of a day.
+pub spec data Totals { arrived: Int, finished: Int, canceled: Int }
+
+// All the work that had arrived, been finished and been canceled by the end of a day.
 pub spec fn totals_on(moves: [Move], done: Int, day: Int) -> Totals {
-  last = moves.last() else return Totals { arrived: 0, finished: 0 }
+  last = moves.last() else return Totals { arrived: 0, finished: 0, canceled: 0 }
   earlier = moves[..moves.size - 1]
   before = totals_on(earlier, done, day)
   if last.day > day { return before }
@@ -87,12 +96,15 @@ pub spec fn totals_on(moves: [Move], done: Int, day: Int) -> Totals {
   Totals {
     arrived: before.arrived + Int(arrives(from, last.to, done)),
     finished: before.finished + Int(finishes(from, last.to, done)),
+    canceled: before.canceled + Int(cancels_open(from, last.to, done)),
   }
 }
 
 // Whether this is the flow after one day ended, and until another did.
 pub spec fn is_flow(flow: Flow, start: Totals, end: Totals) -> Bool {
-  flow.arrived == end.arrived - start.arrived and flow.finished == end.finished - start.finished
+  flow.arrived == end.arrived - start.arrived
+    and flow.finished == end.finished - start.finished
+    and flow.canceled == end.canceled - start.canceled
 }
 
 // On any day, each live ticket is counted in exactly one band, the one that it was last moved to.
@@ -169,12 +181,17 @@ pub fn replay(
 }
 
 // Work arrives when a ticket is created or comes back, and is finished when it reaches the last
-// stage. A ticket that's created there does both.
+// stage. A ticket that's created there does both. Canceling only counts if the ticket was open.
 fn Flow.record(edit self, from: Place?, to: Place, done: Int) {
   claim @arrived == old @arrived + Int(arrives(from, to, done))
   claim @finished == old @finished + Int(finishes(from, to, done))
+  claim @canceled == old @canceled + Int(cancels_open(from, to, done))
 
-  :in_stage(stage) = to else return
+  :in_stage(stage) = to else {
+    if from is some(:in_stage(previous)) and previous != done { @canceled += 1 }
+    return
+  }
+
   match from {
     some(:in_stage(previous)) if previous == done => if stage != done { @arrived += 1 }
     some(:in_stage(_)) => if stage == done { @finished += 1 }

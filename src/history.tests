@@ -42,13 +42,15 @@ test "open work changes by what arrived, less what was finished or canceled" (st
   moves = moves_of(steps)
   var open = 0
   for today, day in replay(moves, 3, 0, 60).days {
-    open += day.flow.arrived - day.flow.finished
+    var canceled = 0
     for i, move in moves {
       if move.day != today or move.to != :canceled { continue }
       previous = moves[..i].last_where(earlier => earlier.ticket == move.ticket)
-      if previous?.to is some(:in_stage(0 | 1)) { open -= 1 }
+      if previous?.to is some(:in_stage(0 | 1)) { canceled += 1 }
     }
 
+    expect day.flow.canceled == canceled
+    open += day.flow.arrived - day.flow.finished - canceled
     expect day.bands[0] + day.bands[1] == open
   }
 }
@@ -62,9 +64,18 @@ test "what counts as arriving and as finishing" {
   expect flow_of([open, done]) == Flow { finished: 1 }
   expect flow_of([done, done]) == Flow {}
   expect flow_of([done, open]) == Flow { arrived: 1 }
-  expect flow_of([each(open, done), :canceled]) == Flow {}
   expect flow_of([open, :canceled, open]) == Flow { arrived: 1 }
   expect flow_of([each(open, done), :canceled, done]) == Flow { arrived: 1, finished: 1 }
+}
+
+test "canceling counts each time that the ticket was open, and never if it was finished" {
+  open = Place.in_stage(each(0, 1))
+  done = Place.in_stage(2)
+  expect flow_of([open, :canceled]) == Flow { canceled: 1 }
+  expect flow_of([done, :canceled]) == Flow {}
+  expect flow_of([done, open, :canceled]) == Flow { canceled: 1 }
+  expect flow_of([open, :canceled, open, :canceled]) == Flow { canceled: 1 }
+  expect flow_of([open, :canceled, done, :canceled]) == Flow {}
 }
 
 fn weekly_arrivals(last_day: DayNumber, limit: Size) -> List<Int> {
@@ -78,4 +89,11 @@ test "weeks count back from the last day, and leave out the first day" {
   expect weekly_arrivals(last_day: 13, limit: 9) == [4]
   expect weekly_arrivals(last_day: 14, limit: 9) == [4, 2]
   expect weekly_arrivals(last_day: 14, limit: 1) == [4]
+}
+
+test "a cancellation counts in the week that it happens, unless that's on the first day" {
+  days = [0, 1, 7, 8, 9, 14]
+  moves = days.map(day => Move { day: 0, ticket: "{day}", to: :in_stage(0) })
+    + days.map(day => Move { day, ticket: "{day}", to: :canceled })
+  expect replay(moves, 2, 0, 14).recent_weeks(9) == [Flow { canceled: 3 }, Flow { canceled: 2 }]
 }
