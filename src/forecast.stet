@@ -31,10 +31,10 @@ pub data Fan { weeks: List<Spread> }
 
 pub type Forecast = nothing_open | too_little_history | not_gaining | fan(Fan)
 
-pub data Settings { seed: Int, max_weeks: Size }
+pub data Settings { seed: Int, max_weeks: Size, count_canceled: Bool = false }
 
 // All that the futures depend on. Only claims use it, to say what each future is.
-pub data Futures { open: Size, past: List<Flow>, seed: Int }
+pub data Futures { open: Size, past: List<Flow>, seed: Int, count_canceled: Bool }
 
 // The same futures, started with fewer tickets.
 pub spec fn Futures.less(self, cut: Int) -> Futures {
@@ -57,6 +57,11 @@ spec fn Futures.drawn(self, future: Int, weeks: Int) -> Flow {
   @past[choice]
 }
 
+// How much a future's open work changes when it replays this week.
+pub spec fn Futures.change(self, week: Flow) -> Int {
+  week.arrived - week.finished - if @count_canceled { week.canceled } else { 0 }
+}
+
 // The work that's open in one future after some weeks.
 spec fn Futures.left(self, future: Int, weeks: Int) -> Int {
   claim result >= 0
@@ -64,7 +69,7 @@ spec fn Futures.left(self, future: Int, weeks: Int) -> Int {
   if weeks <= 0 { return @open }
   before = @left(future, weeks - 1)
   week = @drawn(future, weeks - 1)
-  if before == 0 { 0 } else { max(before + week.arrived - week.finished, 0) }
+  if before == 0 { 0 } else { max(before + @change(week), 0) }
 }
 
 spec fn Futures.all_left(self, weeks: Int) -> [Int] {
@@ -106,11 +111,16 @@ pub fn project(open: Size, past: [Flow], settings: Settings) -> Forecast {
   claim (result is :fan(_))
     == (open > 0 and past.sum(week => week.arrived) < past.sum(week => week.finished))
   claim if result is :fan(fan) {
-    fan.shows(Futures { open, past, seed: settings.seed }, settings.max_weeks)
+    fan.shows(
+      Futures { open, past, seed: settings.seed, count_canceled: settings.count_canceled },
+      settings.max_weeks,
+    )
   }
 
   if open == 0 { return :nothing_open }
   if past.is_empty() { return :too_little_history }
+
+  // Canceling isn't finishing, so it never earns a date, even if it's counted in the futures.
   if past.sum(week => week.arrived) >= past.sum(week => week.finished) { return :not_gaining }
   :fan(simulate_futures(open, past, settings))
 }
@@ -118,7 +128,7 @@ pub fn project(open: Size, past: [Flow], settings: Settings) -> Forecast {
 // Moves all the futures on a week at a time, until 99% of them have finished.
 fn simulate_futures(open: Size, past: [Flow], settings: Settings) -> Fan {
   require past.size > 0
-  spec model = Futures { open, past, seed: settings.seed }
+  spec model = Futures { open, past, seed: settings.seed, count_canceled: settings.count_canceled }
   claim result.shows(model, settings.max_weeks)
 
   var rng = random.new(settings.seed)
@@ -137,7 +147,8 @@ fn simulate_futures(open: Size, past: [Flow], settings: Settings) -> Fan {
         left == model.left(other, if other < future { weeks.size } else { weeks.size - 1 })
       }
 
-      futures[future] = after_week(futures[future], past[rng.below(past.size)])
+      futures[future] =
+        after_week(futures[future], past[rng.below(past.size)], settings.count_canceled)
     }
 
     prove futures == model.all_left(weeks.size)
@@ -150,9 +161,15 @@ fn simulate_futures(open: Size, past: [Flow], settings: Settings) -> Fan {
 // Replays the fan's futures for some weeks, and returns how near they came to finishing. That's how
 // many fewer tickets each would have had to start with. It's their lowest point that counts and not
 // their last, since a future that had reached nothing would have ended there.
-pub fn shortfall(open: Size, past: [Flow], seed: Int, weeks: Size) -> Spread {
+pub fn shortfall(
+  open: Size,
+  past: [Flow],
+  seed: Int,
+  weeks: Size,
+  count_canceled: Bool = false,
+) -> Spread {
   require past.size > 0
-  spec model = Futures { open, past, seed }
+  spec model = Futures { open, past, seed, count_canceled }
   claim result.is_least_cut(model, weeks)
 
   var rng = random.new(seed)
@@ -170,7 +187,7 @@ pub fn shortfall(open: Size, past: [Flow], seed: Int, weeks: Size) -> Spread {
         low == model.lowest(other, if other < future { week + 1 } else { week })
       }
 
-      futures[future] = after_week(futures[future], past[rng.below(past.size)])
+      futures[future] = after_week(futures[future], past[rng.below(past.size)], count_canceled)
       lowest[future] = min(lowest[future], futures[future])
     }
   }
@@ -185,10 +202,11 @@ pub fn shortfall(open: Size, past: [Flow], seed: Int, weeks: Size) -> Spread {
   spread
 }
 
-// A week's arrivals and completions are drawn together, since a busy week tends to have more of
-// both. A future ends the first time that nothing is open.
-fn after_week(open: Size, week: Flow) -> Size {
-  if open == 0 { 0 } else { max(open + week.arrived - week.finished, 0) }
+// A week's arrivals, completions and cancellations are drawn together, since a busy week tends to
+// have more of each. A future ends the first time that nothing is open.
+fn after_week(open: Size, week: Flow, count_canceled: Bool) -> Size {
+  canceled = if count_canceled { week.canceled } else { 0 }
+  if open == 0 { 0 } else { max(open + week.arrived - week.finished - canceled, 0) }
 }
 
 fn spread_of(futures: [Size]) -> Spread {

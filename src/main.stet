@@ -23,6 +23,7 @@ data Options {
   confidence: List<Confidence>,  // a level to give a date for; by default 50, 70, 85 and 95
   cut: report.TicketCount = 0,  // leave this many of the open tickets out of the forecast
   deadline: time.Date?,  // give the chance of finishing by this day, and what to cut to meet it
+  count_canceled: Bool,  // have the forecast also take away the open tickets canceled in each week
 }
 
 type Format = svg | text | csv
@@ -51,6 +52,7 @@ fn read_choices(options: Options) -> report.Choices {
     seed: options.seed,
     cut: options.cut,
     deadline: options.deadline,
+    count_canceled: options.count_canceled,
   }
 
   if not options.confidence.is_empty() { choices.levels = options.confidence }

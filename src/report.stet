@@ -24,6 +24,7 @@ pub data Choices {
   levels: List<Confidence> = [50, 70, 85, 95],
   cut: TicketCount = 0,
   deadline: Date? = none,
+  count_canceled: Bool = false,
 }
 
 // Its day is none if the forecast stopped before this share of the futures had finished.
@@ -34,7 +35,8 @@ pub type Report {
   pub readonly history: History,
   pub readonly sample: List<Flow>,  // The weeks that were resampled.
   pub readonly seed: Int,
-  pub readonly cut: TicketCount,  // How many of the open tickets the forecast leaves out.
+  pub readonly cut: TicketCount,      // How many of the open tickets the forecast leaves out.
+  pub readonly count_canceled: Bool,  // Whether the futures take away canceled tickets too.
   pub readonly forecast: Forecast,
   pub readonly milestones: List<Milestone>,
   pub readonly deadline: Deadline?,
@@ -54,12 +56,19 @@ pub type Report {
 
   // The fan and the dates come from futures that start with today's open work, less the cut.
   claim if @forecast is :fan(fan) {
-    fan.shows(futures_of(@history, @sample, @seed, @cut), weeks_in_sight(@history.last_day()))
+    fan.shows(
+      futures_of(@history, @sample, @seed, @cut, @count_canceled),
+      weeks_in_sight(@history.last_day()),
+    )
   }
 
   // A date given with 85% confidence is the first that at least 85% of those futures met.
   claim every given in @milestones {
-    is_first_met(given, futures_of(@history, @sample, @seed, @cut), @history.last_day())
+    is_first_met(
+      given,
+      futures_of(@history, @sample, @seed, @cut, @count_canceled),
+      @history.last_day(),
+    )
   }
 
   // A deadline is judged by those same futures, with advice for each level that has a date.
@@ -68,7 +77,7 @@ pub type Report {
       given.verdict,
       given.day,
       @history,
-      futures_of(@history, @sample, @seed, @cut),
+      futures_of(@history, @sample, @seed, @cut, @count_canceled),
       @forecast is :fan(_),
     )
       and if given.verdict is :chance(chance) {
@@ -118,7 +127,7 @@ pub fn build(text: Str, choices: Choices) -> Report {
     }
   }
 
-  // No level that was asked for is left out, and the seed, cut and deadline are the user's.
+  // No level that was asked for is left out, and the forecast's options are the user's.
   claim if succeeds { result.answers(choices) and result.follows(choices) }
 
   entries = log.read(text)
@@ -172,14 +181,18 @@ fn analyze(take stages: List<Text>, take past: History, choices: Choices) -> Rep
   proof history.weeks_are_no_rosier(past, sample)
   max_weeks = min(horizon_weeks, (last_calendar_day - today) / 7)
   open = past.open() - choices.cut
-  outlook = forecast.project(open, sample, forecast.Settings { seed: choices.seed, max_weeks })
+  outlook = forecast.project(open, sample, forecast.Settings {
+    seed: choices.seed,
+    max_weeks,
+    count_canceled: choices.count_canceled,
+  })
 
   var milestones = List<Milestone>()
   if outlook is :fan(fan) {
     levels = in_order(choices.levels)
     milestones = levels.map(level => milestone(fan, today, level))
     prove milestones.map(given => given.confidence) == levels
-    spec futures = futures_of(past, sample, choices.seed, choices.cut)
+    spec futures = futures_of(past, sample, choices.seed, choices.cut, choices.count_canceled)
     prove every given in milestones { is_first_met(given, futures, today) } by {
       forecast.zero_means_met(fan, futures, max_weeks, given.confidence)
     }
@@ -196,6 +209,7 @@ fn analyze(take stages: List<Text>, take past: History, choices: Choices) -> Rep
     sample,
     seed: choices.seed,
     cut: choices.cut,
+    count_canceled: choices.count_canceled,
     forecast: outlook,
     milestones,
     deadline: judged,
@@ -215,7 +229,7 @@ fn judge(
     result,
     day,
     past,
-    futures_of(past, sample, choices.seed, choices.cut),
+    futures_of(past, sample, choices.seed, choices.cut, choices.count_canceled),
     has_forecast,
   )
   claim if result is :chance(chance) {
@@ -233,7 +247,7 @@ fn judge(
     unstarted: max(past.latest()[0] - choices.cut, 0),
   }
 
-  shortfall = forecast.shortfall(work.open, sample, choices.seed, weeks)
+  shortfall = forecast.shortfall(work.open, sample, choices.seed, weeks, choices.count_canceled)
   :chance(deadline.chance(shortfall, weeks, work, in_order(choices.levels)))
 }
 

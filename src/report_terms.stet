@@ -31,7 +31,10 @@ spec fn is_gaining(checked: [Move], done: Int, today: Int, weeks: Int) -> Bool {
 }
 
 spec fn Report.follows(self, choices: Choices) -> Bool {
-  @seed == choices.seed and @cut == choices.cut and @deadline?.day == choices.deadline?.day_number()
+  @seed == choices.seed
+    and @cut == choices.cut
+    and @deadline?.day == choices.deadline?.day_number()
+    and @count_canceled == choices.count_canceled
 }
 
 // Any cut leaves a ticket open, and any deadline is under 521 whole weeks away.
@@ -40,8 +43,14 @@ spec fn Choices.suit(self, past: History) -> Bool {
     and if @deadline is some(date) { date.day_number() < past.last_day() + 7 * 521 } else { true }
 }
 
-spec fn futures_of(past: History, sample: List<Flow>, seed: Int, cut: Int) -> Futures {
-  Futures { open: past.open(), past: sample, seed }.less(cut)
+spec fn futures_of(
+  past: History,
+  sample: List<Flow>,
+  seed: Int,
+  cut: Int,
+  count_canceled: Bool,
+) -> Futures {
+  Futures { open: past.open(), past: sample, seed, count_canceled }.less(cut)
 }
 
 // The forecast looks 520 weeks ahead, and not past the year 9999.

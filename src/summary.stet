@@ -76,9 +76,13 @@ pub fn pace(report: Report) -> Text? {
   if report.sample.is_empty() { return none }
   flow = history.total(report.sample)
   period = if report.sample.size == 1 { "week" } else { "{report.sample.size} weeks" }
-  finished = "{flow.finished.with_commas()} {if flow.finished == 1 { "was" } else { "were" }}"
-  "In the last {period}, {flow.arrived.with_commas()} arrived and {finished} finished."
+  opening = "In the last {period}, {flow.arrived.with_commas()} arrived"
+  finished = "{with_verb(flow.finished)} finished"
+  if not report.count_canceled { return "{opening} and {finished}." }
+  "{opening}, {finished} and {with_verb(flow.canceled)} canceled."
 }
+
+fn with_verb(count: Int) -> Text { count.with_noun("was", "were") }
 
 // Says how many tickets were cut, if any were and there's a forecast.
 pub fn left_out(report: Report) -> Text? {

@@ -18,8 +18,8 @@ pub proof fn chance_agrees_with_dates(report: Report, given: Milestone) {
 }
 
 // An advised cut is enough, and no more than is needed. In another report on the same weeks and
-// seed, that level's date is on or before the deadline exactly when at least that many more are
-// cut. If it's out of reach, no cut puts it there.
+// seed that treats cancellations alike, that level's date is on or before the deadline exactly when
+// at least that many more are cut. If it's out of reach, no cut puts it there.
 pub proof fn advice_is_enough_and_no_more(
   report: Report,
   plan: Plan,
@@ -28,7 +28,7 @@ pub proof fn advice_is_enough_and_no_more(
 ) {
   require report.plans().has(plan) and rerun.milestones.has(given)
   require given.confidence == plan.confidence and rerun.cut >= report.cut
-  require rerun.history == report.history
+  require rerun.history == report.history and rerun.count_canceled == report.count_canceled
   require identical(rerun.sample, report.sample) and rerun.seed == report.seed
   claim if report.deadline is some(deadline) {
     is_in_time(given, deadline.day) == is_enough(rerun.cut - report.cut, plan.advice)
@@ -42,7 +42,9 @@ pub proof fn advice_is_enough_and_no_more(
   }
 }
 
-spec fn Report.futures(self) -> Futures { futures_of(@history, @sample, @seed, @cut) }
+spec fn Report.futures(self) -> Futures {
+  futures_of(@history, @sample, @seed, @cut, @count_canceled)
+}
 
 proof fn in_time_means_met(report: Report, given: Milestone, deadline: DayNumber, weeks: Int) {
   require report.milestones.has(given) and 0 <= weeks <= 520
