@@ -17,7 +17,7 @@ pub type Backlog = Int where 1 <= it <= 60
 pub type DayCount = Int where 1 <= it <= 100
 pub type Pace = Int where 0 <= it <= 4
 
-pub data Tally { bands: List<Int>, arrived: Int, finished: Int }
+pub data Tally { bands: List<Int>, arrived: Int, finished: Int, canceled: Size }
 
 pub type Story {
   pub readonly stages: List<Text>,
@@ -26,6 +26,7 @@ pub type Story {
   places: List<Size?> = [],  // A canceled ticket has none.
   arrived: Int = 0,
   finished: Int = 0,
+  canceled: Size = 0,
 }
 
 // Day 0 is 2027-12-01, so that a long log has a new year and a leap day.
@@ -71,6 +72,7 @@ fn Story.create(edit self, stage: Size) {
 fn Story.send(edit self, ticket: Size, to: Size?) {
   from = @places[ticket]
   if to is none {
+    if from is not none and from != @done() { @canceled += 1 }
     if from is not none { @write(ticket, "canceled", none) }
     return
   }
@@ -89,25 +91,33 @@ fn Story.write(edit self, ticket: Size, event: Str, to: Size?) {
 
 fn Story.end_day(edit self) {
   bands = List.filled_by(@stages.size, stage => @places.count(place => place == stage))
-  @days.push(Tally { bands, arrived: @arrived, finished: @finished })
+  @days.push(Tally { bands, arrived: @arrived, finished: @finished, canceled: @canceled })
   @arrived = 0
   @finished = 0
+  @canceled = 0
 }
 
 pub fn Story.today(self) -> Size { @days.size - 1 }
 
 pub fn Story.latest(self) -> [Int] { @days[@today()].bands }
 
-pub fn Story.open(self) -> Size { @latest()[..@done()].sum() }
+pub fn Story.open_on(self, day: Size) -> Size { @days[day].bands[..@done()].sum() }
+
+pub fn Story.open(self) -> Size { @open_on(@today()) }
 
 // Turns any number into a cut that leaves a ticket open, or into 0.
 pub fn Story.allowed_cut(self, wanted: Size) -> Size { wanted % max(@open(), 1) }
 
-// Returns the work that arrived and was finished in each recent week, latest first.
-pub fn Story.weeks(self, limit: Size) -> List<(Int, Int)> {
+// Returns the work that arrived, was finished and was canceled in each recent week, latest first.
+pub fn Story.weeks(self, limit: Size) -> List<(Int, Int, Size)> {
   whole = @days[1..].reversed().chunks(7).filter(week => week.size == 7)
-  whole.first_items(limit)
-    .map(week => (week.sum(day => day.arrived), week.sum(day => day.finished)))
+  whole.first_items(limit).map(
+    week => (
+      week.sum(day => day.arrived),
+      week.sum(day => day.finished),
+      week.sum(day => day.canceled),
+    )
+  )
 }
 
 // Returns the words that mark a stage as piling up, if README.md says that it should be.

@@ -419,6 +419,7 @@ fn expected_summary(
   seed: Int,
   level: Confidence,
   cut: Size,
+  count_canceled: Bool,
 ) -> List<Text> {
   var lines: List<Text> = [
     "{story.open().with_noun("ticket", "tickets")} open on {made_up.date(story.today())}.",
@@ -427,13 +428,21 @@ fn expected_summary(
     lines.push("{name} {story.latest()[stage]} {story.warning(stage) else ""}".trim())
   }
 
-  weeks = story.weeks(week_count).map(((arrived, finished)) => Flow { arrived, finished })
-  arrived = weeks.sum(week => week.arrived)
-  finished = weeks.sum(week => week.finished)
+  weeks = story.weeks(week_count)
+  arrived = weeks.sum(week => week.0)
+  finished = weeks.sum(week => week.1)
+  canceled = weeks.sum(week => week.2)
   if not weeks.is_empty() {
     period = if weeks.size == 1 { "week" } else { "{weeks.size} weeks" }
     verb = if finished == 1 { "was" } else { "were" }
-    lines.push("In the last {period}, {arrived} arrived and {finished} {verb} finished.")
+    third = if canceled == 1 { "1 was" } else { "{canceled} were" }
+    lines.push(
+      if count_canceled {
+        "In the last {period}, {arrived} arrived, {finished} {verb} finished and {third} canceled."
+      } else {
+        "In the last {period}, {arrived} arrived and {finished} {verb} finished."
+      }
+    )
   }
 
   if story.open() == 0 {
@@ -456,15 +465,27 @@ fn expected_summary(
     lines.push("That's little history, so treat these dates with caution.")
   }
 
+  // With the switch, a week stands for the change in the open bands, whatever caused it.
+  past = List.filled_by(weeks.size, ago => {
+    end = story.today() - 7 * ago
+    if count_canceled {
+      Flow { arrived: story.open_on(end), finished: story.open_on(end - 7) }
+    } else {
+      Flow { arrived: weeks[ago].0, finished: weeks[ago].1 }
+    }
+  })
+
   // What a fan holds is proved, so this only checks what goes into it and what's printed from it.
-  :fan(fan) = forecast.project(story.open() - cut, weeks, forecast.Settings {
-    seed,
-    max_weeks: 520,
-  }) else panic("the team is gaining")
+  :fan(fan) = forecast.project(story.open() - cut, past, forecast.Settings { seed, max_weeks: 520 })
+    else panic("the team is gaining")
 
   wait = fan.finish_week(level) else return lines + ["{level}% no date in sight"]
   lines
     + ["{level}% by {made_up.date(story.today() + 7 * wait)} in {wait.with_noun("week", "weeks")}"]
+}
+
+fn switch(count_canceled: Bool) -> Str {
+  if count_canceled { "--count-canceled" } else { "" }
 }
 
 type FewWeeks = Int where 1 <= it <= 15
@@ -479,11 +500,13 @@ test "the summary has the counts, piles, pace and date, for any team" (
   set_time_limit(120s)
   story = Story(team)
   cut = each(0, story.allowed_cut(wanted_cut))
+  count_canceled = each(false, true)
+  options = "--weeks {weeks} --seed {seed} -c {level} --cut {cut} {switch(count_canceled)}"
   with_tool(() => {
-    printed = output_for(story, "-f text --weeks {weeks} --seed {seed} -c {level} --cut {cut}")
+    printed = output_for(story, "-f text {options}")
     lines =
       printed.lines().filter(line => not line.is_empty()).map(line => line.words().list().join(" "))
-    expect lines == expected_summary(story, weeks, seed, level, cut)
+    expect lines == expected_summary(story, weeks, seed, level, cut, count_canceled)
   })
 }
 
@@ -859,7 +882,7 @@ test "the chance and the advice agree with the dates, for any team" (
   story = Story(team)
   cut = story.allowed_cut(wanted_cut)
   deadline = made_up.date(story.today() + days)
-  options = "-f text --seed {seed} -c {level} --deadline {deadline}"
+  options = "-f text --seed {seed} -c {level} --deadline {deadline} {switch(each(false, true))}"
   with_tool(() => {
     lines = output_for(story, "{options} --cut {cut}").lines().map(line => copy line)
     if lines.last() == "Deadline {deadline}: no forecast." { return }
@@ -1156,5 +1179,32 @@ test "--count-canceled takes no value" with scenarios {
       ended = run_command("log.csv {option}")
       expect ended.exit_code == 2 and ended.stdout == ""
     }
+  })
+}
+
+// Returns the dates that a summary gives, least confident first.
+fn printed_dates(summary: Str) -> List<Text> {
+  summary.lines()
+    .filter_map(line => line.cut_text("%  by ").1.map(rest => copy rest.first_bytes(10)))
+}
+
+test "--count-canceled makes no date later and takes none away, for any team" (
+  team: Team,
+  weeks: FewWeeks,
+  seed: u32,
+  wanted_cut: u8,
+) with scenarios {
+  set_time_limit(120s)
+  story = Story(team)
+  levels = "-c 1 -c 30 -c 50 -c 85 -c 99"
+  options = "-f text --weeks {weeks} --seed {seed} --cut {story.allowed_cut(wanted_cut)} {levels}"
+  with_tool(() => {
+    plain = printed_dates(output_for(story, options))
+    counted = printed_dates(output_for(story, "{options} --count-canceled"))
+    expect counted.size >= plain.size
+    for i, date in plain { expect counted[i] <= date }
+
+    // With nothing to count, the same draws give the same dates.
+    if story.weeks(weeks).all(week => week.2 == 0) { expect counted == plain }
   })
 }
