@@ -62,7 +62,7 @@
 - Open stages have seven colors, which then repeat. The finished band's color is its own.
 - The legend cuts a name that's longer than 18 letters, and the page widens to fit what's left.
 - The forecast takes between 20% and 65% of the chart's width. If that gives it a different time
-  scale from the history, the caption says so.
+  scale from the history, the caption says so. With `--count-canceled`, that takes a line of its own.
 - `--cut` and `--deadline` are checked against the last day of history even if there's no forecast,
   and even for the CSV. So with nothing open, only `--cut 0` is allowed.
 - The started tickets in a row of advice are only those among the further ones that it advises.

@@ -1208,3 +1208,23 @@ test "--count-canceled makes no date later and takes none away, for any team" (
     if story.weeks(weeks).all(week => week.2 == 0) { expect counted == plain }
   })
 }
+
+test "the chart gives the third figure and the earlier dates, and says what its fan shows"
+    with scenarios {
+  with_tool(() => {
+    write_file("log.csv", weeded_log())
+    chart = run_command("log.csv --count-canceled").stdout
+    for words in [
+      "16 Mar 2026. In the last 2 weeks, 2 arrived, 6 were finished and 2 were canceled.</text>",
+      ">85%</tspan> by 13 Apr 2026</text>",
+      ">The fan shows work finished or canceled, less new work. It meets the dashed line, which",
+    ] {
+      expect chart.contains(words)
+    }
+
+    // Both fans take their widest share of the chart, so the bands are even drawn alike.
+    plain = run_command("log.csv").stdout
+    expect chart.lines().filter(line => line.contains("class=\"band\""))
+      == plain.lines().filter(line => line.contains("class=\"band\""))
+  })
+}

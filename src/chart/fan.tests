@@ -228,6 +228,11 @@ fn check(report: Report) {
   cut = report.cut.with_noun("ticket", "tickets")
   expect reading.chart.contains("which is today") == (has_fan and report.cut == 0)
   expect reading.chart.contains(">The dashed line is {cut} below") == (has_fan and report.cut > 0)
+
+  // It says what the fan shows, in either case.
+  progress = if report.count_canceled { "finished or canceled" } else { "finished" }
+  expect reading.chart.contains(">The fan shows work {progress}, less new work. It meets")
+    == has_fan
 }
 
 type Levels = List<Confidence> where 1 <= it.size <= 5
@@ -250,6 +255,7 @@ test "the fan and the flags show the forecast, for any team" (
     seed,
     deadline: days_ahead.map(days => made_up.date(story.today() + days)),
     cut: each(0, story.allowed_cut(wanted_cut)),
+    count_canceled: each(false, true),
   }))
 }
 
@@ -297,5 +303,27 @@ test "long advice for every level fits on the page, beside a long legend" {
   findings =
     report.build(text, Choices { stages, levels, cut: 1000, deadline: made_up.date(14 + 70) })
   expect svg.render(findings).contains(" more (1,9")
+  check(findings)
+}
+
+test "the caption for --count-canceled keeps clear of the warnings in a long legend" {
+  stages = List.filled_by(14, stage => "S{stage}")
+  var text = "date,ticket,event,stage\n{made_up.date(-3000)},first,created,\n"
+  for ticket in 0..80 { text.add("{made_up.date(0)},{ticket},created,\n") }
+  for ticket in 0..80 {
+    // Each week, every open stage but the first gains a ticket, and seven are finished.
+    stage = stages.get(1 + ticket % 20) else "Done"
+    text.add("{made_up.date(7 + 7 * (ticket / 20))},{ticket},moved,{stage}\n")
+  }
+
+  findings = report.build(text, Choices {
+    stages: workflow.parse("{stages.join(",")},Done"),
+    weeks: 4,
+    cut: each(0, 1),
+    count_canceled: true,
+  })
+
+  chart = svg.render(findings)
+  expect chart.count(">piling up") == 13 and chart.contains("The forecast has its own time scale.<")
   check(findings)
 }
