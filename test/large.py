@@ -86,3 +86,16 @@ for level in (1, 85):
     cut = 1000 + int(advice[level - 1].split()[2].replace(",", ""))
     enough, too_few = (run("--format=text", f"--cut={n}", f"--confidence={level}") for n in (cut, cut - 1))
     assert enough.split("%  by ")[1][:10] <= deadline and "no date in sight" in too_few
+
+# 200,000 cancellations in the longest history, with the furthest deadline.
+rows = [f"0000-01-01,T-{ticket},created," for ticket in range(300_000)]
+rows += [f"9989-12-25,N-{ticket},created," for ticket in range(10_000)]
+rows += [f"9989-12-26,T-{ticket},canceled," for ticket in range(200_000)]
+rows += [f"9989-12-31,T-{ticket},moved,Done" for ticket in range(200_000, 220_000)]
+write_log(rows)
+counted = ["--count-canceled", "--deadline=9999-12-01", *levels]
+chart = run("--weeks=999999", *counted)
+xml.fromstring(chart)
+assert "521253 weeks, 10,000 arrived, 20,000 were finished and 200,000 were canceled.</text>" in chart
+assert run("--format=text", "--weeks=1", *counted).count("by 9990-01-07  in 1 week") == 99
+assert run("--format=text", "--weeks=1", *levels).count("by 9990-03-04  in 9 weeks") == 99
