@@ -131,6 +131,7 @@ fn simulate_futures(open: Size, past: [Flow], settings: Settings) -> Fan {
   spec model = Futures { open, past, seed: settings.seed, count_canceled: settings.count_canceled }
   claim result.shows(model, settings.max_weeks)
 
+  changes = weekly_changes(past, settings.count_canceled)
   var rng = random.new(settings.seed)
   var futures = List.filled(future_count, open)
   prove futures == model.all_left(0)
@@ -147,8 +148,7 @@ fn simulate_futures(open: Size, past: [Flow], settings: Settings) -> Fan {
         left == model.left(other, if other < future { weeks.size } else { weeks.size - 1 })
       }
 
-      futures[future] =
-        after_week(futures[future], past[rng.below(past.size)], settings.count_canceled)
+      futures[future] = after_week(futures[future], changes[rng.below(past.size)])
     }
 
     prove futures == model.all_left(weeks.size)
@@ -172,6 +172,7 @@ pub fn shortfall(
   spec model = Futures { open, past, seed, count_canceled }
   claim result.is_least_cut(model, weeks)
 
+  changes = weekly_changes(past, count_canceled)
   var rng = random.new(seed)
   var futures = List.filled(future_count, open), lowest = List.filled(future_count, open)
   for week in 0..weeks {
@@ -187,7 +188,7 @@ pub fn shortfall(
         low == model.lowest(other, if other < future { week + 1 } else { week })
       }
 
-      futures[future] = after_week(futures[future], past[rng.below(past.size)], count_canceled)
+      futures[future] = after_week(futures[future], changes[rng.below(past.size)])
       lowest[future] = min(lowest[future], futures[future])
     }
   }
@@ -203,10 +204,14 @@ pub fn shortfall(
 }
 
 // A week's arrivals, completions and cancellations are drawn together, since a busy week tends to
-// have more of each. A future ends the first time that nothing is open.
-fn after_week(open: Size, week: Flow, count_canceled: Bool) -> Size {
-  canceled = if count_canceled { week.canceled } else { 0 }
-  if open == 0 { 0 } else { max(open + week.arrived - week.finished - canceled, 0) }
+// have more of each.
+fn weekly_changes(past: [Flow], count_canceled: Bool) -> List<Int> {
+  past.map(week => week.arrived - week.finished - if count_canceled { week.canceled } else { 0 })
+}
+
+// A future ends the first time that nothing is open.
+fn after_week(open: Size, change: Int) -> Size {
+  if open == 0 { 0 } else { max(open + change, 0) }
 }
 
 fn spread_of(futures: [Size]) -> Spread {
