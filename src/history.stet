@@ -40,6 +40,12 @@ pub spec fn History.ends_with_weeks(self, weeks: [Flow]) -> Bool {
   }
 }
 
+// Whether the open bands changed by this much, in the week that ended some weeks ago.
+pub spec fn History.changed_by(self, change: Int, ago: Int) -> Bool {
+  end = @days.size - 1 - 7 * ago
+  7 <= end < @days.size and change == open_in(@days[end].bands) - open_in(@days[end - 7].bands)
+}
+
 // Returns the flow in up to this many whole weeks, counting back from the last day. The first day
 // is never in one, since a log opens with the backlog that the team already had.
 pub fn History.recent_weeks(self, limit: Int) -> List<Flow> {
@@ -125,15 +131,15 @@ pub spec fn History.has_flow_of(self, moves: [Move], done: Int) -> Bool {
   }
 }
 
-// The flow never looks better than the chart does: what it says was gained has left the open bands.
-pub spec fn History.is_never_rosier(self) -> Bool {
+// Each day's flow accounts for exactly the change in the open bands.
+pub spec fn History.is_balanced(self) -> Bool {
   every at in 1..@days.size {
-    is_no_rosier(@days[at].flow, @days[at - 1].bands, @days[at].bands)
+    accounts_for(@days[at].flow, @days[at - 1].bands, @days[at].bands)
   }
 }
 
-spec fn is_no_rosier(flow: Flow, before: [Int], after: [Int]) -> Bool {
-  flow.finished - flow.arrived <= open_in(before) - open_in(after)
+spec fn accounts_for(flow: Flow, before: [Int], after: [Int]) -> Bool {
+  flow.arrived - flow.finished - flow.canceled == open_in(after) - open_in(before)
 }
 
 // Moves after the last day are left out.
@@ -148,7 +154,7 @@ pub fn replay(
   claim result.first_day == first_day and result.days.size == last_day - first_day + 1
   claim result.counts_tickets_of(moves, stage_count)
   claim result.has_flow_of(moves, stage_count - 1)
-  claim result.is_never_rosier()
+  claim result.is_balanced()
 
   spec done = stage_count - 1
   var board = Board(stage_count), days = List<Day>(), next = 0
@@ -164,7 +170,7 @@ pub fn replay(
     while next < moves.size and moves[next].day <= today {
       invariant identical(SpecMap.of(board.places), places_on(moves[..next], today))
       invariant is_flow(flow, start, totals_on(moves[..next], done, today))
-      invariant is_no_rosier(flow, opening, board.bands)
+      invariant accounts_for(flow, opening, board.bands)
 
       move = moves[next]
       previous = board.put(move.ticket, move.to)

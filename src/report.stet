@@ -90,6 +90,12 @@ pub type Report {
   // The weeks that are resampled are the chart's own last weeks.
   claim @history.ends_with_weeks(@sample)
 
+  // With --count-canceled, each one changes a future by just what it changed the chart's open work.
+  claim if @count_canceled {
+    futures = futures_of(@history, @sample, @seed, @cut, @count_canceled)
+    every ago, week in @sample { @history.changed_by(futures.change(week), ago) }
+  }
+
   // However the flow is counted, there's no fan unless the chart's open work fell in those weeks.
   claim if @forecast is :fan(_) { has_fallen(@history, @sample.size) }
 
@@ -168,7 +174,7 @@ fn check_choices(past: History, choices: Choices) {
 }
 
 fn analyze(take stages: List<Text>, take past: History, choices: Choices) -> Report {
-  proved require past.is_never_rosier() and choices.suit(past)
+  proved require past.is_balanced() and choices.suit(past)
   claim result.stages == stages and result.history == past
   claim result.answers(choices) and result.follows(choices)
   claim result.sample.size == min(choices.weeks, (past.days.size - 1) / 7)
@@ -179,6 +185,7 @@ fn analyze(take stages: List<Text>, take past: History, choices: Choices) -> Rep
   today = past.last_day()
   sample = past.recent_weeks(choices.weeks)
   proof history.weeks_are_no_rosier(past, sample)
+  proof history.weeks_match_bands(past, sample)
   max_weeks = min(horizon_weeks, (last_calendar_day - today) / 7)
   open = past.open() - choices.cut
   outlook = forecast.project(open, sample, forecast.Settings {

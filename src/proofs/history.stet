@@ -30,17 +30,20 @@ proof fn days_add_up(history: History, moves: [Move], done: Int, from: Int, to: 
   spec end = totals_on(moves, done, history.first_day + to - 1)
   claim history.days[from..to].sum(day => day.flow.arrived) == end.arrived - start.arrived
   claim history.days[from..to].sum(day => day.flow.finished) == end.finished - start.finished
+  claim history.days[from..to].sum(day => day.flow.canceled) == end.canceled - start.canceled
 
   if from < to { days_add_up(history, moves, done, from, to - 1) }
 }
 
 proof fn gains_add_up(history: History, from: Int, to: Int) {
-  require history.is_never_rosier() and 1 <= from <= to <= history.days.size
+  require history.is_balanced() and 1 <= from <= to <= history.days.size
   decreases to - from
 
   spec days = history.days[from..to]
-  claim days.sum(day => day.flow.finished) - days.sum(day => day.flow.arrived)
-    <= open_in(history.days[from - 1].bands) - open_in(history.days[to - 1].bands)
+  claim days.sum(day => day.flow.finished)
+      + days.sum(day => day.flow.canceled)
+      - days.sum(day => day.flow.arrived)
+    == open_in(history.days[from - 1].bands) - open_in(history.days[to - 1].bands)
 
   if from < to { gains_add_up(history, from, to - 1) }
 }
@@ -78,7 +81,7 @@ pub proof fn weeks_match_moves(history: History, weeks: [Flow], moves: [Move], d
 }
 
 pub proof fn weeks_are_no_rosier(history: History, weeks: [Flow]) {
-  require history.ends_with_weeks(weeks) and history.is_never_rosier()
+  require history.ends_with_weeks(weeks) and history.is_balanced()
 
   spec last = history.days.size - 1
   claim weeks.sum(week => week.finished) - weeks.sum(week => week.arrived)
@@ -86,4 +89,13 @@ pub proof fn weeks_are_no_rosier(history: History, weeks: [Flow]) {
 
   weeks_add_up(history, weeks)
   gains_add_up(history, history.days.size - 7 * weeks.size, history.days.size)
+}
+
+pub proof fn weeks_match_bands(history: History, weeks: [Flow]) {
+  require history.ends_with_weeks(weeks) and history.is_balanced()
+  claim every ago, week in weeks {
+    history.changed_by(week.arrived - week.finished - week.canceled, ago)
+  } by {
+    gains_add_up(history, history.days.size - 7 * ago - 7, history.days.size - 7 * ago)
+  }
 }
