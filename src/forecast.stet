@@ -41,6 +41,9 @@ pub spec fn Futures.less(self, cut: Int) -> Futures {
   Futures { ..self, open: if 0 <= cut <= @open { @open - cut } else { 0 } }
 }
 
+// The same futures, with their weeks' cancellations taken away too.
+pub spec fn Futures.counting_canceled(self) -> Futures { Futures { ..self, count_canceled: true } }
+
 // The seed's generator after this many draws.
 spec fn Futures.generator(self, draws: Int) -> random.Rng {
   if draws <= 0 or @past.is_empty() { return random.new(@seed) }

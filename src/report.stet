@@ -1,5 +1,5 @@
 // Works out all that the outputs show, from a log and the user's choices.
-part report_terms, proofs/deadline
+part report_terms, proofs/canceled, proofs/deadline
 
 import time { Date, DayNumber }
 import ./deadline { Advice, Deadline, Plan, Verdict }
@@ -49,6 +49,11 @@ pub type Report {
   // If work has arrived at least as fast as it was finished, no date is promised.
   claim if @sample.sum(week => week.arrived) >= @sample.sum(week => week.finished) {
     @milestones.is_empty() and @forecast is not :fan(_)
+  }
+
+  // Otherwise there's a fan, so long as some work is open.
+  claim if @sample.sum(week => week.arrived) < @sample.sum(week => week.finished) {
+    @history.open() == 0 or @forecast is :fan(_)
   }
 
   // Any cut leaves a ticket open, and a fan starts with at least one.

@@ -1,4 +1,5 @@
-// Why a future's lowest point is the least cut that would have finished it.
+// Why a future's lowest point is the least cut that would have finished it, and why counting
+// cancellations never delays one.
 part of forecast
 
 // The least work that one future has had open within some weeks.
@@ -54,5 +55,23 @@ pub proof fn met_stays_met(futures: Futures, level: Int, weeks: Int, later: Int)
     if futures.left(future, weeks) == 0 { futures.left(future, later) == 0 }
   } by {
     if futures.left(future, weeks) == 0 { finished_stays_finished(futures, future, weeks, later) }
+  }
+}
+
+// A future draws the same weeks either way, and each of them leaves it no higher.
+proof fn canceling_lowers_future(futures: Futures, future: Int, weeks: Int) {
+  claim futures.counting_canceled().left(future, weeks) <= futures.left(future, weeks)
+
+  if weeks > 0 { canceling_lowers_future(futures, future, weeks - 1) }
+}
+
+pub proof fn canceling_keeps_met(futures: Futures, level: Int, weeks: Int) {
+  require futures.meet(level, weeks)
+  claim futures.counting_canceled().meet(level, weeks)
+
+  prove every future in 0..future_count {
+    if futures.left(future, weeks) == 0 { futures.counting_canceled().left(future, weeks) == 0 }
+  } by {
+    canceling_lowers_future(futures, future, weeks)
   }
 }

@@ -1,0 +1,36 @@
+// The rule that ties the dates with --count-canceled to those without it.
+part of report
+
+// Adding the switch never makes a date later, and never takes one away.
+pub proof fn counting_canceled_is_never_later(
+  plain: Report,
+  counted: Report,
+  choices: Choices,
+  given: Milestone,
+) {
+  require not plain.count_canceled and counted.count_canceled
+  require plain.answers(choices) and counted.answers(choices) and plain.milestones.has(given)
+  require counted.history == plain.history and identical(counted.sample, plain.sample)
+  require counted.seed == plain.seed and counted.cut == plain.cut
+  claim if given.day is some(day) {
+    any other in counted.milestones {
+      other.confidence == given.confidence and is_in_time(other, day)
+    }
+  }
+
+  if given.day is some(day) {
+    spec weeks = (day - plain.history.last_day()) / 7
+    prove identical(counted.futures(), plain.futures().counting_canceled())
+    forecast.canceling_keeps_met(plain.futures(), given.confidence, weeks)
+    prove counted.forecast is :fan(_)
+    prove plain.milestones.map(dated => dated.confidence).has(given.confidence)
+    prove choices.levels.has(given.confidence)
+    prove counted.milestones.map(dated => dated.confidence).has(given.confidence)
+    prove any other in counted.milestones { other.confidence == given.confidence }
+    prove every other in counted.milestones {
+      if other.confidence == given.confidence { is_in_time(other, day) }
+    } by {
+      in_time_means_met(counted, other, day, weeks)
+    }
+  }
+}
