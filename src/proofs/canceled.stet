@@ -20,13 +20,11 @@ pub proof fn counting_canceled_is_never_later(
 
   if given.day is some(day) {
     spec weeks = (day - plain.history.last_day()) / 7
-    prove identical(counted.futures(), plain.futures().counting_canceled())
     forecast.canceling_keeps_met(plain.futures(), given.confidence, weeks)
+
+    // The other report has a fan too, and so it has a milestone for this level.
     prove counted.forecast is :fan(_)
-    prove plain.milestones.map(dated => dated.confidence).has(given.confidence)
-    prove choices.levels.has(given.confidence)
     prove counted.milestones.map(dated => dated.confidence).has(given.confidence)
-    prove any other in counted.milestones { other.confidence == given.confidence }
     prove every other in counted.milestones {
       if other.confidence == given.confidence { is_in_time(other, day) }
     } by {
