@@ -23,6 +23,7 @@ keeps piling up, and adds a fan of likely finish dates, drawn from the team's ow
 | `-c`, `--confidence PERCENT` | A level to give a date for, from 1 to 99. It can be repeated (50, 70, 85 and 95). |
 | `--cut N` | Leaves N of the open tickets out of the forecast (0). At least one has to be left. |
 | `--deadline DATE` | Gives the chance of finishing by this day, and what to cut. It can be up to 520 whole weeks away. |
+| `--count-canceled` | Has the forecast also take away the open tickets that were canceled (see [Counting canceled tickets](#counting-canceled-tickets)). |
 
 It exits with 1 for a bad log, 2 for a bad option or a file that can't be read, and 3 if the output
 can't be written. A forecast with no date isn't an error.
@@ -62,6 +63,28 @@ becomes "by 2027-02-26", and the advice counts further tickets:
 **Every figure takes the resampled weeks as the whole truth, so high levels are met less often than
 they say.** No future has a week worse than the worst of those, and their average pace may itself have
 been luck. That goes for the dates, the chance and the cuts alike.
+
+## Counting canceled tickets
+
+By default, only finishing brings a future nearer its end, so a team that weeds its backlog every week
+gets dates that are too late. With `--count-canceled`, a future that replays a week also takes away the
+open tickets that were canceled in it.
+
+    ./flowcast example/tickets.csv --format text --count-canceled
+
+The example's 85% date moves from 2027-04-30 to 2027-04-16, and the pace has a third figure:
+
+    In the last 12 weeks, 32 arrived, 70 were finished and 3 were canceled.
+
+- A cancellation counts in the week that it happens, if the ticket was then in an open stage. One that's
+  reopened and canceled again counts each time. Canceling a finished ticket doesn't count.
+- The fan, the dates, and a deadline's chance and advice all follow. The other counts, the bands, the
+  pile-ups, the CSV and the weeks that are drawn stay the same.
+- Canceling still isn't finishing. If work arrived at least as fast as it was finished, no date is
+  promised, even if cancellations made the open work fall.
+
+**A one-time purge in the resampled weeks is replayed again and again, which makes the dates too
+early.** Leave the switch off after one, or choose `--weeks` so that the purge is left out.
 
 ## The log
 
@@ -116,7 +139,8 @@ It's moved to the front if the log names it, and added if not, even beside a To 
   least three tickets in all, and holds more than it did two weeks ago. It needs 29 days of history.
 - **The fan** comes from 10,000 futures. Each starts with the open tickets, less any cut, and replays
   past weeks drawn at random, adding that week's new work and taking away its completions, until none
-  is open. With `--cut`, the dashed finish line is that much below today's total.
+  is open. With `--count-canceled`, it takes away the week's cancellations too. With `--cut`, the
+  dashed finish line is that much below today's total.
 - **A flag** such as "85% by 30 Apr" is the end of the first week by which 85% of them had finished.
   If work arrived at least as fast as it was finished in the resampled weeks, there are no flags.
 - **A purple line** marks a deadline that has a chance, and the flags below its label are on time. If
@@ -146,20 +170,25 @@ Proved, for every run that ends without crashing:
 - **A date at 85% is the end of the first week by which at least 85% of the futures had finished,**
   and likewise at every level. With a fan, each level that's asked for gets a date, unless the
   futures miss it in all the weeks in sight. Each future starts from the open work, less any cut,
-  and replays the weeks that the seed draws, which neither a cut nor a deadline changes. The fan's
-  figures are their percentiles. That the draws are fair is only tested, against exact probabilities.
+  and replays the weeks that the seed draws, which no cut, deadline or `--count-canceled` changes.
+  The fan's figures are their percentiles. That the draws are fair is only tested, against exact
+  probabilities.
 - **A more confident date is never earlier** than a less confident one, and is never given without it.
+- **With `--count-canceled`, each resampled week changes a future by exactly what it changed the open
+  bands,** though a future stops at nothing. Its cancellations are those of its rows, by the rule above.
+- **Adding `--count-canceled` never makes a date later, and never takes one away,** for the same
+  history, weeks, seed, cut and levels.
 - **A deadline gets the first verdict that applies, and its chance is the share of those same futures
   that meet it,** rounded down and at most 99%. The chance is at least a level exactly when that
   level's date is on or before the deadline.
 - **An advised cut is enough, and no more than is needed.** With a chance, every level gets advice.
-  For the same history, weeks and seed, that level's date is on or before the deadline exactly when at
-  least that many more tickets are cut, and never if it's out of reach. The started tickets are counted
-  by the rule above.
+  For the same history, weeks, seed and choice of `--count-canceled`, that level's date is on or before
+  the deadline exactly when at least that many more tickets are cut, and never if it's out of reach.
+  The started tickets are counted by the rule above.
 - **A cut that leaves nothing open, or a deadline over 520 whole weeks away, is refused.** The exit
   code and the message are only tested.
 - **The summary has a table of the same levels and dates,** followed only by what it says of a
-  deadline. Its other words, including the printed chance and advice, are only tested.
+  deadline. Its other words, including the printed pace, chance and advice, are only tested.
 - **A stage counts as piling up exactly when the rule above says so,** and no open stage is given the
   finished band's color. Putting those marks and colors on the page is only tested.
 - **The same log, options and seed give the same output,** in that the code that makes it can't reach
@@ -172,4 +201,5 @@ Only tested: the CSV of bands, and all of the chart, including the dates on its 
 teams with up to twelve stages, the CSV and the summary are compared with a separate count, and the
 bands, hatching, legend, fan, flags, deadline and axes are read back from the SVG and compared with
 the numbers. Labels are checked for overlaps by Helvetica's rough widths. The built program is also
-tried on half a million events, on 9,990 years, and on the furthest deadline for 300,000 tickets.
+tried on half a million events, on 9,990 years, on 200,000 cancellations, and on the furthest deadline
+for 300,000 tickets.

@@ -378,6 +378,17 @@ test "the README's plan for a deadline is what the example gives" with scenarios
   })
 }
 
+test "the README's count of canceled tickets is what the example gives" with scenarios {
+  with_tool(() => {
+    write_file("tickets.csv", example_log)
+    printed = run_command("tickets.csv --format text --count-canceled").stdout
+    expect printed.contains(
+      "In the last 12 weeks, 32 arrived, 70 were finished and 3 were canceled."
+    )
+    expect printed.contains("85%  by 2027-04-16")
+  })
+}
+
 test "the chart is the default, and only another seed changes it" with scenarios {
   with_tool(() => {
     write_file("tickets.csv", example_log)
