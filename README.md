@@ -148,58 +148,66 @@ It's moved to the front if the log names it, and added if not, even beside a To 
 
 ## What's proved, and what's tested
 
-Proved, for every run that ends without crashing:
-- **No row is dropped.** As many rows are read as the log has, apart from blank ones. They're put in
-  order of time, and each moves its own ticket to its own stage on its own day. Choosing the
-  separator, reading a row's cells, the order of ties, and working out the list of stages are only
-  tested, and so is that a good log can be read at all.
-- **With tabs, as many rows are read as there are lines** below the header, apart from those whose
-  cells are all blank. Each line is split into cells by the rule above. With other separators, lines
-  between quotes are one cell, not rows.
+The proofs hold for every run that ends without crashing. They cover working out the figures. Much of
+reading the input, and nearly all of the printing, is only tested, as listed at the end.
+
+Proved of the log:
+- **No row is dropped.** Every row that isn't blank is read, put in order of time, and moves its own
+  ticket to its own stage on its own day. With tabs, each line is a row, and is split as
+  [Logs with tabs](#logs-with-tabs) says. **With other separators, a stray quote can still hide tickets,**
+  since all the lines up to the closing quote count as one cell.
 - **A row is only read if it has as many cells as the header.**
-- **A log that contradicts itself is refused.** The check fails exactly when a row can't follow its
-  ticket's previous one or has no usable stage, and it blames the first such row. Refusing a row that
-  can't be read, a ticket whose order is in doubt or a stage after Done is only tested, and so are the
-  messages.
-- **On every day, each live ticket is in exactly one band,** that of its latest row, and a canceled
-  one is in none.
+- **A log that contradicts itself is refused,** and the earliest row at fault is blamed. That's a row
+  that can't follow its ticket's previous one, or that has no usable stage.
+- **On every day, each live ticket is in exactly one band,** that of its latest row. A canceled one is
+  in none.
 - **Without `--stages`, a ticket that's given no stage is counted in Backlog.**
-- **There's a fan exactly when work is open, and the log's resampled weeks finished more than
-  arrived.** Without a fan there are no dates. Each week's flow is that of its rows, and there's
-  never a fan unless the open bands hold fewer tickets than they did before those weeks.
+- **A stage counts as piling up exactly when [the rule for red hatching](#reading-the-chart) says so,**
+  and no open stage is given the finished band's color.
+
+Proved of the forecast:
+- **There's a fan exactly when work is open, and more was finished than arrived in the resampled
+  weeks.** The open work has then really fallen over those weeks. Without a fan there are no dates.
+- **Each future starts from the open work, less any cut, and replays weeks of the log.** No cut,
+  deadline or `--count-canceled` changes which weeks a seed draws. The fan's figures are those futures'
+  percentiles.
 - **A date at 85% is the end of the first week by which at least 85% of the futures had finished,**
-  and likewise at every level. With a fan, each level that's asked for gets a date, unless the
-  futures miss it in all the weeks in sight. Each future starts from the open work, less any cut,
-  and replays the weeks that the seed draws, which no cut, deadline or `--count-canceled` changes.
-  The fan's figures are their percentiles. That the draws are fair is only tested, against exact
-  probabilities.
+  and likewise at every level that's asked for. "No date in sight" means that there's no such week in
+  the next 520, up to the year 9999. The summary's table has these same levels and dates.
 - **A more confident date is never earlier** than a less confident one, and is never given without it.
-- **With `--count-canceled`, each resampled week changes a future by exactly what it changed the open
-  bands,** though a future stops at nothing. Its cancellations are those of its rows, by the rule above.
-- **Adding `--count-canceled` never makes a date later, and never takes one away,** for the same
-  history, weeks, seed, cut and levels.
-- **A deadline gets the first verdict that applies, and its chance is the share of those same futures
-  that meet it,** rounded down and at most 99%. The chance is at least a level exactly when that
-  level's date is on or before the deadline.
-- **An advised cut is enough, and no more than is needed.** With a chance, every level gets advice.
-  For the same history, weeks, seed and choice of `--count-canceled`, that level's date is on or before
-  the deadline exactly when at least that many more tickets are cut, and never if it's out of reach.
-  The started tickets are counted by the rule above.
-- **A cut that leaves nothing open, or a deadline over 520 whole weeks away, is refused.** The exit
-  code and the message are only tested.
-- **The summary has a table of the same levels and dates,** followed only by what it says of a
-  deadline. Its other words, including the printed pace, chance and advice, are only tested.
-- **A stage counts as piling up exactly when the rule above says so,** and no open stage is given the
-  finished band's color. Putting those marks and colors on the page is only tested.
-- **The same log, options and seed give the same output,** in that the code that makes it can't reach
-  the clock, the environment or any file. Passing the options to that code is only tested.
+- **With `--count-canceled`, a resampled week changes a future by exactly what it changed the chart's
+  open work,** until that future has finished. Only cancellations of open tickets count.
+- **Adding `--count-canceled` never makes a date later, and never takes one away,** if the log and the
+  other options stay the same.
+- **The same log, options and seed give the same output.** The code that makes it can't reach the
+  clock, the environment or any file.
+
+Proved of deadlines and cuts:
+- **A deadline is judged as [Planning for a deadline](#planning-for-a-deadline) says,** by the same
+  futures as the dates. Its chance is at least a level exactly when that level's date is on or before
+  the deadline.
+- **An advised cut is enough, and no more than is needed.** Add it to `--cut` and change nothing else,
+  and that level's date is on or before the deadline. With one ticket fewer it isn't, and "out of reach"
+  means that no cut would do. Whenever there's a chance, every level gets advice.
+- **A cut's tickets count as started once the first stage is used up.** Without `--stages`, that may not
+  be the stage where your new work waits (see [Stages](#stages)).
+- **A cut that leaves nothing open, or a deadline over 520 whole weeks away, is refused.**
 
 Checked on every run: that `--out` isn't the log, by any name or link. It's proved that no file is
 written without that check. Another program could still swap the files between the check and the save.
 
-Only tested: the CSV of bands, and all of the chart, including the dates on its flags. On made-up
-teams with up to twelve stages, the CSV and the summary are compared with a separate count, and the
-bands, hatching, legend, fan, flags, deadline and axes are read back from the SVG and compared with
-the numbers. Labels are checked for overlaps by Helvetica's rough widths. The built program is also
+Only tested:
+- **Reading the input:** passing on the options, choosing the separator, reading each row's date, ticket,
+  event and stage, ordering rows with the same time, and working out the list of stages.
+- **The other refusals:** of a row that can't be read, a ticket whose order is in doubt, or a stage after
+  Done.
+- **That a good log is accepted at all,** and every error's message, line number and exit code.
+- **That the draws are fair,** which is tested against exact probabilities.
+- **Printing:** the CSV, all of the chart, including the dates on its flags, and all of the summary but
+  its table's levels and dates. That includes the printed counts, pace, chance and advice.
+
+On made-up teams with up to twelve stages, the CSV and the summary are compared with a separate count,
+and the bands, hatching, legend, fan, flags, deadline and axes are read back from the SVG and compared
+with the numbers. Labels are checked for overlaps by Helvetica's rough widths. The built program is also
 tried on half a million events, on 9,990 years, on 200,000 cancellations, and on the furthest deadline
 for 300,000 tickets.
