@@ -49,3 +49,58 @@ each can hurt a user, and each exits with 0. The worst come first.
 - With 11 or more stages, a date at the axis's right end can touch a swatch in the legend, by 2 to 5 px.
 - In DejaVu Sans, which the chart doesn't ask for, the axis's "1,000,000" starts 5 px off the page.
 - Turkish `Yapılıyor` and `YAPILIYOR` are two stages, though case is otherwise ignored.
+
+## 2027-01-07, at 8c1bf2d: no bug found
+This second review looked where the first didn't: at refusals, saving, and teams that don't work evenly.
+
+### What I tried
+- **40,000 small, hostile logs,** against a separate reading of README.md and NOTES.md. They mixed ties,
+  rows out of order, contradictions, missing stages, cells of several lines, blank rows and byte-order
+  marks. All 22,293 that were accepted had the right bands. The other 17,707 were rightly refused, and
+  wherever a line was at fault, it was the one blamed.
+- **Other programs' exports:** 27 ways to write a time, quoted and padded headers with each separator,
+  UTF-16, and junk after the last row. Also repeated, abbreviated and malformed options.
+- **Saving:** a write that fails partway, 30 saves at once, full and closed output, `--out` by way of `..`
+  and dangling links, and a log that's replaced while it's read. No output was left half written.
+- **Odd shapes:** 500,000 moves of one ticket, 900,000 rows grouped by ticket, 5,000 columns, a 60 MB cell
+  and all 99 levels each took under a second. 3,000 stages over five years took 8 s.
+- **Teams** that work in sprints, release monthly, stall, or take the advised cut, and six charts by eye.
+
+### For the owner to decide
+The documents allow each of these, or the program can't tell, so none counts as a bug. But each can hurt
+a user, and each exits with 0. The worst come first, and they're numbered on from the first review's.
+
+8. **A pile that grows every second week is never marked.** A team moves 12 tickets to Review every other
+   Friday, and 2 of them on to Done. Review goes from 0 to 120 in 24 weeks, and isn't marked on any of
+   those days. That follows README.md's "three of the last four weeks", but SPEC.md asks for stages where
+   work keeps piling up, and two-week sprints are common. This is the nearest to a bug.
+9. **A team that has stalled keeps its good forecast.** It finished 5 a week until 2026-03-27, has 20 open,
+   and then logs nothing for four weeks. A fresh export still gives `--deadline 2026-05-01` a 99% chance.
+   With `--as-of 2026-04-24` it's 0%. The output does name the log's last day, but README.md doesn't say
+   to give today as `--as-of`, and nothing warns that the quiet weeks are left out.
+10. **Taking the advice is itself a purge.** With `--deadline 2027-03-01 --count-canceled`, the example is
+    told to cut 13 for 70%, and `--cut 13` gives 72%. Cancel 13 on the last day and run it again without
+    `--cut`, and it says 90%, with the 85% level "on time". This is gap 3, reached by doing as it says.
+11. **A log that comes through a pipe can be overwritten.** `cat log.csv | flowcast /dev/stdin --out log.csv`
+    replaces the log with the chart, and so does `flowcast <(grep -v X log.csv) --out log.csv`. The program
+    can't see what fed the pipe, but rule 7 says "never". Should `--out` refuse a file with a log's header?
+12. **A release cycle is ignored, since weeks are drawn one by one.** A team that finishes 20 every fourth
+    week has just released, and has 20 left. It's given 56% for three weeks from now, before its next
+    release. Its 95% date is in 11 weeks, though it needs four.
+13. **A ticket that's finished and then canceled still counts as pace.** A team with 76 open adds 4 a week
+    and moves 6 to Done, of which it then cancels 3 as duplicates. It's told that 72 were finished in 12
+    weeks, beside a Done band of 36, and gets dates without `--count-canceled`. Its open work does fall.
+14. **An opening import that takes two days can cost the dates.** A team creates 50 tickets on each of its
+    first two days, and then finishes 5 a week. Eight weeks in, it's told that no date is promised, though
+    it has dates on the day before and the day after.
+
+README.md already warns that high levels are met less often than they say, so I measured it. Of 2,000
+teams that add 4 a week and finish 6, at random, those that got a date met the 85% one 76% of the time,
+and the 95% one 86%.
+
+### Too small to count
+- `--as-of 2026-01-02` leaves out a row at `2026-01-02 16:30-08:00`. Only NOTES.md says that days are UTC.
+- `--stages` can't name a stage that has a comma, so a log with one and no Done can't be charted.
+- `2026-01-02 23:30:00 -0500` is refused for the space before its offset, and `2026-01-02 9:30` for its hour.
+- "Waiting for review (backend)" and "Waiting for review (frontend)" get the same name in the legend.
+- After five years and 5,500 finished tickets, 32 open ones and their whole fan are under 3 px tall.
