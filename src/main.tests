@@ -270,6 +270,26 @@ test "the log is never overwritten" with scenarios {
   })
 }
 
+// This machine has no /dev/stdin, so test/run.sh tries a real pipe.
+test "a log isn't overwritten when a copy of it is read" with scenarios {
+  with_tool(() => {
+    text = """
+
+      Ticket;Date;Event;Stage;Title
+      a;2026-03-02;created;Backlog;Cable
+      b;2026-03-02;created;Backlog;Plug
+      a;2026-03-03;moved;Done;Cable
+
+      """
+    write_file("log.csv", text)
+    write_file("copy.csv", text)
+    expect run_command("copy.csv --out log.csv") == refused(2, "--out is a ticket log")
+    expect read_file("log.csv") == text
+    expect run_command("log.csv --format csv")
+      == CommandResult { stdout: "date,Backlog,Done\n2026-03-02,2,0\n2026-03-03,1,1\n" }
+  })
+}
+
 test "whatever fails, the saved output is the old one or the new one" with scenarios {
   with_tool(() => {
     write_file("out", "last week's")

@@ -32,6 +32,11 @@ ln log.csv hard.csv
 expect_exit 2 "$PROGRAM" log.csv --out hard.csv
 expect_text err 'is the log itself'
 
+cp log.csv original
+cat log.csv | expect_exit 2 "$PROGRAM" /dev/stdin --out log.csv
+expect_text err '--out is a ticket log'
+diff original log.csv
+
 expect_exit 2 "$PROGRAM" missing
 expect_text err 'no such file or folder'
 
