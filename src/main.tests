@@ -1,6 +1,8 @@
 // These tests run the real main on a simulated machine.
 import time { Date }
-import server/scenarios { CommandResult, check_all_or_nothing, read_file, run_command, write_file }
+import server/scenarios {
+  CommandResult, check_all_or_nothing, read_file, read_file_bytes, run_command, write_file,
+}
 import ./history { Flow }
 import ./made_up { Story, Team }
 
@@ -287,6 +289,47 @@ test "a log isn't overwritten when a copy of it is read" with scenarios {
     expect read_file("log.csv") == text
     expect run_command("log.csv --format csv")
       == CommandResult { stdout: "date,Backlog,Done\n2026-03-02,2,0\n2026-03-03,1,1\n" }
+  })
+}
+
+table Column | heading: Str {
+  date       | "date"
+  ticket     | " Ticket "
+  event      | "EVENT"
+  stage      | "\"stage\""
+  title      | "Title"
+  similar    | "Due date"
+}
+
+// The start of a file, as a spreadsheet might write it.
+data Header { has_mark: Bool, blank_rows: List<Bool>, columns: List<Column>, turn: u8 }
+
+fn Header.text(self, columns: [Column], separator: Str, line_end: Str) -> Text {
+  at = Int(@turn) % max(columns.size, 1)
+  names = (columns[at..] + columns[..at]).map(column => column.heading)
+  blanks = @blank_rows.map(has_cells => "{if has_cells { separator } else { "" }}{line_end}")
+  "{if @has_mark { "\u{feff}" } else { "" }}{blanks.join("")}{names.join(separator)}{line_end}"
+}
+
+const needed_columns: List<Column> = [:date, :ticket, :event, :stage]
+
+test "a file is kept exactly if it has a log's header, whatever follows that" (
+  header: Header,
+  rest: List<u8>,
+) with scenarios {
+  set_time_limit(120s)
+  others = header.columns.filter(column => not needed_columns.has(column))
+  columns = each(copy header.columns, needed_columns + others)
+  start = header.text(columns, each(",", ";", "\t", "|"), each("\n", "\r\n"))
+  is_log = needed_columns.all(needed => columns.count(column => column == needed) == 1)
+
+  // Without any columns, the header would be whatever came next.
+  contents = concat([start, if columns.is_empty() { [] } else { rest }])
+  with_tool(() => {
+    write_file("out", contents)
+    ended = run_command("log.csv -f csv -o out")
+    expect ended == if is_log { refused(2, "--out is a ticket log") } else { CommandResult {} }
+    expect read_file_bytes("out") == if is_log { copy contents } else { copy small_table.bytes }
   })
 }
 
