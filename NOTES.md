@@ -15,7 +15,7 @@
 4. A date given with 85% confidence is one that at least 85% of the simulated futures met.
 5. The same log, options and seed always give the same chart.
 6. A log that contradicts itself is refused, with the line at fault. No row is silently dropped.
-7. My log is never overwritten.
+7. My log is never overwritten. Nor is any file that has a log's header, however the log was given.
 8. In a log with tabs that's accepted, every line below the header is read as one row, unless its
    cells are all blank.
 9. Without `--stages`, a ticket that's given no stage is counted in Backlog.
@@ -52,6 +52,9 @@
   the header decides which.
 - Blank rows are skipped, even above the header. Any other row needs as many cells as the header.
   Columns that are ignored may share a name, but the four that are read can't be repeated.
+- For `--out`, a header counts if it has each of the four columns once, even if its other cells would
+  have the log refused, as for not being UTF-8. A file that can't be read is refused too, with 2, since
+  it may be a log.
 - With tabs, a CR that has no LF after it is refused, even between quotes, since it could hide a row.
   A cell with a space outside its quotes keeps them.
 - A finished ticket can be canceled, which takes it off the chart. A canceled row's stage is ignored.

@@ -14,7 +14,7 @@ keeps piling up, and adds a fan of likely finish dates, drawn from the team's ow
 
 | Option | What it does |
 |-|-|
-| `-o`, `--out PATH` | Saves the output, instead of printing it. |
+| `-o`, `--out PATH` | Saves the output, instead of printing it. It won't replace a ticket log (see below). |
 | `-f`, `--format NAME` | `svg` for the chart (the default), `text` for a summary, or `csv` for each day's bands. |
 | `--stages NAMES` | The stages in order, such as `Backlog,Doing,Live`. The last one means finished. By default they're in the order that the log first uses them, with `Done` last (see [Stages](#stages)). |
 | `--as-of DATE` | The last day of history. By default it's the day of the log's latest row. |
@@ -27,6 +27,10 @@ keeps piling up, and adds a fan of likely finish dates, drawn from the team's ow
 
 It exits with 1 for a bad log, 2 for a bad option or a file that can't be read, and 3 if the output
 can't be written. A forecast with no date isn't an error.
+
+`--out` is refused, with 2, if it's an existing file that has [a log's header](#the-log), whatever follows
+that header. **A log in another form, such as a compressed one, isn't recognized,** so
+`zcat log.csv.gz | flowcast /dev/stdin --out log.csv.gz` does replace it.
 
 ## Planning for a deadline
 
@@ -193,8 +197,9 @@ Proved of deadlines and cuts:
   be the stage where your new work waits (see [Stages](#stages)).
 - **A cut that leaves nothing open, or a deadline over 520 whole weeks away, is refused.**
 
-Checked on every run: that `--out` isn't the log, by any name or link. It's proved that no file is
-written without that check. Another program could still swap the files between the check and the save.
+Checked on every run: that `--out` isn't the log, by any name or link, and doesn't have a log's header.
+It's proved that no file is written without both checks, but recognizing a header is only tested.
+Another program could still swap the files between the checks and the save.
 
 Only tested:
 - **Reading the input:** passing on the options, choosing the separator, reading each row's date, ticket,

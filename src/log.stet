@@ -82,13 +82,7 @@ fn read_rows(text: Str) -> List<Entry> {
 
   var reader = Reader(text, separator_of(text))
   names = read_header(edit reader)
-  for column in columns {
-    count = names.count(name => name == column)
-    if count == 1 { continue }
-    fault = if count == 0 { "no \"{column}\" column" } else { "two \"{column}\" columns" }
-    fail BadLine { line: reader.line(), reason: "the header has {fault}" }
-  }
-
+  check_columns(names, reader.line())
   var entries = List<Entry>()
   while reader.next_filled() {
     invariant entries.size + reader.rows_left() == rows_below_header(text)
@@ -97,6 +91,33 @@ fn read_rows(text: Str) -> List<Entry> {
   }
 
   entries
+}
+
+fn check_columns(names: [Text], line: Int) {
+  for column in columns {
+    count = names.count(name => name == column)
+    if count == 1 { continue }
+    fault = if count == 0 { "no \"{column}\" column" } else { "two \"{column}\" columns" }
+    fail BadLine { line, reason: "the header has {fault}" }
+  }
+}
+
+// Whether a file that starts like this has a log's header. What follows needn't even be text.
+pub fn has_header(start: [u8]) -> Bool {
+  text = start.utf8_lossy()
+  var reader = Reader(text, separator_of(text))
+  check_columns(read_header(edit reader), reader.line()) catch _ { return false }
+  true
+}
+
+// Whether this is enough of a file for `has_header`: with every separator, its first row has ended.
+pub fn has_first_row(start: [u8]) -> Bool {
+  last_break = start.find_last('\n') else return false
+  whole_lines = start[..last_break + 1].utf8_lossy()
+  separators.all(separator => {
+    var reader = Reader(whole_lines, separator)
+    reader.next_filled() catch csv.ParseError(e) { e.kind != :unclosed_quote }
+  })
 }
 
 // Returns the separator that finds the most of our columns in the header. The rows below have no

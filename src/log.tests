@@ -356,3 +356,14 @@ test "a damaged log is read or refused, and never hangs" (position: u16, new_byt
     () => read(input.utf8_lossy()).size catch BadLine(_) { 0 },
   )
 }
+
+test "once a file's first row has ended, nothing after it changes whether it has a header" (
+  before: List<Piece>,
+  after: List<Piece>,
+) {
+  names = columns.join(each(",", ";", "\t", "|"))
+  text = "{text_of(before, ',')}{names}{text_of(after, ',')}\n{names}\n"
+  for end in 0..text.size {
+    if has_first_row(text[..end]) { expect has_header(text[..end]) == has_header(text) }
+  }
+}

@@ -42,7 +42,15 @@ Options is cli.Cli {
 type Failure = bad_log(Text) | cannot_start(Text) | cannot_write(Text)
 
 // The only way that a file is written is the save in `run`.
-claim never uses files except [io.is_same_file, io.read, io.save_or_print]
+claim never uses files except [
+  io.is_same_file,
+  io.read,
+  io.stat,
+  io.reader,
+  io.Reader.fill,
+  io.save_or_print,
+]
+
 claim never uses io.save_or_print except [run]
 
 fn read_choices(options: Options) -> report.Choices {
@@ -73,6 +81,27 @@ fn read_log(options: Options) -> List<u8> {
   io.read(options.log.path())
 }
 
+// A log can come through a pipe, so only what's in a file can tell whether it's one. A file that
+// can't be read may be one too, so this then fails.
+fn is_ticket_log(path: Path) -> Bool {
+  // Reading from a pipe or a device could wait forever, or take another program's input.
+  stat = io.stat(path) else return false
+  if stat.kind != :file or stat.size == 0 { return false }
+
+  // A header can be of any length, but the rest of a large file needn't be read.
+  var input = io.reader(path), wanted = 4096
+  while input.fill(wanted) >= wanted and not log.has_first_row(input.buffered()) { wanted *= 2 }
+  log.has_header(input.buffered())
+}
+
+fn check_out(out: Path) {
+  is_log = is_ticket_log(out) catch e {
+    fail Failure.cannot_start("can't tell whether --out is a log: {e}")
+  }
+
+  if is_log { fail Failure.cannot_start("--out is a ticket log") }
+}
+
 // This can't reach the clock, the environment or anything else that could differ between two runs.
 fn make_output(bytes: [u8], choices: report.Choices, format: Format) -> Text uses nothing {
   text = bytes.utf8() else fail Failure.bad_log("the log isn't UTF-8 text")
@@ -96,14 +125,19 @@ fn make_output(bytes: [u8], choices: report.Choices, format: Format) -> Text use
 }
 
 fn run(options: Options) {
-  // The output is only saved to a file that was found not to be the log.
+  // The output is only saved to a file that was found not to be the log, or any other log.
   claim before io.save_or_print(target, _) {
-    if target is some(out) { io.is_same_file(options.log.path(), out) returned false }
+    if target is some(out) {
+      io.is_same_file(options.log.path(), out) returned false and is_ticket_log(out) returned false
+    }
   }
 
   choices = read_choices(options)
   bytes = read_log(options) catch io.Error(e) { fail Failure.cannot_start("{e}") }
   output = make_output(bytes, choices, options.format)
+
+  // This comes last, since whatever fed the pipe may have been writing that file too.
+  if options.out is some(out) { check_out(out.path()) }
   io.save_or_print(options.out?.path(), add => add(output)) catch e {
     fail Failure.cannot_write("{e}")
   }

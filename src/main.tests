@@ -1,4 +1,5 @@
 // These tests run the real main on a simulated machine.
+import system { FakeDisk }
 import time { Date }
 import server/scenarios {
   CommandResult, check_all_or_nothing, read_file, read_file_bytes, run_command, write_file,
@@ -330,6 +331,44 @@ test "a file is kept exactly if it has a log's header, whatever follows that" (
     ended = run_command("log.csv -f csv -o out")
     expect ended == if is_log { refused(2, "--out is a ticket log") } else { CommandResult {} }
     expect read_file_bytes("out") == if is_log { copy contents } else { copy small_table.bytes }
+  })
+}
+
+test "a header is judged whole, however far into the file it ends" with scenarios {
+  with_tool(() => {
+    for start in ["\n".repeat(200_000), "title,".repeat(40_000), "\"{"é\n".repeat(70_000)}\","] {
+      write_file("out", "{start}date,ticket,event,stage")
+      expect run_command("log.csv -o out") == refused(2, "--out is a ticket log")
+      write_file("out", "date,ticket,event,stage,{start.trim_chars("\n")}date\n")
+      expect run_command("log.csv -o out") == CommandResult {}
+    }
+  })
+}
+
+test "a log is kept even if it's damaged, or is in Latin-1" with scenarios {
+  with_tool(() => {
+    for rest in [concat(["\n\"unclosed"]), concat([",priorit", [u8(0xe9)], "\n"])] {
+      write_file("out", concat(["date,ticket,event,stage", rest]))
+      expect run_command("log.csv -o out") == refused(2, "--out is a ticket log")
+    }
+  })
+}
+
+test "an --out that can't be read is refused, since it may be a log"
+    with Fs, Disk, FileInfo, FileControl = FakeDisk.new() {
+  Fs.files["out"] = copy small_log.bytes
+  Fs.denied = ["out"]
+  expect check_out("out") fails :cannot_start(
+    "can't tell whether --out is a log: \"out\": access is denied"
+  )
+}
+
+test "the program's own outputs can be saved over" with scenarios {
+  with_tool(() => {
+    for format in ["svg", "text", "csv", "svg"] {
+      expect run_command("log.csv -f {format} -o out") == CommandResult {}
+      expect read_file("out") == run_command("log.csv -f {format}").stdout
+    }
   })
 }
 

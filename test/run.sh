@@ -35,7 +35,24 @@ expect_text err 'is the log itself'
 cp log.csv original
 cat log.csv | expect_exit 2 "$PROGRAM" /dev/stdin --out log.csv
 expect_text err '--out is a ticket log'
+expect_exit 2 "$PROGRAM" original --out link.csv
+expect_text err '--out is a ticket log'
 diff original log.csv
+
+# A pipe or a device is written without being read.
+mkfifo pipe
+timeout 20 cat pipe > piped &
+expect_exit 0 timeout 20 "$PROGRAM" log.csv --format csv --out pipe
+wait
+diff expected piped
+expect_exit 0 "$PROGRAM" log.csv --out /dev/null
+expect_exit 0 "$PROGRAM" log.csv --format csv --out /dev/stdout
+diff expected out
+
+# So is standard output that's added to a file.
+echo 'last week' | tee added > earlier
+"$PROGRAM" log.csv --format csv --out /dev/stdout >> added
+cat earlier expected | diff - added
 
 expect_exit 2 "$PROGRAM" missing
 expect_text err 'no such file or folder'
