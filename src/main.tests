@@ -180,6 +180,47 @@ test "quotes in a log with tabs swallow no rows" with scenarios {
   })
 }
 
+test "stray quotes that would swallow a row are refused, even after --as-of" with scenarios {
+  with_tool(() => {
+    write_file(
+      "log.csv",
+      """
+        date,title,ticket,event,stage
+        2026-03-02,Plug,a,created,Backlog
+        2026-03-02,"Big screen,b,created,Backlog
+        2026-03-03,monitor 27",c,created,Backlog
+        2026-03-04,Plug,a,moved,Done
+        """,
+    )
+    for options in ["--format text", "--as-of 2026-03-02 -o out"] {
+      expect run_command("log.csv {options}")
+        == refused(1, "line 3: a cell of several lines holds a row, so a quote may be stray")
+    }
+
+    expect read_file("out") is none
+  })
+}
+
+test "a cell may have several lines or hold a row, if it doesn't do both" with scenarios {
+  with_tool(() => {
+    write_file(
+      "log.csv",
+      """
+        date,ticket,event,stage,notes
+        2026-03-02,a,created,Backlog,"Fails once an order is
+        created, moved, or
+        canceled"
+        2026-03-02,b,created,Backlog,"Due:
+        2026-04-01
+        It was moved twice"
+        2026-03-03,a,moved,Done,"2026-03-03,a,moved,Done"
+        """,
+    )
+    expect run_command("log.csv --format csv")
+      == CommandResult { stdout: "date,Backlog,Done\n2026-03-02,2,0\n2026-03-03,1,1\n" }
+  })
+}
+
 test "a log with tabs may still have quotes around whole cells" with scenarios {
   with_tool(() => {
     write_file(
