@@ -16,8 +16,8 @@
 5. The same log, options and seed always give the same chart.
 6. A log that contradicts itself is refused, with the line at fault. No row is silently dropped.
 7. My log is never overwritten. Nor is any file that has a log's header, however the log was given.
-8. In a log with tabs that's accepted, every line below the header is read as one row, unless its
-   cells are all blank.
+8. In a log that's accepted, no row is hidden inside a cell. With tabs, every line below the header is
+   read as one row, unless its cells are all blank.
 9. Without `--stages`, a ticket that's given no stage is counted in Backlog.
 10. An advised cut is enough, and no more than is needed: added to `--cut`, it puts that level's date
     on or before the deadline, and one ticket fewer doesn't.
@@ -57,6 +57,8 @@
   it may be a log.
 - With tabs, a CR that has no LF after it is refused, even between quotes, since it could hide a row.
   A cell with a space outside its quotes keeps them.
+- When a cell is searched for a row, only the log's own separator splits it, and a CR alone counts as
+  a line break.
 - A finished ticket can be canceled, which takes it off the chart. A canceled row's stage is ignored.
 - Without `--stages`, a stage is spelled as the log first writes it. But Backlog is spelled that way
   if a ticket is given no stage before any stage but Done has been named.

@@ -105,6 +105,16 @@ It's a CSV file with these four columns, in any order. Other columns are ignored
 A ticket's first event has to be `created`. Only a finished or canceled ticket can be `reopened`. If
 either of those names no stage, the ticket goes in the first one.
 
+### Stray quotes
+
+With commas, semicolons or bars, one title such as `"Big screen` and a later one such as `monitor 27"`
+would make one cell of all the rows between them. So a log is refused if any cell, even in the header,
+holds a line break and a row. It holds a row if, split at each separator and line break, it has one
+piece that's a date and another that's an event. Other cells of several lines are accepted.
+
+**A description that really quotes a row is refused too,** if it has several lines. Reword it, or leave
+that column out of the export.
+
 ### Logs with tabs
 
 With tabs, each line is one row and each tab ends a cell, so **a cell can't hold a tab or a line
@@ -158,8 +168,8 @@ reading the input, and nearly all of the printing, is only tested, as listed at 
 Proved of the log:
 - **No row is dropped.** Every row that isn't blank is read, put in order of time, and moves its own
   ticket to its own stage on its own day. With tabs, each line is a row, and is split as
-  [Logs with tabs](#logs-with-tabs) says. **With other separators, a stray quote can still hide tickets,**
-  since all the lines up to the closing quote count as one cell.
+  [Logs with tabs](#logs-with-tabs) says. With other separators, all the lines between a pair of quotes
+  count as one cell, and [refusing a cell that hides a row](#stray-quotes) is only tested.
 - **A row is only read if it has as many cells as the header.**
 - **A log that contradicts itself is refused,** and the earliest row at fault is blamed. That's a row
   that can't follow its ticket's previous one, or that has no usable stage.
@@ -204,8 +214,8 @@ Another program could still swap the files between the checks and the save.
 Only tested:
 - **Reading the input:** passing on the options, choosing the separator, reading each row's date, ticket,
   event and stage, ordering rows with the same time, and working out the list of stages.
-- **The other refusals:** of a row that can't be read, a ticket whose order is in doubt, or a stage after
-  Done.
+- **The other refusals:** of a row that can't be read, a cell that hides a row, a ticket whose order is
+  in doubt, or a stage after Done.
 - **That a good log is accepted at all,** and every error's message, line number and exit code.
 - **That the draws are fair,** which is tested against exact probabilities.
 - **Printing:** the CSV, all of the chart, including the dates on its flags, and all of the summary but

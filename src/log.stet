@@ -80,17 +80,38 @@ fn tickets_out_of_order(entries: [Entry]) -> Set<Text> {
 fn read_rows(text: Str) -> List<Entry> {
   claim if succeeds { result.size == rows_below_header(text) }
 
-  var reader = Reader(text, separator_of(text))
+  separator = separator_of(text)
+  var reader = Reader(text, separator)
   names = read_header(edit reader)
+  check_no_hidden_row(reader, separator)
   check_columns(names, reader.line())
   var entries = List<Entry>()
   while reader.next_filled() {
     invariant entries.size + reader.rows_left() == rows_below_header(text)
 
+    check_no_hidden_row(reader, separator)
     entries.push(read_entry(reader, names))
   }
 
   entries
+}
+
+// Two stray quotes make one cell of all the rows between them.
+fn check_no_hidden_row(reader: Reader, separator: csv.Separator) {
+  if reader.row().any(value => hides_row(value, separator)) {
+    reason = "a cell of several lines holds a row, so a quote may be stray"
+    fail BadLine { line: reader.line(), reason }
+  }
+}
+
+const line_breaks = ascii_set("\r\n")
+
+// The date and the event may be on different lines, since a quote can be in any column.
+fn hides_row(value: Str, separator: csv.Separator) -> Bool {
+  if value.find_in(line_breaks) is none { return false }
+  pieces = value.split_in(ascii_set(['\r', '\n', separator])).map(piece => unicode.trim(piece))
+  pieces.any(piece => parse_kind(piece) is not none)
+    and pieces.any(piece => parse_time(piece) is not none)
 }
 
 fn check_columns(names: [Text], line: Int) {

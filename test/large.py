@@ -64,6 +64,12 @@ grouped = sorted(rows, key=lambda row: row.split(",")[1])
 write_log([f'2016-01-01,"Tour,{event}' for event in tour] + grouped, separator="\t")
 assert run(stages=()) == chart, "the same events should give the same chart"
 
+# Every row has a description of several lines, which has to be searched for a hidden row.
+with open("log.csv", "w") as log:
+    log.write("date,ticket,event,stage,description\n")
+    log.writelines(f'{row},"Fails once an order is\ncreated, moved, or\ncanceled"\n' for row in rows)
+assert run() == chart, "descriptions should make no difference"
+
 # The longest history that dates allow, with a forecast at every level of confidence.
 write_log(["0000-01-01,a,created,", "0000-01-01,b,created,", "9989-12-31,a,moved,Done"])
 chart = run(*[f"--confidence={level}" for level in range(1, 100)])
