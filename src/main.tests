@@ -1382,3 +1382,39 @@ test "the chart gives the third figure and the earlier dates, and says what its 
       == plain.lines().filter(line => line.contains("class=\"band\""))
   })
 }
+
+test "a stage that gains three tickets every other week is piling up" with scenarios {
+  with_tool(() => {
+    write_file(
+      "log.csv",
+      "date,ticket,event,stage\n"
+        + rows_of("2026-03-02", 1, 18, "created,Backlog")
+        + "2026-03-09,T13,moved,Done\n"
+        + rows_of("2026-03-16", 1, 4, "moved,Doing")
+        + rows_of("2026-03-16", 5, 7, "moved,Review")
+        + "2026-03-16,T14,moved,Done\n2026-03-23,T15,moved,Done\n"
+        + rows_of("2026-03-30", 8, 9, "moved,Doing")
+        + rows_of("2026-03-30", 10, 12, "moved,Review")
+        + "2026-03-30,T16,moved,Done\n",
+    )
+    expect run_command("log.csv --format text -c 85") == CommandResult {
+      stdout: """
+        14 tickets open on 2026-03-30.
+
+        Backlog  2
+        Doing    6
+        Review   6  piling up: +6 in 4 weeks
+        Done     4
+
+        In the last 4 weeks, 0 arrived and 4 were finished.
+        That's little history, so treat these dates with caution.
+
+        85%  by 2026-07-06  in 14 weeks
+
+        """,
+    }
+
+    chart = run_command("log.csv").stdout
+    expect chart.count("class=\"pileup\"") == 1 and chart.contains(">piling up: +6 in 4 weeks<")
+  })
+}
