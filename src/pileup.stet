@@ -36,6 +36,13 @@ pub fn gain(history: History, stage: Size) -> Int? {
     result is not none
   }
 
+  // So is one that grows by three tickets a sprint, whatever it does within each sprint.
+  claim if history.days.size > 28 and stage < history.latest().size - 1 and every ago in [0, 2] {
+    held(history, stage, ago) >= held(history, stage, ago + 2) + 3
+  } {
+    result is not none
+  }
+
   start = history.days.size - 1 - 7 * weeks_watched
   is_done = stage == history.latest().size - 1
   if start < 0 or is_done { return none }

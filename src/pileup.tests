@@ -25,6 +25,27 @@ test "one batch, a wobble, a large steady queue or a pile that was cleared isn't
   expect gain_of([0, 20, 21, 22, 3]) is none
 }
 
+// Every so many days, a batch of tickets arrives, and some of them leave on a later day.
+data Cycle { days: CycleDays, kept: Kept, passing: u8, stay: u8 }
+type CycleDays = Int where 1 <= it <= 14
+type Kept = Int where 3 <= it <= 50
+
+fn Cycle.size_on(self, day: Int) -> Int {
+  @kept * (day / @days) + if day % @days < Int(@stay) % @days { Int(@passing) } else { 0 }
+}
+
+test "a pile that gains three tickets a cycle, of up to two weeks, is marked on every day" (
+  drawn: Cycle,
+) {
+  // Tickets that only pass through cancel out if the cycle divides two weeks.
+  cycle = each(Cycle { ..drawn, passing: 0 }, Cycle { ..drawn, days: each(7, 14) })
+  days = List.filled_by(60, day => Day { bands: [cycle.size_on(day), 0], flow: Flow {} })
+  for today in 28..days.size {
+    expect gain(History { first_day: 0, days: days[..today + 1] }, 0)
+      == cycle.size_on(today) - cycle.size_on(today - 28)
+  }
+}
+
 test "it takes four weeks to tell, and finished work never piles up" {
   expect gain_of([2, 4, 6, 8]) is none
   expect gain(history_of([2, 4, 6, 8, 10]), 1) is none
