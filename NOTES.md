@@ -28,6 +28,8 @@
 13. With `--count-canceled`, each resampled week stands for exactly the change that the chart's open
     work had in that week.
 14. Adding `--count-canceled` never makes a date later, and never takes one away.
+15. An open stage that grew in three of the last four weeks, gained three tickets in all and holds more
+    than it did two weeks ago is marked as piling up. Other rules may only mark more.
 
 ## Other rules
 - Work arrives when a ticket is created, is reopened, or moves back out of the last stage. It's

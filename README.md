@@ -150,7 +150,9 @@ It's moved to the front if the log names it, and added if not, even beside a To 
 
 - **Bands** count the tickets in each stage at the end of each day. Canceled tickets are left out.
 - **Red hatching** marks an open stage that grew in at least three of the last four weeks, gained at
-  least three tickets in all, and holds more than it did two weeks ago. It needs 29 days of history.
+  least three tickets in all, and holds more than it did two weeks ago. It also marks one that gained
+  at least three in the last two weeks, and at least three in the two before. Either needs 29 days of
+  history. **A pile that grows in cycles of more than two weeks can be missed.**
 - **The fan** comes from 10,000 futures. Each starts with the open tickets, less any cut, and replays
   past weeks drawn at random, adding that week's new work and taking away its completions, until none
   is open. With `--count-canceled`, it takes away the week's cancellations too. With `--cut`, the

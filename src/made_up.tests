@@ -126,5 +126,6 @@ pub fn Story.warning(self, stage: Size) -> Text? {
   [a, b, c, d, e] =
     [28, 21, 14, 7, 0].map(ago => @days[@today() - ago].bands[stage])[..] else panic("that's five")
   rises = Int(b > a) + Int(c > b) + Int(d > c) + Int(e > d)
-  if rises >= 3 and e - a >= 3 and e > c { "piling up: +{e - a} in 4 weeks" } else { none }
+  is_piling_up = (rises >= 3 and e - a >= 3 and e > c) or (e - c >= 3 and c - a >= 3)
+  if is_piling_up { "piling up: +{e - a} in 4 weeks" } else { none }
 }

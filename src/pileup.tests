@@ -25,6 +25,13 @@ test "one batch, a wobble, a large steady queue or a pile that was cleared isn't
   expect gain_of([0, 20, 21, 22, 3]) is none
 }
 
+test "a stage that grows in every other week has to gain three tickets both times" {
+  expect gain_of([0, 0, 3, 3, 6]) == 6
+  expect gain_of([0, 12, 10, 22, 20]) == 20
+  expect gain_of([0, 0, 2, 2, 20]) is none
+  expect gain_of([0, 0, 18, 18, 20]) is none
+}
+
 // Every so many days, a batch of tickets arrives, and some of them leave on a later day.
 data Cycle { days: CycleDays, kept: Kept, passing: u8, stay: u8 }
 type CycleDays = Int where 1 <= it <= 14
