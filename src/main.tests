@@ -1304,6 +1304,62 @@ test "--weeks can leave a purge out, and the pace still has its third figure" wi
   })
 }
 
+// This team cancels five tickets in one of its five weeks, and four in another.
+fn lopsided_log(last_event: Str) -> Text {
+  "date,ticket,event,stage\n"
+    + rows_of("2026-03-02", 1, 40, "created,Backlog")
+    + rows_of("2026-03-09", 1, 5, "moved,Done")
+    + rows_of("2026-03-16", 6, 10, "canceled,")
+    + rows_of("2026-03-23", 11, 15, "moved,Done")
+    + rows_of("2026-03-30", 16, 19, "canceled,")
+    + "2026-03-30,T20,moved,Done\n2026-04-06,T21,{last_event}\n"
+    + rows_of("2026-04-06", 22, 25, "moved,Done")
+}
+
+test "a week with most of the cancellations gets a caution" with scenarios {
+  with_tool(() => {
+    write_file("log.csv", lopsided_log("moved,Done"))
+    expect run_command("log.csv --format text --count-canceled --cut 5 -c 85") == CommandResult {
+      stdout: """
+        15 tickets open on 2026-04-06.
+
+        Backlog  15
+        Done     16
+
+        In the last 5 weeks, 0 arrived, 16 were finished and 9 were canceled.
+        This forecast leaves out 5 of the open tickets.
+        5 were canceled in one week, so these dates may be too early.
+
+        85%  by 2026-04-20  in 2 weeks
+
+        """,
+    }
+
+    expect run_command("log.csv --count-canceled").stdout
+      .contains(">5 were canceled in one week, so these dates may be too early.</text>")
+  })
+}
+
+test "a week with just half of the cancellations doesn't" with scenarios {
+  with_tool(() => {
+    write_file("log.csv", lopsided_log("canceled,"))
+    expect run_command("log.csv --format text --count-canceled --cut 5 -c 85") == CommandResult {
+      stdout: """
+        15 tickets open on 2026-04-06.
+
+        Backlog  15
+        Done     15
+
+        In the last 5 weeks, 0 arrived, 15 were finished and 10 were canceled.
+        This forecast leaves out 5 of the open tickets.
+
+        85%  by 2026-04-20  in 2 weeks
+
+        """,
+    }
+  })
+}
+
 test "a team that only gains by canceling gets no date, even with --count-canceled" with scenarios {
   (last_new, arrived) = each((2001, "1"), (3500, "1,500"))
   with_tool(() => {
