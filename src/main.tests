@@ -617,6 +617,12 @@ fn expected_summary(
 
   if weeks.size < 5 {
     lines.push("That's little history, so treat these dates with caution.")
+  } else if count_canceled {
+    for (_, _, count) in weeks {
+      if count >= 5 and count > canceled - count {
+        lines.push("{count} were canceled in one week, so these dates may be too early.")
+      }
+    }
   }
 
   // With the switch, a week stands for the change in the open bands, whatever caused it.
@@ -1357,6 +1363,49 @@ test "a week with just half of the cancellations doesn't" with scenarios {
 
         """,
     }
+  })
+}
+
+type Canceled = Int where 0 <= it <= 3
+type Purge = Int where 0 <= it <= 15
+
+test "dates come with a caution exactly if they rest on few weeks, or on one week's cancellations" (
+  usual: [Canceled; 8],
+  purge: Purge,
+  purge_week: u8,
+  weeks: FewWeeks,
+) with scenarios {
+  set_time_limit(120s)
+  var counts: List<Int> = usual.map(count => Int(count))
+  counts[Int(purge_week) % 8] += purge
+
+  // One ticket is finished each week, and a week's cancellations are spread over its days.
+  var text = "date,ticket,event,stage\n" + rows_of("{made_up.date(0)}", 1, 50, "created,"), used = 8
+  for week, count in counts {
+    for i in 0..count {
+      used += 1
+      text.add("{made_up.date(7 * week + 1 + i % 7)},T{used},canceled,\n")
+    }
+
+    text.add("{made_up.date(7 * week + 7)},T{week + 1},moved,Done\n")
+  }
+
+  count_canceled = each(false, true)
+  resampled = counts.last_items(weeks).sorted().reversed()
+  expected: List<Text> = if weeks < 5 {
+    ["That's little history, so treat these dates with caution."]
+  } else if count_canceled and resampled[0] >= 5 and resampled[0] > resampled[1..].sum() {
+    ["{resampled[0]} were canceled in one week, so these dates may be too early."]
+  } else {
+    []
+  }
+
+  with_tool(() => {
+    write_file("log.csv", text)
+    ended = run_command("log.csv -f text --weeks {weeks} {switch(count_canceled)}")
+    expect ended.exit_code == 0
+    expect ended.stdout.lines().filter(line => line.contains("these dates")).map(line => copy line)
+      == expected
   })
 }
 
