@@ -1,11 +1,5 @@
 # Notes
 
-## Open questions
-- **Should `--count-canceled` give dates to a team that only gains by canceling?** Say it adds 4
-  tickets a week, finishes 3 and cancels 2. Its open work falls, and the switch is meant to go by that.
-  But SPEC.md promises no date if work has arrived at least as fast as it was finished (rule 3), and the
-  ticket didn't lift that. So this team gets no date, even with the switch.
-
 ## Rules that must always hold
 1. On any day, each live ticket is counted in exactly one band: the stage where the log last put it.
    A canceled ticket is in none.

@@ -1366,6 +1366,25 @@ test "a week with just half of the cancellations doesn't" with scenarios {
   })
 }
 
+test "a purge's caution has commas, and needs a fan" with scenarios {
+  with_tool(() => {
+    text = "date,ticket,event,stage\n"
+      + rows_of("2026-03-02", 1, 2000, "created,Backlog")
+      + rows_of("2026-03-04", 1, 1800, "canceled,")
+      + "2026-04-06,T2000,moved,Done\n"
+    write_file("log.csv", text)
+    expect run_command("log.csv -f text --count-canceled").stdout
+      .contains("\n1,800 were canceled in one week, so these dates may be too early.\n")
+
+    write_file("log.csv", text + "2026-04-06,T2001,created,Backlog\n")
+    expect run_command("log.csv -f text --count-canceled").stdout.ends_with("""
+      In the last 5 weeks, 1 arrived, 1 was finished and 1,800 were canceled.
+      No date is promised: work has arrived at least as fast as it was finished.
+
+      """)
+  })
+}
+
 type Canceled = Int where 0 <= it <= 3
 type Purge = Int where 0 <= it <= 15
 

@@ -9,6 +9,9 @@ import ./report { Milestone, Report }
 // With fewer weeks than this, the futures vary much less than a real team does.
 const enough_weeks = 5
 
+// Fewer cancellations than this in one week are just weeding.
+const least_purge = 5
+
 pub fn render(report: Report) -> Text {
   // The summary ends with the table of dates, and then what it says of any deadline.
   claim report.milestones.is_empty()
@@ -91,15 +94,25 @@ pub fn left_out(report: Report) -> Text? {
 }
 
 // Says why there are no dates, or why they're doubtful.
-pub fn caveat(report: Report) -> Str? {
+pub fn caveat(report: Report) -> Text? {
   match report.forecast {
     :nothing_open => "Nothing is open, so there's nothing to forecast."
     :too_little_history => "No date is promised: there isn't a whole week of history yet."
     :not_gaining => "No date is promised: work has arrived at least as fast as it was finished."
     :fan(_) if report.sample.size < enough_weeks =>
       "That's little history, so treat these dates with caution."
+    :fan(_) if purge(report) is some(tickets) =>
+      "{tickets.with_commas()} were canceled in one week, so these dates may be too early."
     :fan(_) => none
   }
+}
+
+// Returns one week's cancellations, if they're most of those that the futures replay.
+fn purge(report: Report) -> Size? {
+  if not report.count_canceled { return none }
+  total = history.total(report.sample).canceled
+  most = try report.sample.map(week => week.canceled).max()
+  if most >= least_purge and 2 * most > total { most } else { none }
 }
 
 fn stage_row(report: Report, stage: Size) -> List<Text> {

@@ -103,5 +103,6 @@ counted = ["--count-canceled", "--deadline=9999-12-01", *levels]
 chart = run("--weeks=999999", *counted)
 xml.fromstring(chart)
 assert "521253 weeks, 10,000 arrived, 20,000 were finished and 200,000 were canceled.</text>" in chart
+assert ">200,000 were canceled in one week, so these dates may be too early.</text>" in chart
 assert run("--format=text", "--weeks=1", *counted).count("by 9990-01-07  in 1 week") == 99
 assert run("--format=text", "--weeks=1", *levels).count("by 9990-03-04  in 9 weeks") == 99
