@@ -992,6 +992,42 @@ test "after --cut, the advice counts further tickets" with scenarios {
   })
 }
 
+test "advice that counts started tickets names the stage that isn't started" with scenarios {
+  with_tool(() => {
+    write_file(
+      "log.csv",
+      "date,ticket,event,stage\n2026-03-02,T1,created,Review\n"
+        + rows_of("2026-03-02", 2, 11, "created,Backlog")
+        + rows_of("2026-03-09", 2, 3, "moved,Done"),
+    )
+    expect run_command("log.csv --format text --deadline 2026-03-23 -c 85") == CommandResult {
+      stdout: """
+        9 tickets open on 2026-03-09.
+
+        Review   1
+        Backlog  8
+        Done     2
+
+        In the last week, 0 arrived and 2 were finished.
+        That's little history, so treat these dates with caution.
+
+        85%  by 2026-04-13  in 5 weeks
+
+        Deadline 2026-03-23: 0% chance in 2 whole weeks.
+
+        85%  cut 5 (4 started)
+
+        Started means any open stage but Review.
+
+        """,
+    }
+
+    expect run_command("log.csv --deadline 2026-03-23").stdout
+      .contains(">Started means any open stage but Review.</text>")
+    expect added_by("2026-03-23", "-c 85 --stages Backlog,Review,Done").ends_with("85%  cut 5\n")
+  })
+}
+
 test "a level with no date in sight still gets advice, with commas in its thousands"
     with scenarios {
   with_tool(() => {
