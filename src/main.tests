@@ -508,13 +508,21 @@ test "the README's plan for a deadline is what the example gives" with scenarios
       85%  cut 21 (21 started)
       95%  cut 28 (28 started)
 
+      Started means any open stage but Backlog.
+
       """)
 
     planned = run_command("{command} --cut 21").stdout
     expect planned.contains("85%  by 2027-02-26")
-    expect planned.ends_with(
-      "50%  on time\n70%  on time\n85%  on time\n95%  cut 7 more (7 started)\n"
-    )
+    expect planned.ends_with("""
+      50%  on time
+      70%  on time
+      85%  on time
+      95%  cut 7 more (7 started)
+
+      Started means any open stage but Backlog.
+
+      """)
 
     // This is the cut that the average pace suggests.
     expect run_command("{command} --cut 9").stdout.contains(": 55% chance")
@@ -952,6 +960,8 @@ test "more confidence takes a deeper cut, then started work, and then is out of 
           70%  cut 8 (2 started)
           90%  out of reach
 
+          Started means any open stage but Backlog.
+
           """,
       }
   })
@@ -986,6 +996,8 @@ test "after --cut, the advice counts further tickets" with scenarios {
           55%  cut 1 more
           70%  cut 3 more (2 started)
           90%  out of reach
+
+          Started means any open stage but Backlog.
 
           """,
       }
@@ -1028,6 +1040,23 @@ test "advice that counts started tickets names the stage that isn't started" wit
   })
 }
 
+// Few made-up teams need a deep cut, so this splits one team's tickets between two stages.
+test "the first stage is named exactly if any level's advice counts started tickets"
+    with scenarios {
+  set_time_limit(120s)
+  in_review = each(0..=10)
+  (first, second) = each(("Review", "Backlog"), ("Backlog", "Review"))
+  options = "--stages {first},{second},Done --cut {each(0, 3)}"
+  with_tool(() => {
+    unstarted = bumpy_log().replace("moved,Doing", "moved,Backlog")
+    write_file("log.csv", unstarted + rows_of("2026-03-16", 6, 5 + in_review, "moved,Review"))
+    added = added_by("2026-04-01", "{options} -c 5 -c 40 -c 90")
+    expect added.ends_with("\n\nStarted means any open stage but {first}.\n")
+      == added.contains(" started)")
+    expect added.count("Started") == Int(added.contains(" started)"))
+  })
+}
+
 test "a level with no date in sight still gets advice, with commas in its thousands"
     with scenarios {
   with_tool(() => {
@@ -1043,7 +1072,8 @@ test "a level with no date in sight still gets advice, with commas in its thousa
       (1000, "cut 2,999 more (2,499 started)"),
       (2000, "cut 1,999 more (1,999 started)"),
     ] {
-      expect added_by("2026-03-16", "-c 85 --cut {cut}").ends_with("week.\n\n85%  {advice}\n")
+      expect added_by("2026-03-16", "-c 85 --cut {cut}")
+        .ends_with("week.\n\n85%  {advice}\n\nStarted means any open stage but Backlog.\n")
     }
 
     printed = run_command("log.csv -f text -c 85 --cut 2000").stdout
@@ -1080,7 +1110,10 @@ test "the chance and the advice agree with the dates, for any team" (
   deadline = made_up.date(story.today() + days)
   options = "-f text --seed {seed} -c {level} --deadline {deadline} {switch(each(false, true))}"
   with_tool(() => {
-    lines = output_for(story, "{options} --cut {cut}").lines().map(line => copy line)
+    printed = output_for(story, "{options} --cut {cut}")
+    explanation = "\nStarted means any open stage but {story.stages[0]}.\n"
+    expect printed.ends_with(explanation) == printed.contains(" started)")
+    lines = printed.trim_suffix(explanation).lines().map(line => copy line)
     if lines.last() == "Deadline {deadline}: no forecast." { return }
     [sentence, _, row] = lines.last_items(3) else panic("there's a chance and its advice")
     percent = sentence.words().get(2)?.trim_suffix("%").to_int() else panic("there's a chance")

@@ -205,11 +205,27 @@ fn Reading.check_labels(self) {
   }
 }
 
+// If any advice counts started tickets, a line below it all names the legend's first stage.
+fn Reading.check_started(self) {
+  found = labels_of(@chart)
+  advice = elements(@chart, "class=\"advice\"").map(label => words_of(label))
+  notes = found.filter(label => label.words.starts_with("Started means"))
+  if not advice.any(words => words.ends_with(" started)")) {
+    expect notes == []
+    return
+  }
+
+  name = words_of(elements(between(@chart, "<g transform=", "</g>"), "<text x=\"24\" y=\"13\"")[0])
+  expect notes.map(note => note.words) == ["Started means any open stage but {name}."]
+  expect found.all(label => not advice.has(label.words) or label.bottom <= notes[0].top)
+}
+
 fn check(report: Report) {
   reading = Reading(report)
   reading.check_fan()
   reading.check_flags()
   reading.check_deadline()
+  reading.check_started()
   reading.check_labels()
   reading.check_dates()
   open = report.history.open().with_noun("ticket", "tickets")
@@ -303,6 +319,20 @@ test "long advice for every level fits on the page, beside a long legend" {
   findings =
     report.build(text, Choices { stages, levels, cut: 1000, deadline: made_up.date(14 + 70) })
   expect svg.render(findings).contains(" more (1,9")
+  check(findings)
+}
+
+test "the first stage is named below the advice, however long its name is" {
+  set_time_limit(120s)
+  name = each("To do", "W".repeat(18), "W".repeat(200))
+  text = slow_log(8).replace("created,\n", "created,Doing\n")
+  findings = report.build(text, Choices {
+    stages: workflow.parse("{name},Doing,Done"),
+    levels: List.filled_by(each(1, 4, 12), i => 50 + i),
+    deadline: made_up.date(14 + 21),
+  })
+
+  expect svg.render(findings).contains(" started)</text>")
   check(findings)
 }
 
