@@ -47,6 +47,8 @@ The summary then ends with the chance of making it, and the fewest tickets to dr
     85%  cut 21 (21 started)
     95%  cut 28 (28 started)
 
+    Started means any open stage but Backlog.
+
 Cuts use up the first stage first, and any that must come from later stages count as started. This
 team's Backlog is empty, so they all do. To try the plan for 85%, add `--cut 21`. The dates move, 85%
 becomes "by 2027-02-26", and the advice counts further tickets:
@@ -56,6 +58,10 @@ becomes "by 2027-02-26", and the advice counts further tickets:
     85%  on time
     95%  cut 7 more (7 started)
 
+    Started means any open stage but Backlog.
+
+- The last line names the first stage whenever some advice counts started tickets. **If that isn't
+  where your new work waits, give `--stages`.**
 - Only whole weeks from the last day of history count. The chance is the share of the futures that
   finish within them, rounded down, and never above 99%.
 - A level is "out of reach" if leaving just one ticket open isn't enough.
@@ -228,7 +234,7 @@ Only tested:
 - **That a good log is accepted at all,** and every error's message, line number and exit code.
 - **That the draws are fair,** which is tested against exact probabilities.
 - **Printing:** the CSV, all of the chart, including the dates on its flags, and all of the summary but
-  its table's levels and dates. That includes the printed counts, pace, chance and advice.
+  its table's levels and dates. That includes the printed counts, pace, cautions, chance and advice.
 
 On made-up teams with up to twelve stages, the CSV and the summary are compared with a separate count,
 and the bands, hatching, legend, fan, flags, deadline and axes are read back from the SVG and compared

@@ -1040,6 +1040,17 @@ test "advice that counts started tickets names the stage that isn't started" wit
   })
 }
 
+test "the summary names the first stage in full and on one line, and the chart cuts the name"
+    with scenarios {
+  with_tool(() => {
+    write_file("log.csv", bumpy_log().replace("Backlog", "\"R&D <ideas> that are\nwaiting\""))
+    expect added_by("2026-04-01", "-c 70")
+      .ends_with("\n\nStarted means any open stage but R&D <ideas> that are\u{fffd}waiting.\n")
+    expect run_command("log.csv --deadline 2026-04-01 -c 70").stdout
+      .contains(">Started means any open stage but R&amp;D &lt;ideas&gt; that….</text>")
+  })
+}
+
 // Few made-up teams need a deep cut, so this splits one team's tickets between two stages.
 test "the first stage is named exactly if any level's advice counts started tickets"
     with scenarios {

@@ -35,7 +35,18 @@ fn deadline_part(report: Report) -> Text {
   sentence = "\n{judgment(deadline.verdict, "{Date.from_day_number(deadline.day)}")}\n"
   rows: List<List<Text>> =
     report.plans().map(plan => ["{plan.confidence}%", advice(report, plan.advice)])
-  if rows.is_empty() { sentence } else { "{sentence}\n{unicode.format_table(rows, [:right])}" }
+  if rows.is_empty() { return sentence }
+  text = "{sentence}\n{unicode.format_table(rows, [:right])}"
+  meaning = started_meaning(report, report.stages[0]) else return text
+
+  // A table of one cell treats a name's control characters as the table of stages does.
+  "{text}\n{unicode.format_table([[meaning]], [:left])}"
+}
+
+// Says which tickets are started, if any advice counts some. The chart cuts a long name.
+pub fn started_meaning(report: Report, first_stage: Str) -> Text? {
+  if not report.plans().any(plan => plan.advice is :cut(cut) and cut.started > 0) { return none }
+  "Started means any open stage but {first_stage}."
 }
 
 pub fn advice(report: Report, given: Advice) -> Text {

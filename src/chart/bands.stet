@@ -111,7 +111,7 @@ fn legend_row(report: Report, stage: Size, top: F64, width: F64) -> Html {
 }
 
 // The band's tooltip has the whole name.
-fn shortened(name: Str) -> Text {
+pub fn shortened(name: Str) -> Text {
   if unicode.display_width(name) <= longest_name { return name }
   var kept = ""
   for letter in unicode.graphemes(name) {

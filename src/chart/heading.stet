@@ -3,6 +3,7 @@ import markup
 import /src/report { Report }
 import /src/summary
 import ./axis
+import ./bands
 import ./frame { left, px, right }
 
 const first_note_y = 92.0
@@ -31,6 +32,13 @@ pub fn draw(report: Report) -> Html {
       """)
   }
 
+  if started_meaning(report) is some(meaning) {
+    lines.push("""
+
+      <text x="{x}" y="{bottom(report)}" font-size="13" fill="#566170">{meaning}</text>
+      """)
+  }
+
   """
     <text x="{x}" y="44" font-size="24" font-weight="700">Work flow and finish dates</text>
     <text x="{x}" y="70" fill="#566170">{open} open on {today}. {summary.pace(report) else ""}</text>{lines}
@@ -41,7 +49,12 @@ fn baseline(row: Int) -> F64 { first_note_y + line_height * F64(row) }
 
 // The baseline of the heading's last line.
 pub fn bottom(report: Report) -> F64 {
-  baseline(notes(report).size + report.plans().size.ceil_div(advice_columns(report)) - 1)
+  advice_rows = report.plans().size.ceil_div(advice_columns(report))
+  baseline(notes(report).size + advice_rows + Int(started_meaning(report) is not none) - 1)
+}
+
+fn started_meaning(report: Report) -> Text? {
+  summary.started_meaning(report, bands.shortened(report.stages[0]))
 }
 
 // The advice runs across the page, in as many columns as fit. The viewer chooses the font, so each
