@@ -94,9 +94,9 @@ The example's 85% date moves from 2027-04-30 to 2027-04-16, and the pace has a t
   promised, even if cancellations made the open work fall.
 
 **A one-time purge in the resampled weeks is replayed again and again, which makes the dates too
-early.** So is canceling an advised cut. Leave the switch off after one, or choose `--weeks` so that
-the purge is left out. If one resampled week has at least five of the counted cancellations, and more
-than half of them, the summary and the chart say so:
+early.** Canceling an advised cut is such a purge. Leave the switch off after one, or choose `--weeks` so
+that the purge is left out. If one resampled week has at least five of the counted cancellations, and
+more than half of them, the summary and the chart say so:
 
     100 were canceled in one week, so these dates may be too early.
 
