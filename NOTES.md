@@ -39,8 +39,6 @@
   A cell with a space outside its quotes keeps them.
 - When a cell is searched for a row, only the log's own separator splits it, and a CR alone counts as
   a line break.
-- A time with an offset counts on its day in UTC. One without is taken as written, and a date alone
-  is the start of that day.
 - Times are compared to the microsecond. A log whose rows all have the same time is read from the top.
 - A finished ticket can be canceled, which takes it off the chart. A canceled row's stage is ignored.
 - Without `--stages`, a stage is spelled as the log first writes it. But Backlog is spelled that way
@@ -53,8 +51,7 @@
   canceled later. It's finished when a ticket reaches the last stage, so one that's created there does
   both. So does a canceled one that's reopened there, but a finished one that's reopened there does
   neither.
-- Weeks are seven days each, counted back from the last day. The log's first day is the opening
-  backlog and is never resampled, so a forecast needs eight days of history.
+- Weeks are seven days each, counted back from the last day, and a forecast needs eight days of history.
 - With `--count-canceled`, the line on the pace has its third figure even if there's no forecast.
 - `--cut` and `--deadline` are checked against the last day of history even if there's no forecast,
   and even for the CSV. So with nothing open, only `--cut 0` is allowed.

@@ -1,36 +1,120 @@
 # Work flow and finish dates
 
-`flowcast` rebuilds a team's cumulative flow chart from its ticket log, marks the stages where work
-keeps piling up, and adds a fan of likely finish dates, drawn from the team's own past weeks.
+`flowcast` is a command for a team lead who wants to know where work is stuck, and when it will be
+finished. It reads an exported log of the team's tickets, and draws a cumulative flow chart, which shows
+how many tickets were in each stage on each day. It marks the stages where work keeps piling up, and adds
+a fan of likely finish dates, drawn from the team's own past weeks.
 
 ![The chart for the example log](example/chart.svg)
 
 ## Running it
 
+Build the program, and then save the chart above, which is that of the example log:
+
     stet build -o flowcast
     ./flowcast example/tickets.csv --out chart.svg
+
+To get the same findings in words, ask for the summary:
+
     ./flowcast example/tickets.csv --format text
-    ./flowcast example/tickets.csv --format text --as-of 2026-11-20 --weeks 8 --seed 7 -c 60 -c 90
+
+It prints this:
+
+    40 tickets open on 2026-12-18.
+
+    Backlog   0
+    Doing     4
+    Review   31  piling up: +26 in 4 weeks
+    Testing   5
+    Done     96
+
+    In the last 12 weeks, 32 arrived and 70 were finished.
+
+    50%  by 2027-03-19  in 13 weeks
+    70%  by 2027-04-02  in 15 weeks
+    85%  by 2027-04-30  in 19 weeks
+    95%  by 2027-05-28  in 23 weeks
+
+The program plays out 10,000 futures, each made of the team's recent weeks, drawn at random. Here, at
+least 85% of them had no work left by 30 April 2027. Before you promise such a date, read
+[what the forecast can't know](#what-the-forecast-cant-know).
+
+## The log
+
+The log is a CSV file with a row for each time that a ticket was created, moved, reopened or canceled.
+It needs these four columns, in any order, and other columns are ignored.
+
+    date,ticket,event,stage
+    2026-03-02,SHOP-1,created,Backlog
+    2026-03-02,SHOP-2,created,Backlog
+    2026-03-03 14:30,SHOP-1,moved,Doing
+    2026-03-05,SHOP-1,moved,Done
+    2026-03-06,SHOP-1,reopened,Doing
+    2026-03-09,SHOP-2,canceled,
+
+A ticket's first event has to be `created`. Only a finished or canceled ticket can be `reopened`. If
+either of those names no stage, the ticket goes in the first one.
+
+A date may have a time after it, which is taken as written unless it has an offset. **A time with an
+offset counts on its day in UTC,** so `2026-03-02 16:30-08:00` counts on 3 March.
+
+Cells may be separated by commas, semicolons, tabs or bars. [More about logs](#more-about-logs) has the
+rules on stages, the order of rows, stray dates and quotes.
+
+## Options
 
 | Option | What it does |
 |-|-|
 | `-o`, `--out PATH` | Saves the output, instead of printing it. It won't replace a ticket log (see below). |
-| `-f`, `--format NAME` | `svg` for the chart (the default), `text` for a summary, or `csv` for each day's bands. |
-| `--stages NAMES` | The stages in order, such as `Backlog,Doing,Live`. The last one means finished. By default they're in the order that the log first uses them, with `Done` last (see [Stages](#stages)). |
-| `--as-of DATE` | The last day of history. By default it's the day of the log's latest row. |
-| `--weeks N` | How many recent weeks to resample (12). |
-| `--seed N` | Decides which weeks are drawn (1). |
-| `-c`, `--confidence PERCENT` | A level to give a date for, from 1 to 99. It can be repeated (50, 70, 85 and 95). |
-| `--cut N` | Leaves N of the open tickets out of the forecast (0). At least one has to be left. |
+| `-f`, `--format NAME` | Chooses `svg` for the chart (the default), `text` for a summary, or `csv` for each day's bands. |
+| `--stages NAMES` | Lists the stages in order, such as `Backlog,Doing,Live`. The last one means finished. By default they're in the order that the log first uses them, with `Done` last (see [Stages](#stages)). |
+| `--as-of DATE` | Sets the last day of history. By default it's the day of the log's latest row. |
+| `--weeks N` | Says how many recent weeks to resample, which means to draw from. The default is 12. |
+| `--seed N` | Decides which weeks are drawn. The default is 1. |
+| `-c`, `--confidence PERCENT` | Names a level to give a date for, from 1 to 99, and can be repeated. The default levels are 50, 70, 85 and 95. |
+| `--cut N` | Leaves N of the open tickets out of the forecast. The default is 0, and at least one has to be left. |
 | `--deadline DATE` | Gives the chance of finishing by this day, and what to cut. It can be up to 520 whole weeks away. |
 | `--count-canceled` | Has the forecast also take away the open tickets that were canceled (see [Counting canceled tickets](#counting-canceled-tickets)). |
 
-It exits with 1 for a bad log, 2 for a bad option or a file that can't be read, and 3 if the output
-can't be written. A forecast with no date isn't an error.
+Options can be combined. This gives two dates as they looked on 20 November, from the eight weeks before:
+
+    ./flowcast example/tickets.csv --format text --as-of 2026-11-20 --weeks 8 --seed 7 -c 60 -c 90
+
+The program exits with 1 for a bad log, 2 for a bad option or a file that can't be read, and 3 if the
+output can't be written. A forecast with no date isn't an error.
 
 `--out` is refused, with 2, if it's an existing file that has [a log's header](#the-log), whatever follows
 that header. **A log in another form, such as a compressed one, isn't recognized,** so
 `zcat log.csv.gz | flowcast /dev/stdin --out log.csv.gz` does replace it.
+
+## Reading the chart
+
+- **Bands** count the tickets in each stage at the end of each day. Canceled tickets are left out.
+- **Red hatching** marks an open stage that grew in at least three of the last four weeks, gained at
+  least three tickets in all, and holds more than it did two weeks ago. It also marks one that gained
+  at least three in the last two weeks, and at least three in the two before. Either needs 29 days of
+  history. **A pile that grows in cycles of more than two weeks can be missed.**
+- **The fan** comes from 10,000 futures. Each starts with the open tickets, less any cut, and replays
+  past weeks drawn at random, adding that week's new work and taking away its completions, until none
+  is open. With `--count-canceled`, it takes away the week's cancellations too. With `--cut`, the
+  dashed finish line is that much below today's total.
+- **A flag** such as "85% by 30 Apr" is the end of the first week by which 85% of them had finished.
+  If work arrived at least as fast as it was finished in the resampled weeks, there are no flags.
+- **A purple line** marks a deadline that has a chance, and the flags below its label are on time. If
+  reaching it would leave the fan under half of the forecast's width, an arrow points to it instead.
+
+## What the forecast can't know
+
+- **Every figure takes the resampled weeks as the whole truth, so high levels are met less often than
+  they say.** No future has a week worse than the worst of those, and their average pace may itself have
+  been luck. That goes for the dates, and for a deadline's chance and cuts alike. Dates from fewer than
+  five weeks come with a caution.
+- **Quiet weeks after the log's last row are left out, so give today as `--as-of`.** Otherwise a team
+  that has stalled keeps the forecast that it had on its last busy day.
+- **Only the log's first day is the opening backlog,** which is never resampled. So an import that takes
+  two days counts partly as new work, which can delay the dates or leave you with none.
+- **Weeks are drawn one by one, so a release cycle is ignored.** A team that finishes its work every
+  fourth week can be given a date that's before its next release.
 
 ## Planning for a deadline
 
@@ -70,10 +154,6 @@ becomes "by 2027-02-26", and the advice counts further tickets:
 - A cut changes the fan and the dates, but not the counts, the bands or the weeks that are drawn. It
   never brings back a forecast for a team that isn't gaining. Neither option changes the CSV.
 
-**Every figure takes the resampled weeks as the whole truth, so high levels are met less often than
-they say.** No future has a week worse than the worst of those, and their average pace may itself have
-been luck. That goes for the dates, the chance and the cuts alike.
-
 ## Counting canceled tickets
 
 By default, only finishing brings a future nearer its end, so a team that weeds its backlog every week
@@ -103,20 +183,32 @@ more than half of them, the summary and the chart say so:
 Dates from fewer than five weeks get the caution on little history instead. A purge that's spread over
 several weeks may get no caution.
 
-## The log
+## More about logs
 
-It's a CSV file with these four columns, in any order. Other columns are ignored.
+### Stages
 
-    date,ticket,event,stage
-    2026-03-02,SHOP-1,created,Backlog
-    2026-03-02,SHOP-2,created,Backlog
-    2026-03-03 14:30,SHOP-1,moved,Doing
-    2026-03-05,SHOP-1,moved,Done
-    2026-03-06,SHOP-1,reopened,Doing
-    2026-03-09,SHOP-2,canceled,
+Without `--stages`, only Done means finished. **Any other name is an open stage,** even a misspelling
+or Won't Do, so dropped work must be logged as `canceled`. If the first ticket to enter a stage is
+`moved` there from Done, as to Released, the log is refused until you give `--stages`. A ticket may
+still be `reopened` into a new stage.
 
-A ticket's first event has to be `created`. Only a finished or canceled ticket can be `reopened`. If
-either of those names no stage, the ticket goes in the first one.
+Without `--stages`, if any ticket is created or reopened with no stage, the first stage is Backlog.
+It's moved to the front if the log names it, and added if not, even beside a To Do.
+
+### The order of rows
+
+Export the log oldest first. Rows are sorted by time, and those with the same time keep their order.
+So a log is refused if one ticket has both two rows with the same time and a row above an older one
+of its own. A log that runs wholly from newest to oldest is exempt, and is read from the bottom.
+
+**Sorting a log of dates in a spreadsheet can swap a day's moves,** and that can't always be detected.
+Also, **a date alone is the start of its day, and comes before that day's times,** wherever its row is.
+
+### Stray dates
+
+Stray dates are believed, and one can cost you the forecast. A late one, such as 2062 for 2026, becomes
+the chart's last day, but `--as-of` leaves it out. An early one makes a bulk import after it count as
+new work, but `--weeks` can leave that import out of the weeks that are resampled.
 
 ### Stray quotes
 
@@ -134,53 +226,12 @@ With tabs, each line is one row and each tab ends a cell, so **a cell can't hold
 break.** Quotes are plain text, except that a cell that begins with one quote and ends with another
 loses those two, and each doubled quote inside it becomes one. Other separators follow CSV's rules.
 
-### The order of rows
-
-Export the log oldest first. Rows are sorted by time, and those with the same time keep their order.
-So a log is refused if one ticket has both two rows with the same time and a row above an older one
-of its own. A log that runs wholly from newest to oldest is exempt, and is read from the bottom.
-
-**Sorting a log of dates in a spreadsheet can swap a day's moves,** and that can't always be detected.
-Also, **a date alone comes before that day's times,** wherever its row is.
-
-### Stray dates
-
-Stray dates are believed, and one can cost you the forecast. A late one, such as 2062 for 2026, becomes
-the chart's last day, but `--as-of` leaves it out. An early one makes a bulk import after it count as
-new work, but `--weeks` can leave that import out of the weeks that are resampled.
-
-### Stages
-
-Without `--stages`, only Done means finished. **Any other name is an open stage,** even a misspelling
-or Won't Do, so dropped work must be logged as `canceled`. If the first ticket to enter a stage is
-`moved` there from Done, as to Released, the log is refused until you give `--stages`. A ticket may
-still be `reopened` into a new stage.
-
-Without `--stages`, if any ticket is created or reopened with no stage, the first stage is Backlog.
-It's moved to the front if the log names it, and added if not, even beside a To Do.
-
-## Reading the chart
-
-- **Bands** count the tickets in each stage at the end of each day. Canceled tickets are left out.
-- **Red hatching** marks an open stage that grew in at least three of the last four weeks, gained at
-  least three tickets in all, and holds more than it did two weeks ago. It also marks one that gained
-  at least three in the last two weeks, and at least three in the two before. Either needs 29 days of
-  history. **A pile that grows in cycles of more than two weeks can be missed.**
-- **The fan** comes from 10,000 futures. Each starts with the open tickets, less any cut, and replays
-  past weeks drawn at random, adding that week's new work and taking away its completions, until none
-  is open. With `--count-canceled`, it takes away the week's cancellations too. With `--cut`, the
-  dashed finish line is that much below today's total.
-- **A flag** such as "85% by 30 Apr" is the end of the first week by which 85% of them had finished.
-  If work arrived at least as fast as it was finished in the resampled weeks, there are no flags.
-- **A purple line** marks a deadline that has a chance, and the flags below its label are on time. If
-  reaching it would leave the fan under half of the forecast's width, an arrow points to it instead.
-
 ## What's proved, and what's tested
 
 The proofs hold for every run that ends without crashing. They cover working out the figures. Much of
 reading the input, and nearly all of the printing, is only tested, as listed at the end.
 
-Proved of the log:
+These rules about the log are proved:
 - **No row is dropped.** Every row that isn't blank is read, put in order of time, and moves its own
   ticket to its own stage on its own day. With tabs, each line is a row, and is split as
   [Logs with tabs](#logs-with-tabs) says. With other separators, all the lines between a pair of quotes
@@ -194,7 +245,7 @@ Proved of the log:
 - **A stage counts as piling up exactly when [the rule for red hatching](#reading-the-chart) says so,**
   and no open stage is given the finished band's color.
 
-Proved of the forecast:
+These rules about the forecast are proved:
 - **There's a fan exactly when work is open, and more was finished than arrived in the resampled
   weeks.** The open work has then really fallen over those weeks. Without a fan there are no dates.
 - **Each future starts from the open work, less any cut, and replays weeks of the log.** No cut,
@@ -211,7 +262,7 @@ Proved of the forecast:
 - **The same log, options and seed give the same output.** The code that makes it can't reach the
   clock, the environment or any file.
 
-Proved of deadlines and cuts:
+These rules about deadlines and cuts are proved:
 - **A deadline is judged as [Planning for a deadline](#planning-for-a-deadline) says,** by the same
   futures as the dates. Its chance is at least a level exactly when that level's date is on or before
   the deadline.
@@ -222,19 +273,22 @@ Proved of deadlines and cuts:
   be the stage where your new work waits (see [Stages](#stages)).
 - **A cut that leaves nothing open, or a deadline over 520 whole weeks away, is refused.**
 
-Checked on every run: that `--out` isn't the log, by any name or link, and doesn't have a log's header.
+Every run checks that `--out` isn't the log, by any name or link, and doesn't have a log's header.
 It's proved that no file is written without both checks, but recognizing a header is only tested.
 Another program could still swap the files between the checks and the save.
 
-Only tested:
-- **Reading the input:** passing on the options, choosing the separator, reading each row's date, ticket,
-  event and stage, ordering rows with the same time, and working out the list of stages.
-- **The other refusals:** of a row that can't be read, a cell that hides a row, a ticket whose order is
-  in doubt, or a stage after Done.
-- **That a good log is accepted at all,** and every error's message, line number and exit code.
-- **That the draws are fair,** which is tested against exact probabilities.
-- **Printing:** the CSV, all of the chart, including the dates on its flags, and all of the summary but
-  its table's levels and dates. That includes the printed counts, pace, cautions, chance and advice.
+The rest is only tested:
+- **Reading the input is only tested.** That covers passing on the options, choosing the separator,
+  reading each row's date, ticket, event and stage, ordering rows with the same time, and working out the
+  list of stages.
+- **So are the other refusals,** which are those of a row that can't be read, a cell that hides a row, a
+  ticket whose order is in doubt, and a stage after Done.
+- **Only tests show that a good log is accepted at all,** and that each error has the right message, line
+  number and exit code.
+- **Only tests show that the draws are fair,** by comparing them with exact probabilities.
+- **Printing is only tested,** apart from the levels and dates in the summary's table. That covers the
+  CSV, all of the chart, including the dates on its flags, and the summary's counts, pace, cautions,
+  chance and advice.
 
 On made-up teams with up to twelve stages, the CSV and the summary are compared with a separate count,
 and the bands, hatching, legend, fan, flags, deadline and axes are read back from the SVG and compared
