@@ -1,6 +1,5 @@
 import tasks
-
-const header = "date,ticket,event,stage\n"
+import ./testing/logs { header }
 
 fn tickets_in_order(rows: Str) -> Text { read(header + rows).map(entry => entry.ticket).join(" ") }
 

@@ -5,7 +5,8 @@ import server/scenarios {
   CommandResult, check_all_or_nothing, read_file, read_file_bytes, run_command, write_file,
 }
 import ./history { Flow }
-import ./made_up { Story, Team }
+import ./testing/made_up { Story, Team }
+import ./testing/logs { header, rows_of }
 
 const small_log = """
   date,ticket,event,stage
@@ -57,7 +58,7 @@ test "a bad log exits with 1" with scenarios {
     expect run_command("log.csv --stages Backlog,Done")
       == refused(1, "line 4: \"Doing\" isn't one of the stages (Backlog, Done)")
     expect run_command("log.csv --as-of 2026-03-01") == refused(1, "the log has no events to chart")
-    write_file("empty.csv", "date,ticket,event,stage\n")
+    write_file("empty.csv", header)
     expect run_command("empty.csv") == refused(1, "the log has no events to chart")
     write_file("latin1.csv", [u8(0xe9)])
     expect run_command("latin1.csv") == refused(1, "the log isn't UTF-8 text")
@@ -344,9 +345,9 @@ table Column | heading: Str {
 }
 
 // The start of a file, as a spreadsheet might write it.
-data Header { has_mark: Bool, blank_rows: List<Bool>, columns: List<Column>, turn: u8 }
+data FileStart { has_mark: Bool, blank_rows: List<Bool>, columns: List<Column>, turn: u8 }
 
-fn Header.text(self, columns: [Column], separator: Str, line_end: Str) -> Text {
+fn FileStart.text(self, columns: [Column], separator: Str, line_end: Str) -> Text {
   at = Int(@turn) % max(columns.size, 1)
   names = (columns[at..] + columns[..at]).map(column => column.heading)
   blanks = @blank_rows.map(has_cells => "{if has_cells { separator } else { "" }}{line_end}")
@@ -356,17 +357,17 @@ fn Header.text(self, columns: [Column], separator: Str, line_end: Str) -> Text {
 const needed_columns: List<Column> = [:date, :ticket, :event, :stage]
 
 test "a file is kept exactly if it has a log's header, whatever follows that" (
-  header: Header,
+  start: FileStart,
   rest: List<u8>,
 ) with scenarios {
   set_time_limit(120s)
-  others = header.columns.filter(column => not needed_columns.has(column))
-  columns = each(copy header.columns, needed_columns + others)
-  start = header.text(columns, each(",", ";", "\t", "|"), each("\n", "\r\n"))
+  others = start.columns.filter(column => not needed_columns.has(column))
+  columns = each(copy start.columns, needed_columns + others)
+  first_rows = start.text(columns, each(",", ";", "\t", "|"), each("\n", "\r\n"))
   is_log = needed_columns.all(needed => columns.count(column => column == needed) == 1)
 
   // Without any columns, the header would be whatever came next.
-  contents = concat([start, if columns.is_empty() { [] } else { rest }])
+  contents = concat([first_rows, if columns.is_empty() { [] } else { rest }])
   with_tool(() => {
     write_file("out", contents)
     ended = run_command("log.csv -f csv -o out")
@@ -678,14 +679,9 @@ test "the summary has the counts, piles, pace and date, for any team" (
   })
 }
 
-// Writes the rows in which this happens to each ticket from `first` to `last`.
-fn rows_of(date: Str, first: Int, last: Int, event: Str) -> Text {
-  List.filled_by(last - first + 1, at => "{date},T{first + at},{event}\n").join("")
-}
-
 // This team gains two tickets every week, and has seven open on 2026-03-16.
 fn steady_log() -> Text {
-  "date,ticket,event,stage\n"
+  header
     + rows_of("2026-03-02", 1, 11, "created,Backlog")
     + rows_of("2026-03-05", 12, 12, "created,Backlog")
     + rows_of("2026-03-09", 1, 3, "moved,Done")
@@ -696,7 +692,7 @@ fn steady_log() -> Text {
 
 // This one finishes just as much as arrives.
 fn stalled_log() -> Text {
-  "date,ticket,event,stage\n"
+  header
     + rows_of("2026-03-02", 1, 4, "created,Backlog")
     + rows_of("2026-03-05", 5, 6, "created,Backlog")
     + "2026-03-09,T1,moved,Done\n2026-03-16,T2,moved,Done\n2026-03-16,T3,moved,Doing\n"
@@ -924,7 +920,7 @@ test "a deadline a day sooner needs a cut" with scenarios {
 
 // This team gains four tickets in one week and loses two in the next, and has ten open.
 fn bumpy_log() -> Text {
-  "date,ticket,event,stage\n"
+  header
     + rows_of("2026-03-02", 1, 12, "created,Backlog")
     + rows_of("2026-03-09", 1, 4, "moved,Done")
     + rows_of("2026-03-12", 13, 15, "created,Backlog")
@@ -1008,7 +1004,8 @@ test "advice that counts started tickets names the stage that isn't started" wit
   with_tool(() => {
     write_file(
       "log.csv",
-      "date,ticket,event,stage\n2026-03-02,T1,created,Review\n"
+      header
+        + "2026-03-02,T1,created,Review\n"
         + rows_of("2026-03-02", 2, 11, "created,Backlog")
         + rows_of("2026-03-09", 2, 3, "moved,Done"),
     )
@@ -1073,7 +1070,7 @@ test "a level with no date in sight still gets advice, with commas in its thousa
   with_tool(() => {
     write_file(
       "log.csv",
-      "date,ticket,event,stage\n"
+      header
         + rows_of("2026-03-02", 1, 1500, "created,Backlog")
         + rows_of("2026-03-02", 1501, 4001, "created,Doing")
         + rows_of("2026-03-09", 4001, 4001, "moved,Done"),
@@ -1096,9 +1093,7 @@ test "a deadline on the calendar's last day can be judged" with scenarios {
   with_tool(() => {
     write_file(
       "log.csv",
-      "date,ticket,event,stage\n"
-        + rows_of("9999-12-17", 1, 3, "created,")
-        + "9999-12-24,T1,moved,Done",
+      header + rows_of("9999-12-17", 1, 3, "created,") + "9999-12-24,T1,moved,Done",
     )
     expect added_by("9999-12-31", "-c 85")
       == "\nDeadline 9999-12-31: 0% chance in 1 whole week.\n\n85%  cut 1\n"
@@ -1178,7 +1173,7 @@ test "the chart gives the same sentences and advice, with its own dates" with sc
 
 // This team gains two tickets every week and cancels one, and has twelve open on 2026-03-16.
 fn weeded_log() -> Text {
-  "date,ticket,event,stage\n"
+  header
     + rows_of("2026-03-02", 1, 18, "created,Backlog")
     + "2026-03-04,T19,created,Backlog\n2026-03-05,T18,canceled,\n"
     + rows_of("2026-03-09", 1, 3, "moved,Done")
@@ -1260,7 +1255,7 @@ test "a cancellation doesn't count on the first day, after --as-of, or for a fin
   with_tool(() => {
     write_file(
       "log.csv",
-      "date,ticket,event,stage\n"
+      header
         + rows_of("2026-03-02", 1, 13, "created,Backlog")
         + "2026-03-02,T13,canceled,\n"
         + rows_of("2026-03-04", 1, 2, "moved,Done")
@@ -1292,7 +1287,7 @@ test "a ticket that's reopened and canceled counts each time, and the CSV stays"
   with_tool(() => {
     write_file(
       "log.csv",
-      "date,ticket,event,stage\n"
+      header
         + rows_of("2026-03-02", 1, 16, "created,Backlog")
         + "2026-03-03,T17,created,Backlog\n2026-03-03,T17,canceled,\n"
         + "2026-03-04,T16,canceled,\n2026-03-05,T16,reopened,Backlog\n2026-03-06,T16,canceled,\n"
@@ -1336,7 +1331,7 @@ test "a ticket that's reopened and canceled counts each time, and the CSV stays"
 
 // This team cancels six tickets in its first week, and none in its second.
 fn purged_log() -> Text {
-  "date,ticket,event,stage\n"
+  header
     + rows_of("2026-03-02", 1, 20, "created,Backlog")
     + rows_of("2026-03-04", 15, 20, "canceled,")
     + "2026-03-09,T1,moved,Done\n"
@@ -1392,7 +1387,7 @@ test "--weeks can leave a purge out, and the pace still has its third figure" wi
 
 // This team cancels five tickets in one of its five weeks, and four in another.
 fn lopsided_log(last_event: Str) -> Text {
-  "date,ticket,event,stage\n"
+  header
     + rows_of("2026-03-02", 1, 40, "created,Backlog")
     + rows_of("2026-03-09", 1, 5, "moved,Done")
     + rows_of("2026-03-16", 6, 10, "canceled,")
@@ -1448,7 +1443,7 @@ test "a week with just half of the cancellations doesn't" with scenarios {
 
 test "a purge's caution has commas, and needs a fan" with scenarios {
   with_tool(() => {
-    text = "date,ticket,event,stage\n"
+    text = header
       + rows_of("2026-03-02", 1, 2000, "created,Backlog")
       + rows_of("2026-03-04", 1, 1800, "canceled,")
       + "2026-04-06,T2000,moved,Done\n"
@@ -1479,7 +1474,7 @@ test "dates come with a caution exactly if they rest on few weeks, or on one wee
   counts[Int(purge_week) % 8] += purge
 
   // One ticket is finished each week, and a week's cancellations are spread over its days.
-  var text = "date,ticket,event,stage\n" + rows_of("{made_up.date(0)}", 1, 50, "created,"), used = 8
+  var text = header + rows_of("{made_up.date(0)}", 1, 50, "created,"), used = 8
   for week, count in counts {
     for i in 0..count {
       used += 1
@@ -1513,7 +1508,7 @@ test "a team that only gains by canceling gets no date, even with --count-cancel
   with_tool(() => {
     write_file(
       "log.csv",
-      "date,ticket,event,stage\n"
+      header
         + rows_of("2026-03-02", 1, 2000, "created,Backlog")
         + rows_of("2026-03-03", 2001, last_new, "created,Backlog")
         + rows_of("2026-03-04", 1, 1800, "canceled,")
@@ -1591,7 +1586,7 @@ test "a stage that gains three tickets every other week is piling up" with scena
   with_tool(() => {
     write_file(
       "log.csv",
-      "date,ticket,event,stage\n"
+      header
         + rows_of("2026-03-02", 1, 18, "created,Backlog")
         + "2026-03-09,T13,moved,Done\n"
         + rows_of("2026-03-16", 1, 4, "moved,Doing")

@@ -1,7 +1,9 @@
+import ./testing/logs { header }
+
 // Takes the event and stage of each of one ticket's rows, such as "moved,Doing".
 fn places(events: [Str]) -> List<Place> {
   rows = events.map(event => "2026-01-01,a,{event}\n").join("")
-  entries = log.read("date,ticket,event,stage\n" + rows)
+  entries = log.read(header + rows)
   from_entries(entries, workflow.parse("Backlog,Doing,Done")).map(move => move.to)
 }
 

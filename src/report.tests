@@ -1,18 +1,4 @@
-// Writes a log that opens with a backlog, and then has these arrivals and completions each week.
-fn weekly_log(backlog: Int, weeks: [(Int, Int)], start: Str = "2026-01-04") -> Text {
-  var date = Date.parse(start) else panic("that's a date")
-  var text = "date,ticket,event,stage\n", created = backlog, done = 0
-  for ticket in 0..backlog { text.add("{date},{ticket},created,Backlog\n") }
-  for (arrived, finished) in weeks {
-    date = date.plus_days(7) else panic("that's in the calendar")
-    for ticket in created..created + arrived { text.add("{date},{ticket},created,Backlog\n") }
-    for ticket in done..done + finished { text.add("{date},{ticket},moved,Done\n") }
-    created += arrived
-    done += finished
-  }
-
-  text
-}
+import ./testing/logs { header, rows_of, weekly_log }
 
 fn dates(report: Report) -> List<Text> {
   report.milestones.map(
@@ -33,7 +19,7 @@ test "only the chosen weeks decide whether the team is gaining" {
 }
 
 test "canceling work doesn't earn a date" {
-  text = weekly_log(10, [(2, 2)]) + "2026-01-11,5,canceled,\n2026-01-11,6,canceled,\n"
+  text = weekly_log(10, [(2, 2)]) + rows_of("2026-01-11", 6, 7, "canceled,")
   expect build(text, Choices {}).history.open() == 8
   expect build(text, Choices {}).forecast == :not_gaining
 }
@@ -58,7 +44,7 @@ type Stage = done | backlog | doing | released
 type Way = plainly | by_reopening | with_no_stage | by_canceling
 
 test "finished work is only moved to a stage that a ticket has been in" (steps: List<Step>) {
-  var text = "date,ticket,event,stage\n"
+  var text = copy header
   for row in ["a,created,Done", "b,created,Doing"] { text.add("2026-01-01,{row}\n") }
   var places: List<Stage?> = [:done, :doing], entered: List<Stage> = [:done, :doing]
   var faults = List<(Int, Text)>()

@@ -1,6 +1,7 @@
 // These tests read the bands back from the charts of made-up teams.
-import /src/made_up { Story, Team }
+import /src/testing/made_up { Story, Team }
 import /src/report { Choices }
+import /src/testing/logs { header, rows_of }
 import /src/workflow
 import ./reading {
   Axes, attribute, between, elements, height_at, is_near, number, point, points, sides,
@@ -87,7 +88,7 @@ test "the legend and the hatching match the bands, and finished work has its own
 }
 
 test "if every open stage of a wide board piles up, each is hatched where it is" {
-  var text = "date,ticket,event,stage\n"
+  var text = copy header
   stages = List.filled_by(12, stage => "S{stage}")
   for day in 0..29 {
     for stage in 0..11 {
@@ -110,8 +111,7 @@ test "if every open stage of a wide board piles up, each is hatched where it is"
 
 test "the page grows to hold a long legend" {
   stages = workflow.parse(List.filled_by(30, stage => "S{stage}").join(","))
-  chart =
-    svg.render(report.build("date,ticket,event,stage\n2026-01-01,a,created,", Choices { stages }))
+  chart = svg.render(report.build("{header}2026-01-01,a,created,", Choices { stages }))
   rows = elements(chart, "translate(")
   expect rows.size == 30
   expect number(between(rows[29], " ", ")")) + 30.0 < number(attribute(chart, "height"))
@@ -135,9 +135,9 @@ fn width_of(text: Str) -> F64 {
 
 // Returns a chart whose first stage has this name, and this many tickets.
 fn chart_with(name: Str, tickets: Size) -> Text {
-  rows = List.filled_by(tickets, ticket => "2026-01-01,{ticket},created,\n").join("")
+  rows = rows_of("2026-01-01", 1, tickets, "created,")
   stages = workflow.parse("{name},Done")
-  svg.render(report.build("date,ticket,event,stage\n" + rows, Choices { stages }))
+  svg.render(report.build(header + rows, Choices { stages }))
 }
 
 // Returns the name and the count in the legend's first row.

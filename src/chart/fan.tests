@@ -1,7 +1,8 @@
 // These tests read the fan, the flags and the date axis back from finished charts.
 import time { Date }
-import /src/made_up { Story, Team }
+import /src/testing/made_up { Story, Team }
 import /src/report { Choices }
+import /src/testing/logs { header, rows_of, weekly_log }
 import /src/workflow
 import ./reading {
   Axes, Label, Point, attribute, between, elements, is_near, labels_of, number, point, points,
@@ -276,12 +277,8 @@ test "the fan and the flags show the forecast, for any team" (
 }
 
 // This team finishes four tickets in one week and takes on two in the next, so it gains one a week.
-fn slow_log(open: Int) -> Text {
-  var text = "date,ticket,event,stage\n"
-  for ticket in 0..open + 2 { text.add("{made_up.date(0)},{ticket},created,\n") }
-  for ticket in 0..4 { text.add("{made_up.date(7)},{ticket},moved,Done\n") }
-  for ticket in 0..2 { text.add("{made_up.date(14)},new{ticket},created,\n") }
-  text
+fn slow_log(open: Int, stage: Str = "") -> Text {
+  weekly_log(open + 2, [(0, 4), (2, 0)], "{made_up.date(0)}", stage)
 }
 
 test "a short fan after a long history still gets its share of the chart" {
@@ -313,7 +310,7 @@ test "a deadline is marked on a fan that reaches the horizon, even in the days a
 
 test "long advice for every level fits on the page, beside a long legend" {
   set_time_limit(120s)
-  text = slow_log(3000).replace("created,\n", "created,S1\n")
+  text = slow_log(3000, stage: "S1")
   stages = workflow.parse(List.filled_by(14, stage => "S{stage},").join("") + "Done")
   levels: List<Confidence> = List.filled_by(99, i => i + 1)
   findings =
@@ -325,7 +322,7 @@ test "long advice for every level fits on the page, beside a long legend" {
 test "the first stage is named below the advice, however long its name is" {
   set_time_limit(120s)
   name = each("To do", "W".repeat(18), "W".repeat(200))
-  text = slow_log(8).replace("created,\n", "created,Doing\n")
+  text = slow_log(8, stage: "Doing")
   findings = report.build(text, Choices {
     stages: workflow.parse("{name},Doing,Done"),
     levels: List.filled_by(each(1, 4, 12), i => 50 + i),
@@ -338,12 +335,12 @@ test "the first stage is named below the advice, however long its name is" {
 
 test "the caption for --count-canceled keeps clear of the warnings in a long legend" {
   stages = List.filled_by(14, stage => "S{stage}")
-  var text = "date,ticket,event,stage\n{made_up.date(-3000)},first,created,\n"
-  for ticket in 0..80 { text.add("{made_up.date(0)},{ticket},created,\n") }
+  var text = "{header}{made_up.date(-3000)},first,created,\n"
+  text.add(rows_of("{made_up.date(0)}", 0, 79, "created,"))
   for ticket in 0..80 {
     // Each week, every open stage but the first gains a ticket, and seven are finished.
     stage = stages.get(1 + ticket % 20) else "Done"
-    text.add("{made_up.date(7 + 7 * (ticket / 20))},{ticket},moved,{stage}\n")
+    text.add("{made_up.date(7 + 7 * (ticket / 20))},T{ticket},moved,{stage}\n")
   }
 
   findings = report.build(text, Choices {
