@@ -4,7 +4,7 @@ import /src/report { Choices }
 import /src/testing/logs { header, rows_of }
 import /src/workflow
 import ./reading {
-  Axes, attribute, between, elements, height_at, is_near, number, point, points, sides,
+  Axes, attribute, between, elements, height_at, is_near, number, of_class, point, points, sides,
 }
 import ./svg
 
@@ -43,7 +43,7 @@ test "on every day, each band is as tall as its count, and the axis says so" (te
   story = Story(team)
   chart = chart_of(story)
   axes = axes_of(chart, story)
-  shapes = elements(chart, "class=\"band\"")
+  shapes = of_class(chart, "band")
   expect shapes.map(shape => between(shape, "<title>", "<")) == story.stages
   for stage, shape in shapes { expect covers(shape, story, axes, stage, from: -1) }
 
@@ -62,7 +62,7 @@ test "the legend and the hatching match the bands, and finished work has its own
   set_time_limit(120s)
   story = Story(team)
   chart = chart_of(story)
-  colors = elements(chart, "class=\"band\"").map(shape => attribute(shape, "fill"))
+  colors = of_class(chart, "band").map(shape => attribute(shape, "fill"))
   rows = chart.split_text("<g transform=").list()
   expect rows.size == 1 + story.stages.size
   for stage, row in rows[1..] {
@@ -80,7 +80,7 @@ test "the legend and the hatching match the bands, and finished work has its own
   piles = List
     .filled_by(story.stages.size, stage => stage)
     .filter(stage => story.warning(stage) is not none)
-  hatches = elements(chart, "class=\"pileup\"")
+  hatches = of_class(chart, "pileup")
   expect hatches.size == piles.size
   for i, stage in piles {
     expect covers(hatches[i], story, axes_of(chart, story), stage, from: story.today() - 28)
@@ -98,7 +98,7 @@ test "if every open stage of a wide board piles up, each is hatched where it is"
 
   chart = svg.render(report.build(text, Choices { stages: workflow.parse(stages.join(",")) }))
   axes = Axes(chart, 29, 11 * 29)
-  hatches = elements(chart, "class=\"pileup\"")
+  hatches = of_class(chart, "pileup")
   expect hatches.size == 11 and chart.count(">piling up: +28 in 4 weeks<") == 11
   for stage, hatch in hatches {
     (top, bottom) = sides(points(hatch))

@@ -5,8 +5,8 @@ import /src/report { Choices }
 import /src/testing/logs { header, rows_of, weekly_log }
 import /src/workflow
 import ./reading {
-  Axes, Label, Point, attribute, between, elements, is_near, labels_of, number, point, points,
-  sides, words_of,
+  Axes, Label, Point, attribute, between, elements, is_near, labels_of, number, of_class, point,
+  points, sides, words_of,
 }
 import ./svg
 
@@ -25,8 +25,8 @@ fn Reading.new(take report: Report) -> Reading {
   axes = Axes(chart, days.size, days.map(day => day.bands.sum()).max() else panic("there's a day"))
 
   // The fan is as long as the longest curve.
-  curves = elements(chart, "class=\"shade\"").map(shade => points(shade).size / 2)
-    + elements(chart, "class=\"level\"").map(line => points(line).size)
+  curves = of_class(chart, "shade").map(shade => points(shade).size / 2)
+    + of_class(chart, "level").map(line => points(line).size)
   Reading { report, chart, axes, weeks: (curves.max() else 1) - 1 }
 }
 
@@ -68,8 +68,8 @@ fn Reading.follows(self, curve: [Point], level: Confidence, until: Confidence) -
 }
 
 fn Reading.check_fan(self) {
-  shades = elements(@chart, "class=\"shade\"")
-  lines = elements(@chart, "class=\"level\"")
+  shades = of_class(@chart, "shade")
+  lines = of_class(@chart, "level")
   expect lines.size == @report.milestones.size
   expect shades.size == if @report.forecast is :fan(_) { 3 } else { 0 }
   for i, shade in shades {
@@ -97,7 +97,7 @@ fn Reading.flag_labels(self) -> List<Str> {
 
 fn Reading.check_flags(self) {
   labels = @flag_labels()
-  circles = elements(@chart, "class=\"finish\"")
+  circles = of_class(@chart, "finish")
   expect labels.size == @report.milestones.size
   expect circles.size == @report.milestones.count(given => given.day is not none)
   for i, given in @report.milestones {
@@ -112,7 +112,7 @@ fn Reading.check_flags(self) {
     // The flag stands on its date, at the very end of its level's curve.
     flag = Point { x: number(attribute(circles[i], "cx")), y: number(attribute(circles[i], "cy")) }
     expect is_near(flag.x, @x(day)) and is_near(flag.y, @y(0))
-    expect points(elements(@chart, "class=\"level\"")[i]).last() == flag
+    expect points(of_class(@chart, "level")[i]).last() == flag
     expect is_near(number(attribute(labels[i], "x")) + 6.0, flag.x)
     expect @chart.contains(
       "<path d=\"M{attribute(circles[i], "cx")},{attribute(circles[i], "cy")} V"
@@ -122,9 +122,9 @@ fn Reading.check_flags(self) {
 }
 
 fn Reading.check_deadline(self) {
-  lines = elements(@chart, "class=\"deadline-line\"")
-  arrows = elements(@chart, "class=\"deadline-arrow\"")
-  labels = elements(@chart, "class=\"deadline-label\"")
+  lines = of_class(@chart, "deadline-line")
+  arrows = of_class(@chart, "deadline-arrow")
+  labels = of_class(@chart, "deadline-label")
   day = @deadline() else {
     expect lines.size + arrows.size + labels.size == 0
     return
@@ -198,7 +198,7 @@ fn Reading.check_labels(self) {
     expect found[..i].filter(other => other.overlaps(label)) == []
   }
 
-  for line in elements(@chart, "class=\"deadline-line\"") {
+  for line in of_class(@chart, "deadline-line") {
     foot = point(between(line, "d=\"M", " "))
     top = number(between(line, " V", "\""))
     stroke = Label { words: "", left: foot.x - 1.0, right: foot.x + 1.0, top, bottom: foot.y }
@@ -209,7 +209,7 @@ fn Reading.check_labels(self) {
 // If any advice counts started tickets, a line below it all names the legend's first stage.
 fn Reading.check_started(self) {
   found = labels_of(@chart)
-  advice = elements(@chart, "class=\"advice\"").map(label => words_of(label))
+  advice = of_class(@chart, "advice").map(label => words_of(label))
   notes = found.filter(label => label.words.starts_with("Started means"))
   if not advice.any(words => words.ends_with(" started)")) {
     expect notes == []
@@ -237,7 +237,7 @@ fn check(report: Report) {
   judgment = report.deadline.map(given => summary.judgment(given.verdict, spelled(given.day)))
   sentences: List<Text?> = [summary.left_out(report), summary.caveat(report), judgment]
   expect reading.notes() == sentences.filter_map(sentence => sentence)
-  expect elements(reading.chart, "class=\"advice\"").map(label => words_of(label))
+  expect of_class(reading.chart, "advice").map(label => words_of(label))
     == report.plans().map(plan => "{plan.confidence}% {summary.advice(report, plan.advice)}")
 
   // The caption only calls the dashed line today's total if it is.

@@ -11,6 +11,9 @@ pub fn elements(chart: Str, mark: Str) -> List<Text> {
   chart.lines().filter_map(line => line.cut_text(mark).1.map(rest => mark + rest))
 }
 
+// Returns the shapes and texts that have this class.
+pub fn of_class(chart: Str, class: Str) -> List<Text> { elements(chart, "class=\"{class}\"") }
+
 pub fn between(text: Str, start: Str, end: Str) -> Text {
   (text.cut_text(start).1 else panic("there's no {start} in {text}")).cut_text(end).0
 }
@@ -34,6 +37,11 @@ pub fn point(text: Str) -> Point {
 
 pub fn points(element: Str) -> List<Point> {
   attribute(element, "points").words().map(word => point(word))
+}
+
+// Returns the points of each shape that has this class, just as they're written.
+pub fn outlines(chart: Str, class: Str) -> List<Text> {
+  of_class(chart, class).map(shape => attribute(shape, "points"))
 }
 
 // Returns the height of a line that runs from left to right, as it passes x.
