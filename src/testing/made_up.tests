@@ -19,6 +19,8 @@ pub type Pace = Int where 0 <= it <= 4
 
 pub data Tally { bands: List<Int>, arrived: Int, finished: Int, canceled: Size }
 
+pub data Week { arrived: Int, finished: Int, canceled: Size }
+
 pub type Story {
   pub readonly stages: List<Text>,
   pub readonly days: List<Tally> = [],
@@ -109,15 +111,13 @@ pub fn Story.open(self) -> Size { @open_on(@today()) }
 pub fn Story.allowed_cut(self, wanted: Size) -> Size { wanted % max(@open(), 1) }
 
 // Returns the work that arrived, was finished and was canceled in each recent week, latest first.
-pub fn Story.weeks(self, limit: Size) -> List<(Int, Int, Size)> {
+pub fn Story.weeks(self, limit: Size) -> List<Week> {
   whole = @days[1..].reversed().chunks(7).filter(week => week.size == 7)
-  whole.first_items(limit).map(
-    week => (
-      week.sum(day => day.arrived),
-      week.sum(day => day.finished),
-      week.sum(day => day.canceled),
-    )
-  )
+  whole.first_items(limit).map(days => Week {
+    arrived: days.sum(day => day.arrived),
+    finished: days.sum(day => day.finished),
+    canceled: days.sum(day => day.canceled),
+  })
 }
 
 // Returns the words that mark a stage as piling up, if README.md says that it should be.
