@@ -28,8 +28,9 @@ const small_table = """
 
   """
 
-fn with_tool(scene: fn()) {
-  scenarios.run(main, autostart: false, files: [("log.csv", small_log)], scene)
+// Runs a scene on a machine whose only file is this log, as log.csv.
+fn with_log(text: [u8], scene: fn()) {
+  scenarios.run(main, autostart: false, files: [("log.csv", text)], scene)
 }
 
 fn refused(exit_code: u8, message: Str) -> CommandResult {
@@ -37,7 +38,7 @@ fn refused(exit_code: u8, message: Str) -> CommandResult {
 }
 
 test "the bands are printed or saved" with scenarios {
-  with_tool(() => {
+  with_log(small_log, () => {
     expect run_command("log.csv -f csv") == CommandResult { stdout: small_table }
     expect run_command("log.csv -f csv -o bands.csv") == CommandResult {}
     expect read_file("bands.csv") == small_table
@@ -45,7 +46,7 @@ test "the bands are printed or saved" with scenarios {
 }
 
 test "--as-of and --stages choose the days and the bands" with scenarios {
-  with_tool(() => {
+  with_log(small_log, () => {
     expect run_command("log.csv -f csv --as-of 2026-03-02 --stages Backlog,Ready,Doing,Done").stdout
       == "date,Backlog,Ready,Doing,Done\n2026-03-02,2,0,0,0\n"
     expect run_command("log.csv -f csv --as-of 2026-03-07").stdout
@@ -54,7 +55,7 @@ test "--as-of and --stages choose the days and the bands" with scenarios {
 }
 
 test "a bad log exits with 1" with scenarios {
-  with_tool(() => {
+  with_log(small_log, () => {
     expect run_command("log.csv --stages Backlog,Done")
       == refused(1, "line 4: \"Doing\" isn't one of the stages (Backlog, Done)")
     expect run_command("log.csv --as-of 2026-03-01") == refused(1, "the log has no events to chart")
@@ -66,51 +67,43 @@ test "a bad log exits with 1" with scenarios {
 }
 
 test "a contradiction is refused even after --as-of, and nothing is saved" with scenarios {
-  with_tool(() => {
-    write_file("late.csv", small_log + "\n2026-03-09,B,moved,Doing")
-    expect run_command("late.csv --as-of 2026-03-05 -o out")
+  with_log(small_log + "\n2026-03-09,B,moved,Doing", () => {
+    expect run_command("log.csv --as-of 2026-03-05 -o out")
       == refused(1, "line 8: ticket B is canceled, and hasn't been reopened")
     expect read_file("out") is none
   })
 }
 
 test "a log whose stages can't be told is refused" with scenarios {
-  with_tool(() => {
-    write_file("live.csv", small_log.replace("Done", "Live"))
-    expect run_command("live.csv")
+  with_log(small_log.replace("Done", "Live"), () => {
+    expect run_command("log.csv")
       == refused(1, "the log needs a stage called Done and one before it, or else give --stages")
   })
 }
 
 test "new tickets wait in Backlog, even if the log opens with a finished one" with scenarios {
-  with_tool(() => {
-    write_file(
-      "old.csv",
-      """
-        date,ticket,event,stage
-        2026-03-02,OLD,created,Done
-        2026-03-02,A,created,
-        2026-03-02,B,created,
-        2026-03-03,A,moved,Doing
-        """,
-    )
-    expect run_command("old.csv -f csv").stdout
+  text = """
+    date,ticket,event,stage
+    2026-03-02,OLD,created,Done
+    2026-03-02,A,created,
+    2026-03-02,B,created,
+    2026-03-03,A,moved,Doing
+    """
+  with_log(text, () => {
+    expect run_command("log.csv -f csv").stdout
       == "date,Backlog,Doing,Done\n2026-03-02,2,0,1\n2026-03-03,1,1,1\n"
   })
 }
 
 test "new tickets wait in Backlog, even if the log opens with one in Review" with scenarios {
-  with_tool(() => {
-    write_file(
-      "log.csv",
-      """
-        date,ticket,event,stage
-        2026-01-01,a,created,Review
-        2026-01-01,b,created,
-        2026-01-02,a,moved,Done
-        2026-01-03,a,reopened,
-        """,
-    )
+  text = """
+    date,ticket,event,stage
+    2026-01-01,a,created,Review
+    2026-01-01,b,created,
+    2026-01-02,a,moved,Done
+    2026-01-03,a,reopened,
+    """
+  with_log(text, () => {
     expect run_command("log.csv --format csv") == CommandResult {
       stdout: "date,Backlog,Review,Done\n2026-01-01,1,1,0\n2026-01-02,1,0,1\n2026-01-03,2,0,0\n",
     }
@@ -129,8 +122,7 @@ const released_log = """
   """
 
 test "a stage that comes after Done needs --stages, even after --as-of" with scenarios {
-  with_tool(() => {
-    write_file("log.csv", released_log)
+  with_log(released_log, () => {
     reason = "the first ticket in \"Released\" was moved there from Done, so give --stages"
     for options in ["--format text", "--as-of 2026-01-02 -o out"] {
       expect run_command("log.csv {options}")
@@ -144,19 +136,16 @@ test "a stage that comes after Done needs --stages, even after --as-of" with sce
 }
 
 test "a finished ticket may move back, or be reopened into a new stage" with scenarios {
-  with_tool(() => {
-    write_file(
-      "log.csv",
-      """
-        date,ticket,event,stage
-        2026-01-01,a,created,
-        2026-01-01,b,created,
-        2026-01-02,a,moved,Done
-        2026-01-02,b,moved,Done
-        2026-01-03,a,moved,Backlog
-        2026-01-03,b,reopened,Rework
-        """,
-    )
+  text = """
+    date,ticket,event,stage
+    2026-01-01,a,created,
+    2026-01-01,b,created,
+    2026-01-02,a,moved,Done
+    2026-01-02,b,moved,Done
+    2026-01-03,a,moved,Backlog
+    2026-01-03,b,reopened,Rework
+    """
+  with_log(text, () => {
     expect run_command("log.csv --format csv") == CommandResult {
       stdout: "date,Backlog,Rework,Done\n2026-01-01,2,0,0\n2026-01-02,0,0,2\n2026-01-03,1,1,0\n",
     }
@@ -164,35 +153,29 @@ test "a finished ticket may move back, or be reopened into a new stage" with sce
 }
 
 test "quotes in a log with tabs swallow no rows" with scenarios {
-  with_tool(() => {
-    write_file(
-      "log.tsv",
-      """
-        date\tticket\tevent\tstage\ttitle
-        2026-01-01\ta\tcreated\tBacklog\t"Big screen
-        2026-01-01\tb\tcreated\tBacklog\tCable
-        2026-01-02\tc\tcreated\tBacklog\tmonitor 27"
-        2026-01-03\ta\tmoved\tDone\t
-        """,
-    )
-    expect run_command("log.tsv --format csv") == CommandResult {
+  text = """
+    date\tticket\tevent\tstage\ttitle
+    2026-01-01\ta\tcreated\tBacklog\t"Big screen
+    2026-01-01\tb\tcreated\tBacklog\tCable
+    2026-01-02\tc\tcreated\tBacklog\tmonitor 27"
+    2026-01-03\ta\tmoved\tDone\t
+    """
+  with_log(text, () => {
+    expect run_command("log.csv --format csv") == CommandResult {
       stdout: "date,Backlog,Done\n2026-01-01,2,0\n2026-01-02,3,0\n2026-01-03,2,1\n",
     }
   })
 }
 
 test "stray quotes that would swallow a row are refused, even after --as-of" with scenarios {
-  with_tool(() => {
-    write_file(
-      "log.csv",
-      """
-        date,title,ticket,event,stage
-        2026-03-02,Plug,a,created,Backlog
-        2026-03-02,"Big screen,b,created,Backlog
-        2026-03-03,monitor 27",c,created,Backlog
-        2026-03-04,Plug,a,moved,Done
-        """,
-    )
+  text = """
+    date,title,ticket,event,stage
+    2026-03-02,Plug,a,created,Backlog
+    2026-03-02,"Big screen,b,created,Backlog
+    2026-03-03,monitor 27",c,created,Backlog
+    2026-03-04,Plug,a,moved,Done
+    """
+  with_log(text, () => {
     for options in ["--format text", "--as-of 2026-03-02 -o out"] {
       expect run_command("log.csv {options}")
         == refused(1, "line 3: a cell of several lines holds a row, so a quote may be stray")
@@ -203,54 +186,45 @@ test "stray quotes that would swallow a row are refused, even after --as-of" wit
 }
 
 test "a cell may have several lines or hold a row, if it doesn't do both" with scenarios {
-  with_tool(() => {
-    write_file(
-      "log.csv",
-      """
-        date,ticket,event,stage,notes
-        2026-03-02,a,created,Backlog,"Fails once an order is
-        created, moved, or
-        canceled"
-        2026-03-02,b,created,Backlog,"Due:
-        2026-04-01
-        It was moved twice"
-        2026-03-03,a,moved,Done,"2026-03-03,a,moved,Done"
-        """,
-    )
+  text = """
+    date,ticket,event,stage,notes
+    2026-03-02,a,created,Backlog,"Fails once an order is
+    created, moved, or
+    canceled"
+    2026-03-02,b,created,Backlog,"Due:
+    2026-04-01
+    It was moved twice"
+    2026-03-03,a,moved,Done,"2026-03-03,a,moved,Done"
+    """
+  with_log(text, () => {
     expect run_command("log.csv --format csv")
       == CommandResult { stdout: "date,Backlog,Done\n2026-03-02,2,0\n2026-03-03,1,1\n" }
   })
 }
 
 test "a log with tabs may still have quotes around whole cells" with scenarios {
-  with_tool(() => {
-    write_file(
-      "log.tsv",
-      """
-        "date"\t"ticket"\t"event"\t"stage"\t"title"
-        "2026-01-01"\t"a""1"\t"created"\t""\t"
-        2026-01-02\ta"1\tmoved\t"Done"\tMend the "Save" button
-        """,
-    )
-    expect run_command("log.tsv --format csv")
+  text = """
+    "date"\t"ticket"\t"event"\t"stage"\t"title"
+    "2026-01-01"\t"a""1"\t"created"\t""\t"
+    2026-01-02\ta"1\tmoved\t"Done"\tMend the "Save" button
+    """
+  with_log(text, () => {
+    expect run_command("log.csv --format csv")
       == CommandResult { stdout: "date,Backlog,Done\n2026-01-01,1,0\n2026-01-02,0,1\n" }
   })
 }
 
 test "a log that may have a day's moves backward is refused, even after --as-of" with scenarios {
-  with_tool(() => {
-    write_file(
-      "log.csv",
-      """
-        date,ticket,event,stage
-        2026-01-03,SHOP-1,moved,Done
-        2026-01-03,SHOP-1,moved,Doing
-        2026-01-01,SHOP-1,created,Backlog
-        2026-01-04,SHOP-2,moved,Done
-        2026-01-02,SHOP-2,moved,Doing
-        2026-01-01,SHOP-2,created,Backlog
-        """,
-    )
+  text = """
+    date,ticket,event,stage
+    2026-01-03,SHOP-1,moved,Done
+    2026-01-03,SHOP-1,moved,Doing
+    2026-01-01,SHOP-1,created,Backlog
+    2026-01-04,SHOP-2,moved,Done
+    2026-01-02,SHOP-2,moved,Doing
+    2026-01-01,SHOP-2,created,Backlog
+    """
+  with_log(text, () => {
     fault = "ticket SHOP-1 has rows out of order and two with the same time"
     for options in ["--format csv", "--as-of 2026-01-02 --stages Backlog,Doing,Done -o out"] {
       expect run_command("log.csv {options}")
@@ -262,18 +236,15 @@ test "a log that may have a day's moves backward is refused, even after --as-of"
 }
 
 test "one ticket may have rows out of order, and another two with the same time" with scenarios {
-  with_tool(() => {
-    write_file(
-      "log.csv",
-      """
-        date,ticket,event,stage
-        2026-01-03 16:00,SHOP-1,moved,Done
-        2026-01-03 09:00,SHOP-1,moved,Doing
-        2026-01-01,SHOP-1,created,Backlog
-        2026-01-02,SHOP-2,created,Backlog
-        2026-01-02,SHOP-2,moved,Doing
-        """,
-    )
+  text = """
+    date,ticket,event,stage
+    2026-01-03 16:00,SHOP-1,moved,Done
+    2026-01-03 09:00,SHOP-1,moved,Doing
+    2026-01-01,SHOP-1,created,Backlog
+    2026-01-02,SHOP-2,created,Backlog
+    2026-01-02,SHOP-2,moved,Doing
+    """
+  with_log(text, () => {
     expect run_command("log.csv --format csv") == CommandResult {
       stdout: "date,Backlog,Doing,Done\n2026-01-01,1,0,0\n2026-01-02,1,1,0\n2026-01-03,0,1,1\n",
     }
@@ -281,22 +252,19 @@ test "one ticket may have rows out of order, and another two with the same time"
 }
 
 test "a stray comma doesn't finish a ticket" with scenarios {
-  with_tool(() => {
-    write_file(
-      "log.csv",
-      """
-        date,ticket,event,stage
-        2026-01-01,a,created,Backlog
-        2026-01-02,a,moved,Done, pending review
-        """,
-    )
+  text = """
+    date,ticket,event,stage
+    2026-01-01,a,created,Backlog
+    2026-01-02,a,moved,Done, pending review
+    """
+  with_log(text, () => {
     expect run_command("log.csv --format csv")
       == refused(1, "line 3: a row has a different number of cells than the header")
   })
 }
 
 test "a bad command exits with 2, and a failed save with 3" with scenarios {
-  with_tool(() => {
+  with_log(small_log, () => {
     expect run_command("x") == refused(2, "\"x\": no such file or folder")
     expect run_command("log.csv --stages Done")
       == refused(2, "--stages needs at least two names, such as Backlog,Done")
@@ -309,7 +277,7 @@ test "a bad command exits with 2, and a failed save with 3" with scenarios {
 }
 
 test "the log is never overwritten" with scenarios {
-  with_tool(() => {
+  with_log(small_log, () => {
     expect run_command("log.csv -o ./log.csv") == refused(2, "--out is the log itself")
     expect read_file("log.csv") == small_log
   })
@@ -317,16 +285,15 @@ test "the log is never overwritten" with scenarios {
 
 // This machine has no /dev/stdin, so test/run.sh tries a real pipe.
 test "a log isn't overwritten when a copy of it is read" with scenarios {
-  with_tool(() => {
-    text = """
+  text = """
 
-      Ticket;Date;Event;Stage;Title
-      a;2026-03-02;created;Backlog;Cable
-      b;2026-03-02;created;Backlog;Plug
-      a;2026-03-03;moved;Done;Cable
+    Ticket;Date;Event;Stage;Title
+    a;2026-03-02;created;Backlog;Cable
+    b;2026-03-02;created;Backlog;Plug
+    a;2026-03-03;moved;Done;Cable
 
-      """
-    write_file("log.csv", text)
+    """
+  with_log(text, () => {
     write_file("copy.csv", text)
     expect run_command("copy.csv --out log.csv") == refused(2, "--out is a ticket log")
     expect read_file("log.csv") == text
@@ -368,7 +335,7 @@ test "a file is kept exactly if it has a log's header, whatever follows that" (
 
   // Without any columns, the header would be whatever came next.
   contents = concat([first_rows, if columns.is_empty() { [] } else { rest }])
-  with_tool(() => {
+  with_log(small_log, () => {
     write_file("out", contents)
     ended = run_command("log.csv -f csv -o out")
     expect ended == if is_log { refused(2, "--out is a ticket log") } else { CommandResult {} }
@@ -377,7 +344,7 @@ test "a file is kept exactly if it has a log's header, whatever follows that" (
 }
 
 test "a header is judged whole, however far into the file it ends" with scenarios {
-  with_tool(() => {
+  with_log(small_log, () => {
     for start in ["\n".repeat(200_000), "title,".repeat(40_000), "\"{"é\n".repeat(70_000)}\","] {
       write_file("out", "{start}date,ticket,event,stage")
       expect run_command("log.csv -o out") == refused(2, "--out is a ticket log")
@@ -388,7 +355,7 @@ test "a header is judged whole, however far into the file it ends" with scenario
 }
 
 test "a log is kept even if it's damaged, or is in Latin-1" with scenarios {
-  with_tool(() => {
+  with_log(small_log, () => {
     for rest in [concat(["\n\"unclosed"]), concat([",priorit", [u8(0xe9)], "\n"])] {
       write_file("out", concat(["date,ticket,event,stage", rest]))
       expect run_command("log.csv -o out") == refused(2, "--out is a ticket log")
@@ -406,7 +373,7 @@ test "an --out that can't be read is refused, since it may be a log"
 }
 
 test "the program's own outputs can be saved over" with scenarios {
-  with_tool(() => {
+  with_log(small_log, () => {
     for format in ["svg", "text", "csv", "svg"] {
       expect run_command("log.csv -f {format} -o out") == CommandResult {}
       expect read_file("out") == run_command("log.csv -f {format}").stdout
@@ -415,7 +382,7 @@ test "the program's own outputs can be saved over" with scenarios {
 }
 
 test "whatever fails, the saved output is the old one or the new one" with scenarios {
-  with_tool(() => {
+  with_log(small_log, () => {
     write_file("out", "last week's")
     check_all_or_nothing("log.csv -o out")
   })
@@ -433,26 +400,23 @@ const uneven_log = """
   """
 
 test "the summary gives a date for each level of confidence" with scenarios {
-  with_tool(() => {
-    write_file("uneven.csv", uneven_log)
-
+  with_log(uneven_log, () => {
     // The chance of being finished is 50% after one week, 75% after two, and so on.
-    expect run_command("uneven.csv -f text --as-of 2026-03-15 -c 95 -c 40 -c 70 -c 40").stdout
-      == """
-        2 tickets open on 2026-03-15.
+    expect run_command("log.csv -f text --as-of 2026-03-15 -c 95 -c 40 -c 70 -c 40").stdout == """
+      2 tickets open on 2026-03-15.
 
-        Backlog  2
-        Done     2
+      Backlog  2
+      Done     2
 
-        In the last 2 weeks, 0 arrived and 2 were finished.
-        That's little history, so treat these dates with caution.
+      In the last 2 weeks, 0 arrived and 2 were finished.
+      That's little history, so treat these dates with caution.
 
-        40%  by 2026-03-22  in 1 week
-        70%  by 2026-03-29  in 2 weeks
-        95%  by 2026-04-19  in 5 weeks
+      40%  by 2026-03-22  in 1 week
+      70%  by 2026-03-29  in 2 weeks
+      95%  by 2026-04-19  in 5 weeks
 
-        """
-    expect run_command("uneven.csv -f text --as-of 2026-03-15 --weeks 1").stdout.ends_with("""
+      """
+    expect run_command("log.csv -f text --as-of 2026-03-15 --weeks 1").stdout.ends_with("""
       In the last week, 0 arrived and 0 were finished.
       No date is promised: work has arrived at least as fast as it was finished.
 
@@ -461,10 +425,9 @@ test "the summary gives a date for each level of confidence" with scenarios {
 }
 
 test "every level that's asked for is printed, with dates that never go back" with scenarios {
-  with_tool(() => {
-    write_file("uneven.csv", uneven_log)
+  with_log(uneven_log, () => {
     options = List.filled_by(99, i => "-c {99 - i}").join(" ")
-    printed = run_command("uneven.csv -f text --as-of 2026-03-15 {options}").stdout
+    printed = run_command("log.csv -f text --as-of 2026-03-15 {options}").stdout
     rows = printed.lines().filter(line => line.contains("%  by "))
     expect rows.map(row => copy row.trim().cut('%').0) == List.filled_by(99, i => "{i + 1}")
     expect rows.map(row => copy row.words().get(2) else "").is_sorted()
@@ -475,9 +438,8 @@ const example_log: [u8] = embed "../example/tickets.csv"
 const example_chart: [u8] = embed "../example/chart.svg"
 
 test "the example's summary marks Review, and no other stage" with scenarios {
-  with_tool(() => {
-    write_file("tickets.csv", example_log)
-    expect run_command("tickets.csv -f text").stdout == """
+  with_log(example_log, () => {
+    expect run_command("log.csv -f text").stdout == """
       40 tickets open on 2026-12-18.
 
       Backlog   0
@@ -498,9 +460,8 @@ test "the example's summary marks Review, and no other stage" with scenarios {
 }
 
 test "the README's plan for a deadline is what the example gives" with scenarios {
-  with_tool(() => {
-    write_file("tickets.csv", example_log)
-    command = "tickets.csv --format text --deadline 2027-03-01"
+  with_log(example_log, () => {
+    command = "log.csv --format text --deadline 2027-03-01"
     expect run_command(command).stdout.ends_with("""
       Deadline 2027-03-01: 29% chance in 10 whole weeks.
 
@@ -531,9 +492,8 @@ test "the README's plan for a deadline is what the example gives" with scenarios
 }
 
 test "the README's count of canceled tickets is what the example gives" with scenarios {
-  with_tool(() => {
-    write_file("tickets.csv", example_log)
-    printed = run_command("tickets.csv --format text --count-canceled").stdout
+  with_log(example_log, () => {
+    printed = run_command("log.csv --format text --count-canceled").stdout
     expect printed.contains(
       "In the last 12 weeks, 32 arrived, 70 were finished and 3 were canceled."
     )
@@ -542,27 +502,22 @@ test "the README's count of canceled tickets is what the example gives" with sce
 }
 
 test "the chart is the default, and only another seed changes it" with scenarios {
-  with_tool(() => {
-    write_file("tickets.csv", example_log)
-    chart = run_command("tickets.csv").stdout
+  with_log(example_log, () => {
+    chart = run_command("log.csv").stdout
     expect chart.starts_with("<svg ") and chart.contains(">95%</tspan> by 28 May 2027</text>")
-    expect run_command("tickets.csv --seed 1").stdout == chart
-    expect run_command("tickets.csv --seed 2").stdout.replace("seed 2", "seed 1") != chart
+    expect run_command("log.csv --seed 1").stdout == chart
+    expect run_command("log.csv --seed 2").stdout.replace("seed 2", "seed 1") != chart
   })
 }
 
 test "the README's picture is the example's chart" with scenarios {
-  with_tool(() => {
-    write_file("tickets.csv", example_log)
-    expect run_command("tickets.csv").stdout.bytes == example_chart
-  })
+  with_log(example_log, () => { expect run_command("log.csv").stdout.bytes == example_chart })
 }
 
-// Runs the tool on a made-up log, up to that log's last day.
+// Runs the tool on log.csv, which holds this story's log, up to the story's last day.
 fn output_for(story: Story, options: Str) -> Text {
-  write_file("team.csv", story.log)
   board = "--stages {story.stages.join(",")} --as-of {made_up.date(story.today())}"
-  run_command("team.csv {board} {options}").stdout
+  run_command("log.csv {board} {options}").stdout
 }
 
 test "the table has each day's bands, for any team" (team: Team) with scenarios {
@@ -572,7 +527,7 @@ test "the table has each day's bands, for any team" (team: Team) with scenarios 
     expected.add("{made_up.date(day)},{tally.bands.map(band => "{band}").join(",")}\n")
   }
 
-  with_tool(() => { expect output_for(story, "-f csv") == expected })
+  with_log(story.log, () => { expect output_for(story, "-f csv") == expected })
 }
 
 fn switch(count_canceled: Bool) -> Str {
@@ -593,7 +548,7 @@ test "the summary has the counts, piles, pace and date, for any team" (
   cut = each(0, story.allowed_cut(wanted_cut))
   count_canceled = each(false, true)
   options = "--weeks {weeks} --seed {seed} -c {level} --cut {cut} {switch(count_canceled)}"
-  with_tool(() => {
+  with_log(story.log, () => {
     printed = output_for(story, "-f text {options}")
     lines =
       printed.lines().filter(line => not line.is_empty()).map(line => line.words().list().join(" "))
@@ -621,8 +576,7 @@ fn stalled_log() -> Text {
 }
 
 test "a cut brings the dates forward, and leaves the counts alone" with scenarios {
-  with_tool(() => {
-    write_file("log.csv", steady_log())
+  with_log(steady_log(), () => {
     expect run_command("log.csv -f text --cut 3 -c 85") == CommandResult {
       stdout: """
         7 tickets open on 2026-03-16.
@@ -646,8 +600,7 @@ test "a cut brings the dates forward, and leaves the counts alone" with scenario
 
 test "a cut has to leave a ticket open, in every format" with scenarios {
   format = each("svg", "text", "csv")
-  with_tool(() => {
-    write_file("log.csv", steady_log())
+  with_log(steady_log(), () => {
     for cut in [7, 8, Int.max_value()] {
       expect run_command("log.csv --format {format} --cut {cut}")
         == refused(2, "--cut has to leave a ticket open, out of 7")
@@ -664,7 +617,7 @@ test "a cut has to leave a ticket open, in every format" with scenarios {
 
 test "--cut 0 changes nothing, even if nothing is open" with scenarios {
   format = each("svg", "text", "csv")
-  with_tool(() => {
+  with_log(small_log, () => {
     write_file("steady.csv", steady_log())
     for log in ["steady.csv", "log.csv --as-of 2026-03-05"] {
       expect run_command("{log} -f {format} --cut 0") == run_command("{log} -f {format}")
@@ -677,8 +630,7 @@ test "--cut 0 changes nothing, even if nothing is open" with scenarios {
 
 test "no cut brings a forecast back" with scenarios {
   format = each("svg", "text")
-  with_tool(() => {
-    write_file("log.csv", stalled_log())
+  with_log(stalled_log(), () => {
     expect run_command("log.csv -f {format} --cut 3") == run_command("log.csv -f {format}")
   })
 }
@@ -702,21 +654,23 @@ test "a deadline counts whole weeks, and is never certain" with scenarios {
     ("2026-04-13", "99% chance in 4 whole weeks"),
     ("2036-03-09", "99% chance in 520 whole weeks"),
   )
-  with_tool(() => {
-    write_file("log.csv", steady_log())
+  with_log(steady_log(), () => {
     expect added_by(date).starts_with("\nDeadline {date}: {verdict}.\n")
     expect run_command("log.csv -f csv --deadline {date}") == run_command("log.csv -f csv")
   })
 }
 
 test "without a forecast, a deadline that isn't past can't be judged" with scenarios {
-  with_tool(() => {
+  with_log(small_log, () => {
     // This log has no whole week, and on the 5th it has nothing open.
     expect added_by("2026-03-06") == "\nDeadline 2026-03-06: no forecast.\n"
     expect added_by("2026-03-05") == "\nDeadline 2026-03-05: already past.\n"
     expect added_by("2026-12-01", "--as-of 2026-03-05") == "\nDeadline 2026-12-01: no forecast.\n"
+  })
+}
 
-    write_file("log.csv", stalled_log())
+test "nor can a stalled team's deadline, whatever it cuts" with scenarios {
+  with_log(stalled_log(), () => {
     expect run_command("log.csv --format text --deadline 2026-12-01 --cut 3") == CommandResult {
       stdout: """
         4 tickets open on 2026-03-16.
@@ -736,8 +690,7 @@ test "without a forecast, a deadline that isn't past can't be judged" with scena
 }
 
 test "a deadline is counted from --as-of, and the cut from that day's tickets" with scenarios {
-  with_tool(() => {
-    write_file("log.csv", steady_log())
+  with_log(steady_log(), () => {
     options = "--as-of 2026-03-09 --deadline 2026-03-15 --cut 8 -c 85"
     expect run_command("log.csv --format text {options}") == CommandResult {
       stdout: """
@@ -762,10 +715,10 @@ test "a deadline is counted from --as-of, and the cut from that day's tickets" w
 
 test "a bad or distant deadline exits with 2, in every format" with scenarios {
   format = each("svg", "text", "csv")
-  with_tool(() => {
-    for log in [steady_log(), stalled_log()] {
-      write_file("log.csv", log)
-      expect run_command("log.csv --format {format} --deadline 2036-03-10")
+  with_log(stalled_log(), () => {
+    write_file("steady.csv", steady_log())
+    for log in ["steady.csv", "log.csv"] {
+      expect run_command("{log} --format {format} --deadline 2036-03-10")
         == refused(2, "--deadline is over 520 whole weeks away")
     }
 
@@ -779,8 +732,7 @@ test "a bad or distant deadline exits with 2, in every format" with scenarios {
 }
 
 test "a deadline on the day that the work ends is met" with scenarios {
-  with_tool(() => {
-    write_file("log.csv", steady_log())
+  with_log(steady_log(), () => {
     expect run_command("log.csv --format text --deadline 2026-04-13") == CommandResult {
       stdout: """
         7 tickets open on 2026-03-16.
@@ -810,8 +762,7 @@ test "a deadline on the day that the work ends is met" with scenarios {
 }
 
 test "a deadline a day sooner needs a cut" with scenarios {
-  with_tool(() => {
-    write_file("log.csv", steady_log())
+  with_log(steady_log(), () => {
     expect run_command("log.csv --format text --deadline 2026-04-12") == CommandResult {
       stdout: """
         7 tickets open on 2026-03-16.
@@ -852,8 +803,7 @@ fn bumpy_log() -> Text {
 
 test "more confidence takes a deeper cut, then started work, and then is out of reach"
     with scenarios {
-  with_tool(() => {
-    write_file("log.csv", bumpy_log())
+  with_log(bumpy_log(), () => {
     expect run_command("log.csv --format text --deadline 2026-04-01 -c 5 -c 40 -c 70 -c 90")
       == CommandResult {
         stdout: """
@@ -886,8 +836,7 @@ test "more confidence takes a deeper cut, then started work, and then is out of 
 }
 
 test "after --cut, the advice counts further tickets" with scenarios {
-  with_tool(() => {
-    write_file("log.csv", bumpy_log())
+  with_log(bumpy_log(), () => {
     expect run_command(
       "log.csv --format text --deadline 2026-04-06 --cut 5 -c 20 -c 55 -c 70 -c 90"
     )
@@ -923,14 +872,11 @@ test "after --cut, the advice counts further tickets" with scenarios {
 }
 
 test "advice that counts started tickets names the stage that isn't started" with scenarios {
-  with_tool(() => {
-    write_file(
-      "log.csv",
-      header
-        + "2026-03-02,T1,created,Review\n"
-        + rows_of("2026-03-02", 2, 11, "created,Backlog")
-        + rows_of("2026-03-09", 2, 3, "moved,Done"),
-    )
+  text = header
+    + "2026-03-02,T1,created,Review\n"
+    + rows_of("2026-03-02", 2, 11, "created,Backlog")
+    + rows_of("2026-03-09", 2, 3, "moved,Done")
+  with_log(text, () => {
     expect run_command("log.csv --format text --deadline 2026-03-23 -c 85") == CommandResult {
       stdout: """
         9 tickets open on 2026-03-09.
@@ -961,8 +907,8 @@ test "advice that counts started tickets names the stage that isn't started" wit
 
 test "the summary names the first stage in full and on one line, and the chart cuts the name"
     with scenarios {
-  with_tool(() => {
-    write_file("log.csv", bumpy_log().replace("Backlog", "\"R&D <ideas> that are\nwaiting\""))
+  text = bumpy_log().replace("Backlog", "\"R&D <ideas> that are\nwaiting\"")
+  with_log(text, () => {
     expect added_by("2026-04-01", "-c 70")
       .ends_with("\n\nStarted means any open stage but R&D <ideas> that are\u{fffd}waiting.\n")
     expect run_command("log.csv --deadline 2026-04-01 -c 70").stdout
@@ -977,9 +923,9 @@ test "the first stage is named exactly if any level's advice counts started tick
   in_review = each(0..=10)
   (first, second) = each(("Review", "Backlog"), ("Backlog", "Review"))
   options = "--stages {first},{second},Done --cut {each(0, 3)}"
-  with_tool(() => {
-    unstarted = bumpy_log().replace("moved,Doing", "moved,Backlog")
-    write_file("log.csv", unstarted + rows_of("2026-03-16", 6, 5 + in_review, "moved,Review"))
+  unstarted = bumpy_log().replace("moved,Doing", "moved,Backlog")
+  text = unstarted + rows_of("2026-03-16", 6, 5 + in_review, "moved,Review")
+  with_log(text, () => {
     added = added_by("2026-04-01", "{options} -c 5 -c 40 -c 90")
     expect added.ends_with("\n\nStarted means any open stage but {first}.\n")
       == added.contains(" started)")
@@ -989,14 +935,11 @@ test "the first stage is named exactly if any level's advice counts started tick
 
 test "a level with no date in sight still gets advice, with commas in its thousands"
     with scenarios {
-  with_tool(() => {
-    write_file(
-      "log.csv",
-      header
-        + rows_of("2026-03-02", 1, 1500, "created,Backlog")
-        + rows_of("2026-03-02", 1501, 4001, "created,Doing")
-        + rows_of("2026-03-09", 4001, 4001, "moved,Done"),
-    )
+  text = header
+    + rows_of("2026-03-02", 1, 1500, "created,Backlog")
+    + rows_of("2026-03-02", 1501, 4001, "created,Doing")
+    + rows_of("2026-03-09", 4001, 4001, "moved,Done")
+  with_log(text, () => {
     for (cut, advice) in [
       (0, "cut 3,999 (2,499 started)"),
       (1000, "cut 2,999 more (2,499 started)"),
@@ -1012,11 +955,8 @@ test "a level with no date in sight still gets advice, with commas in its thousa
 }
 
 test "a deadline on the calendar's last day can be judged" with scenarios {
-  with_tool(() => {
-    write_file(
-      "log.csv",
-      header + rows_of("9999-12-17", 1, 3, "created,") + "9999-12-24,T1,moved,Done",
-    )
+  text = header + rows_of("9999-12-17", 1, 3, "created,") + "9999-12-24,T1,moved,Done"
+  with_log(text, () => {
     expect added_by("9999-12-31", "-c 85")
       == "\nDeadline 9999-12-31: 0% chance in 1 whole week.\n\n85%  cut 1\n"
   })
@@ -1037,7 +977,7 @@ test "the chance and the advice agree with the dates, for any team" (
   cut = story.allowed_cut(wanted_cut)
   deadline = made_up.date(story.today() + days)
   options = "-f text --seed {seed} -c {level} --deadline {deadline} {switch(each(false, true))}"
-  with_tool(() => {
+  with_log(story.log, () => {
     printed = output_for(story, "{options} --cut {cut}")
     explanation = "\nStarted means any open stage but {story.stages[0]}.\n"
     expect printed.ends_with(explanation) == printed.contains(" started)")
@@ -1075,8 +1015,7 @@ fn is_dated_in_time(story: Story, options: Str, cut: Int, deadline: Date) -> Boo
 }
 
 test "the chart gives the same sentences and advice, with its own dates" with scenarios {
-  with_tool(() => {
-    write_file("log.csv", bumpy_log())
+  with_log(bumpy_log(), () => {
     chart = run_command("log.csv --deadline 2026-04-06 --cut 5 -c 20 -c 70 -c 90").stdout
     for words in [
       ">This forecast leaves out 5 of the open tickets.",
@@ -1113,8 +1052,7 @@ test "cancellations bring the dates forward, but only with --count-canceled" wit
       "2026-04-13  in 4 weeks",
     ),
   )
-  with_tool(() => {
-    write_file("log.csv", weeded_log())
+  with_log(weeded_log(), () => {
     expect run_command("log.csv --format text {option}") == CommandResult {
       stdout: """
         12 tickets open on 2026-03-16.
@@ -1137,8 +1075,7 @@ test "cancellations bring the dates forward, but only with --count-canceled" wit
 }
 
 test "a deadline's chance and advice count the cancellations too" with scenarios {
-  with_tool(() => {
-    write_file("log.csv", weeded_log())
+  with_log(weeded_log(), () => {
     expect run_command("log.csv --format text --count-canceled --deadline 2026-03-23 --cut 1")
       == CommandResult {
         stdout: """
@@ -1174,16 +1111,13 @@ test "a deadline's chance and advice count the cancellations too" with scenarios
 
 test "a cancellation doesn't count on the first day, after --as-of, or for a finished ticket"
     with scenarios {
-  with_tool(() => {
-    write_file(
-      "log.csv",
-      header
-        + rows_of("2026-03-02", 1, 13, "created,Backlog")
-        + "2026-03-02,T13,canceled,\n"
-        + rows_of("2026-03-04", 1, 2, "moved,Done")
-        + "2026-03-05,T1,canceled,\n2026-03-09,T12,canceled,\n"
-        + "2026-03-10,T11,canceled,\n2026-03-10,T10,canceled,\n",
-    )
+  text = header
+    + rows_of("2026-03-02", 1, 13, "created,Backlog")
+    + "2026-03-02,T13,canceled,\n"
+    + rows_of("2026-03-04", 1, 2, "moved,Done")
+    + "2026-03-05,T1,canceled,\n2026-03-09,T12,canceled,\n"
+    + "2026-03-10,T11,canceled,\n2026-03-10,T10,canceled,\n"
+  with_log(text, () => {
     expect run_command("log.csv --format text --count-canceled --as-of 2026-03-09")
       == CommandResult {
         stdout: """
@@ -1206,16 +1140,13 @@ test "a cancellation doesn't count on the first day, after --as-of, or for a fin
 }
 
 test "a ticket that's reopened and canceled counts each time, and the CSV stays" with scenarios {
-  with_tool(() => {
-    write_file(
-      "log.csv",
-      header
-        + rows_of("2026-03-02", 1, 16, "created,Backlog")
-        + "2026-03-03,T17,created,Backlog\n2026-03-03,T17,canceled,\n"
-        + "2026-03-04,T16,canceled,\n2026-03-05,T16,reopened,Backlog\n2026-03-06,T16,canceled,\n"
-        + rows_of("2026-03-06", 1, 5, "moved,Done")
-        + "2026-03-07,T1,reopened,Backlog\n2026-03-09,T1,canceled,\n",
-    )
+  text = header
+    + rows_of("2026-03-02", 1, 16, "created,Backlog")
+    + "2026-03-03,T17,created,Backlog\n2026-03-03,T17,canceled,\n"
+    + "2026-03-04,T16,canceled,\n2026-03-05,T16,reopened,Backlog\n2026-03-06,T16,canceled,\n"
+    + rows_of("2026-03-06", 1, 5, "moved,Done")
+    + "2026-03-07,T1,reopened,Backlog\n2026-03-09,T1,canceled,\n"
+  with_log(text, () => {
     expect run_command("log.csv --format text --count-canceled") == CommandResult {
       stdout: """
         10 tickets open on 2026-03-09.
@@ -1261,8 +1192,7 @@ fn purged_log() -> Text {
 }
 
 test "a purge is replayed whenever its week is drawn" with scenarios {
-  with_tool(() => {
-    write_file("log.csv", purged_log())
+  with_log(purged_log(), () => {
     expect run_command("log.csv --format text --count-canceled -c 20 -c 40 -c 60 -c 90")
       == CommandResult {
         stdout: """
@@ -1285,8 +1215,7 @@ test "a purge is replayed whenever its week is drawn" with scenarios {
 }
 
 test "--weeks can leave a purge out, and the pace still has its third figure" with scenarios {
-  with_tool(() => {
-    write_file("log.csv", purged_log())
+  with_log(purged_log(), () => {
     expect run_command("log.csv --format text --count-canceled --weeks 1") == CommandResult {
       stdout: """
         11 tickets open on 2026-03-16.
@@ -1320,8 +1249,7 @@ fn lopsided_log(last_event: Str) -> Text {
 }
 
 test "a week with most of the cancellations gets a caution" with scenarios {
-  with_tool(() => {
-    write_file("log.csv", lopsided_log("moved,Done"))
+  with_log(lopsided_log("moved,Done"), () => {
     expect run_command("log.csv --format text --count-canceled --cut 5 -c 85") == CommandResult {
       stdout: """
         15 tickets open on 2026-04-06.
@@ -1344,8 +1272,7 @@ test "a week with most of the cancellations gets a caution" with scenarios {
 }
 
 test "a week with just half of the cancellations doesn't" with scenarios {
-  with_tool(() => {
-    write_file("log.csv", lopsided_log("canceled,"))
+  with_log(lopsided_log("canceled,"), () => {
     expect run_command("log.csv --format text --count-canceled --cut 5 -c 85") == CommandResult {
       stdout: """
         15 tickets open on 2026-04-06.
@@ -1364,17 +1291,16 @@ test "a week with just half of the cancellations doesn't" with scenarios {
 }
 
 test "a purge's caution has commas, and needs a fan" with scenarios {
-  with_tool(() => {
-    text = header
-      + rows_of("2026-03-02", 1, 2000, "created,Backlog")
-      + rows_of("2026-03-04", 1, 1800, "canceled,")
-      + "2026-04-06,T2000,moved,Done\n"
-    write_file("log.csv", text)
+  text = header
+    + rows_of("2026-03-02", 1, 2000, "created,Backlog")
+    + rows_of("2026-03-04", 1, 1800, "canceled,")
+    + "2026-04-06,T2000,moved,Done\n"
+  with_log(text, () => {
     expect run_command("log.csv -f text --count-canceled").stdout
       .contains("\n1,800 were canceled in one week, so these dates may be too early.\n")
 
-    write_file("log.csv", text + "2026-04-06,T2001,created,Backlog\n")
-    expect run_command("log.csv -f text --count-canceled").stdout.ends_with("""
+    write_file("stalled.csv", text + "2026-04-06,T2001,created,Backlog\n")
+    expect run_command("stalled.csv -f text --count-canceled").stdout.ends_with("""
       In the last 5 weeks, 1 arrived, 1 was finished and 1,800 were canceled.
       No date is promised: work has arrived at least as fast as it was finished.
 
@@ -1416,8 +1342,7 @@ test "dates come with a caution exactly if they rest on few weeks, or on one wee
     []
   }
 
-  with_tool(() => {
-    write_file("log.csv", text)
+  with_log(text, () => {
     ended = run_command("log.csv -f text --weeks {weeks} {switch(count_canceled)}")
     expect ended.exit_code == 0
     expect ended.stdout.lines().filter(line => line.contains("these dates")).map(line => copy line)
@@ -1427,15 +1352,12 @@ test "dates come with a caution exactly if they rest on few weeks, or on one wee
 
 test "a team that only gains by canceling gets no date, even with --count-canceled" with scenarios {
   (last_new, arrived) = each((2001, "1"), (3500, "1,500"))
-  with_tool(() => {
-    write_file(
-      "log.csv",
-      header
-        + rows_of("2026-03-02", 1, 2000, "created,Backlog")
-        + rows_of("2026-03-03", 2001, last_new, "created,Backlog")
-        + rows_of("2026-03-04", 1, 1800, "canceled,")
-        + "2026-03-09,T2000,moved,Done\n",
-    )
+  text = header
+    + rows_of("2026-03-02", 1, 2000, "created,Backlog")
+    + rows_of("2026-03-03", 2001, last_new, "created,Backlog")
+    + rows_of("2026-03-04", 1, 1800, "canceled,")
+    + "2026-03-09,T2000,moved,Done\n"
+  with_log(text, () => {
     expect run_command("log.csv -f text --count-canceled --deadline 2026-12-01").stdout
       .ends_with("""
         In the last week, {arrived} arrived, 1 was finished and 1,800 were canceled.
@@ -1448,7 +1370,7 @@ test "a team that only gains by canceling gets no date, even with --count-cancel
 }
 
 test "--count-canceled takes no value" with scenarios {
-  with_tool(() => {
+  with_log(small_log, () => {
     expect run_command("--count-canceled log.csv -f csv") == CommandResult { stdout: small_table }
     for option in ["--count-canceled=yes", "--count-canceled 1"] {
       ended = run_command("log.csv {option}")
@@ -1473,7 +1395,7 @@ test "--count-canceled makes no date later and takes none away, for any team" (
   story = Story(team)
   levels = "-c 1 -c 30 -c 50 -c 85 -c 99"
   options = "-f text --weeks {weeks} --seed {seed} --cut {story.allowed_cut(wanted_cut)} {levels}"
-  with_tool(() => {
+  with_log(story.log, () => {
     plain = printed_dates(output_for(story, options))
     counted = printed_dates(output_for(story, "{options} --count-canceled"))
     expect counted.size >= plain.size
@@ -1486,8 +1408,7 @@ test "--count-canceled makes no date later and takes none away, for any team" (
 
 test "the chart gives the third figure and the earlier dates, and says what its fan shows"
     with scenarios {
-  with_tool(() => {
-    write_file("log.csv", weeded_log())
+  with_log(weeded_log(), () => {
     chart = run_command("log.csv --count-canceled").stdout
     for words in [
       "16 Mar 2026. In the last 2 weeks, 2 arrived, 6 were finished and 2 were canceled.</text>",
@@ -1505,19 +1426,16 @@ test "the chart gives the third figure and the earlier dates, and says what its 
 }
 
 test "a stage that gains three tickets every other week is piling up" with scenarios {
-  with_tool(() => {
-    write_file(
-      "log.csv",
-      header
-        + rows_of("2026-03-02", 1, 18, "created,Backlog")
-        + "2026-03-09,T13,moved,Done\n"
-        + rows_of("2026-03-16", 1, 4, "moved,Doing")
-        + rows_of("2026-03-16", 5, 7, "moved,Review")
-        + "2026-03-16,T14,moved,Done\n2026-03-23,T15,moved,Done\n"
-        + rows_of("2026-03-30", 8, 9, "moved,Doing")
-        + rows_of("2026-03-30", 10, 12, "moved,Review")
-        + "2026-03-30,T16,moved,Done\n",
-    )
+  text = header
+    + rows_of("2026-03-02", 1, 18, "created,Backlog")
+    + "2026-03-09,T13,moved,Done\n"
+    + rows_of("2026-03-16", 1, 4, "moved,Doing")
+    + rows_of("2026-03-16", 5, 7, "moved,Review")
+    + "2026-03-16,T14,moved,Done\n2026-03-23,T15,moved,Done\n"
+    + rows_of("2026-03-30", 8, 9, "moved,Doing")
+    + rows_of("2026-03-30", 10, 12, "moved,Review")
+    + "2026-03-30,T16,moved,Done\n"
+  with_log(text, () => {
     expect run_command("log.csv --format text -c 85") == CommandResult {
       stdout: """
         14 tickets open on 2026-03-30.
