@@ -1,48 +1,19 @@
-// These tests run the real main on a simulated machine.
+// Runs the real main on a simulated machine. The tests of each topic are in command/.
 import system { FakeDisk }
 import time { Date }
-import server/scenarios {
-  CommandResult, check_all_or_nothing, read_file, read_file_bytes, run_command, write_file,
-}
-import ./testing/made_up { Story, Team }
-import ./testing/summary_model { expected_summary }
+import server/scenarios { CommandResult, read_file, run_command, write_file }
 import ./testing/logs { header, rows_of }
-
-const small_log = """
-  date,ticket,event,stage
-  2026-03-02,A,created,Backlog
-  2026-03-02,B,created,Backlog
-  2026-03-03,A,moved,Doing
-  2026-03-05,A,moved,Done
-  2026-03-05,B,canceled,
-  2026-03-06,A,reopened,Doing
-  """
-
-const small_table = """
-  date,Backlog,Doing,Done
-  2026-03-02,2,0,0
-  2026-03-03,1,1,0
-  2026-03-04,1,1,0
-  2026-03-05,0,0,1
-  2026-03-06,0,1,0
-
-  """
+import ./testing/made_up { Story, Team }
+import ./testing/samples { bumpy_log, small_log, small_table, stalled_log, steady_log, weeded_log }
+import ./testing/summary_model { expected_summary }
 
 // Runs a scene on a machine whose only file is this log, as log.csv.
-fn with_log(text: [u8], scene: fn()) {
+pub fn with_log(text: [u8], scene: fn()) {
   scenarios.run(main, autostart: false, files: [("log.csv", text)], scene)
 }
 
-fn refused(exit_code: u8, message: Str) -> CommandResult {
+pub fn refused(exit_code: u8, message: Str) -> CommandResult {
   CommandResult { exit_code, stderr: "flowcast: {message}\n" }
-}
-
-test "the bands are printed or saved" with scenarios {
-  with_log(small_log, () => {
-    expect run_command("log.csv -f csv") == CommandResult { stdout: small_table }
-    expect run_command("log.csv -f csv -o bands.csv") == CommandResult {}
-    expect read_file("bands.csv") == small_table
-  })
 }
 
 test "--as-of and --stages choose the days and the bands" with scenarios {
@@ -51,215 +22,6 @@ test "--as-of and --stages choose the days and the bands" with scenarios {
       == "date,Backlog,Ready,Doing,Done\n2026-03-02,2,0,0,0\n"
     expect run_command("log.csv -f csv --as-of 2026-03-07").stdout
       == small_table + "2026-03-07,0,1,0\n"
-  })
-}
-
-test "a bad log exits with 1" with scenarios {
-  with_log(small_log, () => {
-    expect run_command("log.csv --stages Backlog,Done")
-      == refused(1, "line 4: \"Doing\" isn't one of the stages (Backlog, Done)")
-    expect run_command("log.csv --as-of 2026-03-01") == refused(1, "the log has no events to chart")
-    write_file("empty.csv", header)
-    expect run_command("empty.csv") == refused(1, "the log has no events to chart")
-    write_file("latin1.csv", [u8(0xe9)])
-    expect run_command("latin1.csv") == refused(1, "the log isn't UTF-8 text")
-  })
-}
-
-test "a contradiction is refused even after --as-of, and nothing is saved" with scenarios {
-  with_log(small_log + "\n2026-03-09,B,moved,Doing", () => {
-    expect run_command("log.csv --as-of 2026-03-05 -o out")
-      == refused(1, "line 8: ticket B is canceled, and hasn't been reopened")
-    expect read_file("out") is none
-  })
-}
-
-test "a log whose stages can't be told is refused" with scenarios {
-  with_log(small_log.replace("Done", "Live"), () => {
-    expect run_command("log.csv")
-      == refused(1, "the log needs a stage called Done and one before it, or else give --stages")
-  })
-}
-
-test "new tickets wait in Backlog, even if the log opens with a finished one" with scenarios {
-  text = """
-    date,ticket,event,stage
-    2026-03-02,OLD,created,Done
-    2026-03-02,A,created,
-    2026-03-02,B,created,
-    2026-03-03,A,moved,Doing
-    """
-  with_log(text, () => {
-    expect run_command("log.csv -f csv").stdout
-      == "date,Backlog,Doing,Done\n2026-03-02,2,0,1\n2026-03-03,1,1,1\n"
-  })
-}
-
-test "new tickets wait in Backlog, even if the log opens with one in Review" with scenarios {
-  text = """
-    date,ticket,event,stage
-    2026-01-01,a,created,Review
-    2026-01-01,b,created,
-    2026-01-02,a,moved,Done
-    2026-01-03,a,reopened,
-    """
-  with_log(text, () => {
-    expect run_command("log.csv --format csv") == CommandResult {
-      stdout: "date,Backlog,Review,Done\n2026-01-01,1,1,0\n2026-01-02,1,0,1\n2026-01-03,2,0,0\n",
-    }
-
-    expect run_command("log.csv --format csv --stages Review,Backlog,Done").stdout
-      == "date,Review,Backlog,Done\n2026-01-01,2,0,0\n2026-01-02,1,0,1\n2026-01-03,2,0,0\n"
-  })
-}
-
-const released_log = """
-  date,ticket,event,stage
-  2026-01-01,a,created,Backlog
-  2026-01-01,b,created,Backlog
-  2026-01-02,a,moved,Done
-  2026-01-08,a,moved,Released
-  """
-
-test "a stage that comes after Done needs --stages, even after --as-of" with scenarios {
-  with_log(released_log, () => {
-    reason = "the first ticket in \"Released\" was moved there from Done, so give --stages"
-    for options in ["--format text", "--as-of 2026-01-02 -o out"] {
-      expect run_command("log.csv {options}")
-        == refused(1, "line 5: {reason} to say which stage means finished")
-    }
-
-    expect read_file("out") is none
-    expect run_command("log.csv -f csv --stages Backlog,Done,Released").stdout
-      .ends_with("2026-01-08,1,0,1\n")
-  })
-}
-
-test "a finished ticket may move back, or be reopened into a new stage" with scenarios {
-  text = """
-    date,ticket,event,stage
-    2026-01-01,a,created,
-    2026-01-01,b,created,
-    2026-01-02,a,moved,Done
-    2026-01-02,b,moved,Done
-    2026-01-03,a,moved,Backlog
-    2026-01-03,b,reopened,Rework
-    """
-  with_log(text, () => {
-    expect run_command("log.csv --format csv") == CommandResult {
-      stdout: "date,Backlog,Rework,Done\n2026-01-01,2,0,0\n2026-01-02,0,0,2\n2026-01-03,1,1,0\n",
-    }
-  })
-}
-
-test "quotes in a log with tabs swallow no rows" with scenarios {
-  text = """
-    date\tticket\tevent\tstage\ttitle
-    2026-01-01\ta\tcreated\tBacklog\t"Big screen
-    2026-01-01\tb\tcreated\tBacklog\tCable
-    2026-01-02\tc\tcreated\tBacklog\tmonitor 27"
-    2026-01-03\ta\tmoved\tDone\t
-    """
-  with_log(text, () => {
-    expect run_command("log.csv --format csv") == CommandResult {
-      stdout: "date,Backlog,Done\n2026-01-01,2,0\n2026-01-02,3,0\n2026-01-03,2,1\n",
-    }
-  })
-}
-
-test "stray quotes that would swallow a row are refused, even after --as-of" with scenarios {
-  text = """
-    date,title,ticket,event,stage
-    2026-03-02,Plug,a,created,Backlog
-    2026-03-02,"Big screen,b,created,Backlog
-    2026-03-03,monitor 27",c,created,Backlog
-    2026-03-04,Plug,a,moved,Done
-    """
-  with_log(text, () => {
-    for options in ["--format text", "--as-of 2026-03-02 -o out"] {
-      expect run_command("log.csv {options}")
-        == refused(1, "line 3: a cell of several lines holds a row, so a quote may be stray")
-    }
-
-    expect read_file("out") is none
-  })
-}
-
-test "a cell may have several lines or hold a row, if it doesn't do both" with scenarios {
-  text = """
-    date,ticket,event,stage,notes
-    2026-03-02,a,created,Backlog,"Fails once an order is
-    created, moved, or
-    canceled"
-    2026-03-02,b,created,Backlog,"Due:
-    2026-04-01
-    It was moved twice"
-    2026-03-03,a,moved,Done,"2026-03-03,a,moved,Done"
-    """
-  with_log(text, () => {
-    expect run_command("log.csv --format csv")
-      == CommandResult { stdout: "date,Backlog,Done\n2026-03-02,2,0\n2026-03-03,1,1\n" }
-  })
-}
-
-test "a log with tabs may still have quotes around whole cells" with scenarios {
-  text = """
-    "date"\t"ticket"\t"event"\t"stage"\t"title"
-    "2026-01-01"\t"a""1"\t"created"\t""\t"
-    2026-01-02\ta"1\tmoved\t"Done"\tMend the "Save" button
-    """
-  with_log(text, () => {
-    expect run_command("log.csv --format csv")
-      == CommandResult { stdout: "date,Backlog,Done\n2026-01-01,1,0\n2026-01-02,0,1\n" }
-  })
-}
-
-test "a log that may have a day's moves backward is refused, even after --as-of" with scenarios {
-  text = """
-    date,ticket,event,stage
-    2026-01-03,SHOP-1,moved,Done
-    2026-01-03,SHOP-1,moved,Doing
-    2026-01-01,SHOP-1,created,Backlog
-    2026-01-04,SHOP-2,moved,Done
-    2026-01-02,SHOP-2,moved,Doing
-    2026-01-01,SHOP-2,created,Backlog
-    """
-  with_log(text, () => {
-    fault = "ticket SHOP-1 has rows out of order and two with the same time"
-    for options in ["--format csv", "--as-of 2026-01-02 --stages Backlog,Doing,Done -o out"] {
-      expect run_command("log.csv {options}")
-        == refused(1, "line 3: {fault}, so make a fresh export, oldest first")
-    }
-
-    expect read_file("out") is none
-  })
-}
-
-test "one ticket may have rows out of order, and another two with the same time" with scenarios {
-  text = """
-    date,ticket,event,stage
-    2026-01-03 16:00,SHOP-1,moved,Done
-    2026-01-03 09:00,SHOP-1,moved,Doing
-    2026-01-01,SHOP-1,created,Backlog
-    2026-01-02,SHOP-2,created,Backlog
-    2026-01-02,SHOP-2,moved,Doing
-    """
-  with_log(text, () => {
-    expect run_command("log.csv --format csv") == CommandResult {
-      stdout: "date,Backlog,Doing,Done\n2026-01-01,1,0,0\n2026-01-02,1,1,0\n2026-01-03,0,1,1\n",
-    }
-  })
-}
-
-test "a stray comma doesn't finish a ticket" with scenarios {
-  text = """
-    date,ticket,event,stage
-    2026-01-01,a,created,Backlog
-    2026-01-02,a,moved,Done, pending review
-    """
-  with_log(text, () => {
-    expect run_command("log.csv --format csv")
-      == refused(1, "line 3: a row has a different number of cells than the header")
   })
 }
 
@@ -276,93 +38,6 @@ test "a bad command exits with 2, and a failed save with 3" with scenarios {
   })
 }
 
-test "the log is never overwritten" with scenarios {
-  with_log(small_log, () => {
-    expect run_command("log.csv -o ./log.csv") == refused(2, "--out is the log itself")
-    expect read_file("log.csv") == small_log
-  })
-}
-
-// This machine has no /dev/stdin, so test/run.sh tries a real pipe.
-test "a log isn't overwritten when a copy of it is read" with scenarios {
-  text = """
-
-    Ticket;Date;Event;Stage;Title
-    a;2026-03-02;created;Backlog;Cable
-    b;2026-03-02;created;Backlog;Plug
-    a;2026-03-03;moved;Done;Cable
-
-    """
-  with_log(text, () => {
-    write_file("copy.csv", text)
-    expect run_command("copy.csv --out log.csv") == refused(2, "--out is a ticket log")
-    expect read_file("log.csv") == text
-    expect run_command("log.csv --format csv")
-      == CommandResult { stdout: "date,Backlog,Done\n2026-03-02,2,0\n2026-03-03,1,1\n" }
-  })
-}
-
-table Column | heading: Str {
-  date       | "date"
-  ticket     | " Ticket "
-  event      | "EVENT"
-  stage      | "\"stage\""
-  title      | "Title"
-  similar    | "Due date"
-}
-
-// The start of a file, as a spreadsheet might write it.
-data FileStart { has_mark: Bool, blank_rows: List<Bool>, columns: List<Column>, turn: u8 }
-
-fn FileStart.text(self, columns: [Column], separator: Str, line_end: Str) -> Text {
-  at = Int(@turn) % max(columns.size, 1)
-  names = (columns[at..] + columns[..at]).map(column => column.heading)
-  blanks = @blank_rows.map(has_cells => "{if has_cells { separator } else { "" }}{line_end}")
-  "{if @has_mark { "\u{feff}" } else { "" }}{blanks.join("")}{names.join(separator)}{line_end}"
-}
-
-const needed_columns: List<Column> = [:date, :ticket, :event, :stage]
-
-test "a file is kept exactly if it has a log's header, whatever follows that" (
-  start: FileStart,
-  rest: List<u8>,
-) with scenarios {
-  set_time_limit(120s)
-  others = start.columns.filter(column => not needed_columns.has(column))
-  columns = each(copy start.columns, needed_columns + others)
-  first_rows = start.text(columns, each(",", ";", "\t", "|"), each("\n", "\r\n"))
-  is_log = needed_columns.all(needed => columns.count(column => column == needed) == 1)
-
-  // Without any columns, the header would be whatever came next.
-  contents = concat([first_rows, if columns.is_empty() { [] } else { rest }])
-  with_log(small_log, () => {
-    write_file("out", contents)
-    ended = run_command("log.csv -f csv -o out")
-    expect ended == if is_log { refused(2, "--out is a ticket log") } else { CommandResult {} }
-    expect read_file_bytes("out") == if is_log { copy contents } else { copy small_table.bytes }
-  })
-}
-
-test "a header is judged whole, however far into the file it ends" with scenarios {
-  with_log(small_log, () => {
-    for start in ["\n".repeat(200_000), "title,".repeat(40_000), "\"{"é\n".repeat(70_000)}\","] {
-      write_file("out", "{start}date,ticket,event,stage")
-      expect run_command("log.csv -o out") == refused(2, "--out is a ticket log")
-      write_file("out", "date,ticket,event,stage,{start.trim_chars("\n")}date\n")
-      expect run_command("log.csv -o out") == CommandResult {}
-    }
-  })
-}
-
-test "a log is kept even if it's damaged, or is in Latin-1" with scenarios {
-  with_log(small_log, () => {
-    for rest in [concat(["\n\"unclosed"]), concat([",priorit", [u8(0xe9)], "\n"])] {
-      write_file("out", concat(["date,ticket,event,stage", rest]))
-      expect run_command("log.csv -o out") == refused(2, "--out is a ticket log")
-    }
-  })
-}
-
 test "an --out that can't be read is refused, since it may be a log"
     with Fs, Disk, FileInfo, FileControl = FakeDisk.new() {
   Fs.files["out"] = copy small_log.bytes
@@ -370,22 +45,6 @@ test "an --out that can't be read is refused, since it may be a log"
   expect check_out("out") fails :cannot_start(
     "can't tell whether --out is a log: \"out\": access is denied"
   )
-}
-
-test "the program's own outputs can be saved over" with scenarios {
-  with_log(small_log, () => {
-    for format in ["svg", "text", "csv", "svg"] {
-      expect run_command("log.csv -f {format} -o out") == CommandResult {}
-      expect read_file("out") == run_command("log.csv -f {format}").stdout
-    }
-  })
-}
-
-test "whatever fails, the saved output is the old one or the new one" with scenarios {
-  with_log(small_log, () => {
-    write_file("out", "last week's")
-    check_all_or_nothing("log.csv -o out")
-  })
 }
 
 // Of four tickets, two are finished in the first week, and none in the second.
@@ -554,25 +213,6 @@ test "the summary has the counts, piles, pace and date, for any team" (
       printed.lines().filter(line => not line.is_empty()).map(line => line.words().list().join(" "))
     expect lines == expected_summary(story, weeks, seed, level, cut, count_canceled)
   })
-}
-
-// This team gains two tickets every week, and has seven open on 2026-03-16.
-fn steady_log() -> Text {
-  header
-    + rows_of("2026-03-02", 1, 11, "created,Backlog")
-    + rows_of("2026-03-05", 12, 12, "created,Backlog")
-    + rows_of("2026-03-09", 1, 3, "moved,Done")
-    + rows_of("2026-03-12", 13, 13, "created,Backlog")
-    + rows_of("2026-03-16", 4, 6, "moved,Done")
-    + rows_of("2026-03-16", 7, 8, "moved,Doing")
-}
-
-// This one finishes just as much as arrives.
-fn stalled_log() -> Text {
-  header
-    + rows_of("2026-03-02", 1, 4, "created,Backlog")
-    + rows_of("2026-03-05", 5, 6, "created,Backlog")
-    + "2026-03-09,T1,moved,Done\n2026-03-16,T2,moved,Done\n2026-03-16,T3,moved,Doing\n"
 }
 
 test "a cut brings the dates forward, and leaves the counts alone" with scenarios {
@@ -789,16 +429,6 @@ test "a deadline a day sooner needs a cut" with scenarios {
         """,
     }
   })
-}
-
-// This team gains four tickets in one week and loses two in the next, and has ten open.
-fn bumpy_log() -> Text {
-  header
-    + rows_of("2026-03-02", 1, 12, "created,Backlog")
-    + rows_of("2026-03-09", 1, 4, "moved,Done")
-    + rows_of("2026-03-12", 13, 15, "created,Backlog")
-    + rows_of("2026-03-16", 5, 5, "moved,Done")
-    + rows_of("2026-03-16", 6, 9, "moved,Doing")
 }
 
 test "more confidence takes a deeper cut, then started work, and then is out of reach"
@@ -1030,17 +660,6 @@ test "the chart gives the same sentences and advice, with its own dates" with sc
     expect run_command("log.csv --deadline 2026-03-15").stdout
       .contains(">Deadline 15 Mar 2026: already past.</text>")
   })
-}
-
-// This team gains two tickets every week and cancels one, and has twelve open on 2026-03-16.
-fn weeded_log() -> Text {
-  header
-    + rows_of("2026-03-02", 1, 18, "created,Backlog")
-    + "2026-03-04,T19,created,Backlog\n2026-03-05,T18,canceled,\n"
-    + rows_of("2026-03-09", 1, 3, "moved,Done")
-    + "2026-03-11,T20,created,Backlog\n2026-03-11,T17,moved,Doing\n2026-03-12,T17,canceled,\n"
-    + rows_of("2026-03-16", 4, 6, "moved,Done")
-    + rows_of("2026-03-16", 7, 8, "moved,Doing")
 }
 
 test "cancellations bring the dates forward, but only with --count-canceled" with scenarios {
