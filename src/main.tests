@@ -1,11 +1,9 @@
 // Runs the real main on a simulated machine. The tests of each topic are in command/.
 import system { FakeDisk }
-import time { Date }
 import server/scenarios { CommandResult, read_file, run_command, write_file }
 import ./testing/logs { header, rows_of }
-import ./testing/made_up { Story, Team }
+import ./testing/made_up { FewWeeks }
 import ./testing/samples { bumpy_log, small_log, small_table, stalled_log, steady_log, weeded_log }
-import ./testing/summary_model { expected_summary }
 
 // Runs a scene on a machine whose only file is this log, as log.csv.
 pub fn with_log(text: [u8], scene: fn()) {
@@ -47,172 +45,9 @@ test "an --out that can't be read is refused, since it may be a log"
   )
 }
 
-// Of four tickets, two are finished in the first week, and none in the second.
-const uneven_log = """
-  date,ticket,event,stage
-  2026-03-01,A,created,
-  2026-03-01,B,created,
-  2026-03-01,C,created,
-  2026-03-01,D,created,
-  2026-03-04,A,moved,Done
-  2026-03-08,B,moved,Done
-  """
-
-test "the summary gives a date for each level of confidence" with scenarios {
-  with_log(uneven_log, () => {
-    // The chance of being finished is 50% after one week, 75% after two, and so on.
-    expect run_command("log.csv -f text --as-of 2026-03-15 -c 95 -c 40 -c 70 -c 40").stdout == """
-      2 tickets open on 2026-03-15.
-
-      Backlog  2
-      Done     2
-
-      In the last 2 weeks, 0 arrived and 2 were finished.
-      That's little history, so treat these dates with caution.
-
-      40%  by 2026-03-22  in 1 week
-      70%  by 2026-03-29  in 2 weeks
-      95%  by 2026-04-19  in 5 weeks
-
-      """
-    expect run_command("log.csv -f text --as-of 2026-03-15 --weeks 1").stdout.ends_with("""
-      In the last week, 0 arrived and 0 were finished.
-      No date is promised: work has arrived at least as fast as it was finished.
-
-      """)
-  })
-}
-
-test "every level that's asked for is printed, with dates that never go back" with scenarios {
-  with_log(uneven_log, () => {
-    options = List.filled_by(99, i => "-c {99 - i}").join(" ")
-    printed = run_command("log.csv -f text --as-of 2026-03-15 {options}").stdout
-    rows = printed.lines().filter(line => line.contains("%  by "))
-    expect rows.map(row => copy row.trim().cut('%').0) == List.filled_by(99, i => "{i + 1}")
-    expect rows.map(row => copy row.words().get(2) else "").is_sorted()
-  })
-}
-
-const example_log: [u8] = embed "../example/tickets.csv"
-const example_chart: [u8] = embed "../example/chart.svg"
-
-test "the example's summary marks Review, and no other stage" with scenarios {
-  with_log(example_log, () => {
-    expect run_command("log.csv -f text").stdout == """
-      40 tickets open on 2026-12-18.
-
-      Backlog   0
-      Doing     4
-      Review   31  piling up: +26 in 4 weeks
-      Testing   5
-      Done     96
-
-      In the last 12 weeks, 32 arrived and 70 were finished.
-
-      50%  by 2027-03-19  in 13 weeks
-      70%  by 2027-04-02  in 15 weeks
-      85%  by 2027-04-30  in 19 weeks
-      95%  by 2027-05-28  in 23 weeks
-
-      """
-  })
-}
-
-test "the README's plan for a deadline is what the example gives" with scenarios {
-  with_log(example_log, () => {
-    command = "log.csv --format text --deadline 2027-03-01"
-    expect run_command(command).stdout.ends_with("""
-      Deadline 2027-03-01: 29% chance in 10 whole weeks.
-
-      50%  cut 8 (8 started)
-      70%  cut 15 (15 started)
-      85%  cut 21 (21 started)
-      95%  cut 28 (28 started)
-
-      Started means any open stage but Backlog.
-
-      """)
-
-    planned = run_command("{command} --cut 21").stdout
-    expect planned.contains("85%  by 2027-02-26")
-    expect planned.ends_with("""
-      50%  on time
-      70%  on time
-      85%  on time
-      95%  cut 7 more (7 started)
-
-      Started means any open stage but Backlog.
-
-      """)
-
-    // This is the cut that the average pace suggests.
-    expect run_command("{command} --cut 9").stdout.contains(": 55% chance")
-  })
-}
-
-test "the README's count of canceled tickets is what the example gives" with scenarios {
-  with_log(example_log, () => {
-    printed = run_command("log.csv --format text --count-canceled").stdout
-    expect printed.contains(
-      "In the last 12 weeks, 32 arrived, 70 were finished and 3 were canceled."
-    )
-    expect printed.contains("85%  by 2027-04-16")
-  })
-}
-
-test "the chart is the default, and only another seed changes it" with scenarios {
-  with_log(example_log, () => {
-    chart = run_command("log.csv").stdout
-    expect chart.starts_with("<svg ") and chart.contains(">95%</tspan> by 28 May 2027</text>")
-    expect run_command("log.csv --seed 1").stdout == chart
-    expect run_command("log.csv --seed 2").stdout.replace("seed 2", "seed 1") != chart
-  })
-}
-
-test "the README's picture is the example's chart" with scenarios {
-  with_log(example_log, () => { expect run_command("log.csv").stdout.bytes == example_chart })
-}
-
-// Runs the tool on log.csv, which holds this story's log, up to the story's last day.
-fn output_for(story: Story, options: Str) -> Text {
-  board = "--stages {story.stages.join(",")} --as-of {made_up.date(story.today())}"
-  run_command("log.csv {board} {options}").stdout
-}
-
-test "the table has each day's bands, for any team" (team: Team) with scenarios {
-  story = Story(team)
-  var expected = "date,{story.stages.join(",")}\n"
-  for day, tally in story.days {
-    expected.add("{made_up.date(day)},{tally.bands.map(band => "{band}").join(",")}\n")
-  }
-
-  with_log(story.log, () => { expect output_for(story, "-f csv") == expected })
-}
-
-fn switch(count_canceled: Bool) -> Str {
+// Returns the option that gives this setting.
+pub fn switch(count_canceled: Bool) -> Str {
   if count_canceled { "--count-canceled" } else { "" }
-}
-
-type FewWeeks = Int where 1 <= it <= 15
-
-test "the summary has the counts, piles, pace and date, for any team" (
-  team: Team,
-  weeks: FewWeeks,
-  seed: u32,
-  level: Confidence,
-  wanted_cut: u8,
-) with scenarios {
-  set_time_limit(120s)
-  story = Story(team)
-  cut = each(0, story.allowed_cut(wanted_cut))
-  count_canceled = each(false, true)
-  options = "--weeks {weeks} --seed {seed} -c {level} --cut {cut} {switch(count_canceled)}"
-  with_log(story.log, () => {
-    printed = output_for(story, "-f text {options}")
-    lines =
-      printed.lines().filter(line => not line.is_empty()).map(line => line.words().list().join(" "))
-    expect lines == expected_summary(story, weeks, seed, level, cut, count_canceled)
-  })
 }
 
 test "a cut brings the dates forward, and leaves the counts alone" with scenarios {
@@ -592,58 +427,6 @@ test "a deadline on the calendar's last day can be judged" with scenarios {
   })
 }
 
-type DaysAhead = Int where 7 <= it <= 150
-
-// This only uses the dates that are printed, as a user who doubted the advice would.
-test "the chance and the advice agree with the dates, for any team" (
-  team: Team,
-  seed: u32,
-  level: Confidence,
-  wanted_cut: u8,
-  days: DaysAhead,
-) with scenarios {
-  set_time_limit(120s)
-  story = Story(team)
-  cut = story.allowed_cut(wanted_cut)
-  deadline = made_up.date(story.today() + days)
-  options = "-f text --seed {seed} -c {level} --deadline {deadline} {switch(each(false, true))}"
-  with_log(story.log, () => {
-    printed = output_for(story, "{options} --cut {cut}")
-    explanation = "\nStarted means any open stage but {story.stages[0]}.\n"
-    expect printed.ends_with(explanation) == printed.contains(" started)")
-    lines = printed.trim_suffix(explanation).lines().map(line => copy line)
-    if lines.last() == "Deadline {deadline}: no forecast." { return }
-    [sentence, _, row] = lines.last_items(3) else panic("there's a chance and its advice")
-    percent = sentence.words().get(2)?.trim_suffix("%").to_int() else panic("there's a chance")
-    expect sentence.contains(" chance in {days / 7} whole week")
-    expect (percent >= level) == is_dated_in_time(story, options, cut, deadline)
-    expect (percent >= level) == (row == "{level}%  on time")
-    if percent >= level { return }
-    if row == "{level}%  out of reach" {
-      expect not is_dated_in_time(story, options, story.open() - 1, deadline)
-      return
-    }
-
-    advised = row.words().get(2)?.to_int() else panic("there's a cut")
-    expect is_dated_in_time(story, options, cut + advised, deadline)
-    expect not is_dated_in_time(story, options, cut + advised - 1, deadline)
-
-    // With the tickets in a line, first stage first, the advised ones come after those of --cut.
-    started = List.filled_by(advised, at => cut + at).count(place => place >= story.latest()[0])
-    more = if cut > 0 { " more" } else { "" }
-    expect row
-      == "{level}%  cut {advised}{more}{if started > 0 { " ({started} started)" } else { "" }}"
-  })
-}
-
-// Whether the one level in these options gets a date that's on or before the deadline.
-fn is_dated_in_time(story: Story, options: Str, cut: Int, deadline: Date) -> Bool {
-  printed = output_for(story, "{options} --cut {cut}")
-  if printed.contains("no date in sight") { return false }
-  rest = printed.cut_text("%  by ").1 else panic("there's a date")
-  Date.parse(rest.first_bytes(10)) is some(date) and date <= deadline
-}
-
 test "the chart gives the same sentences and advice, with its own dates" with scenarios {
   with_log(bumpy_log(), () => {
     chart = run_command("log.csv --deadline 2026-04-06 --cut 5 -c 20 -c 70 -c 90").stdout
@@ -998,33 +781,6 @@ test "--count-canceled takes no value" with scenarios {
   })
 }
 
-// Returns the dates that a summary gives, least confident first.
-fn printed_dates(summary: Str) -> List<Text> {
-  summary.lines()
-    .filter_map(line => line.cut_text("%  by ").1.map(rest => copy rest.first_bytes(10)))
-}
-
-test "--count-canceled makes no date later and takes none away, for any team" (
-  team: Team,
-  weeks: FewWeeks,
-  seed: u32,
-  wanted_cut: u8,
-) with scenarios {
-  set_time_limit(120s)
-  story = Story(team)
-  levels = "-c 1 -c 30 -c 50 -c 85 -c 99"
-  options = "-f text --weeks {weeks} --seed {seed} --cut {story.allowed_cut(wanted_cut)} {levels}"
-  with_log(story.log, () => {
-    plain = printed_dates(output_for(story, options))
-    counted = printed_dates(output_for(story, "{options} --count-canceled"))
-    expect counted.size >= plain.size
-    for i, date in plain { expect counted[i] <= date }
-
-    // With nothing to count, the same draws give the same dates.
-    if story.weeks(weeks).all(week => week.canceled == 0) { expect counted == plain }
-  })
-}
-
 test "the chart gives the third figure and the earlier dates, and says what its fan shows"
     with scenarios {
   with_log(weeded_log(), () => {
@@ -1041,38 +797,5 @@ test "the chart gives the third figure and the earlier dates, and says what its 
     plain = run_command("log.csv").stdout
     expect chart.lines().filter(line => line.contains("class=\"band\""))
       == plain.lines().filter(line => line.contains("class=\"band\""))
-  })
-}
-
-test "a stage that gains three tickets every other week is piling up" with scenarios {
-  text = header
-    + rows_of("2026-03-02", 1, 18, "created,Backlog")
-    + "2026-03-09,T13,moved,Done\n"
-    + rows_of("2026-03-16", 1, 4, "moved,Doing")
-    + rows_of("2026-03-16", 5, 7, "moved,Review")
-    + "2026-03-16,T14,moved,Done\n2026-03-23,T15,moved,Done\n"
-    + rows_of("2026-03-30", 8, 9, "moved,Doing")
-    + rows_of("2026-03-30", 10, 12, "moved,Review")
-    + "2026-03-30,T16,moved,Done\n"
-  with_log(text, () => {
-    expect run_command("log.csv --format text -c 85") == CommandResult {
-      stdout: """
-        14 tickets open on 2026-03-30.
-
-        Backlog  2
-        Doing    6
-        Review   6  piling up: +6 in 4 weeks
-        Done     4
-
-        In the last 4 weeks, 0 arrived and 4 were finished.
-        That's little history, so treat these dates with caution.
-
-        85%  by 2026-07-06  in 14 weeks
-
-        """,
-    }
-
-    chart = run_command("log.csv").stdout
-    expect chart.count("class=\"pileup\"") == 1 and chart.contains(">piling up: +6 in 4 weeks<")
   })
 }

@@ -17,6 +17,9 @@ pub type Backlog = Int where 1 <= it <= 60
 pub type DayCount = Int where 1 <= it <= 100
 pub type Pace = Int where 0 <= it <= 4
 
+// How many weeks to resample, up to just over the longest story.
+pub type FewWeeks = Int where 1 <= it <= 15
+
 pub data Tally { bands: List<Int>, arrived: Int, finished: Int, canceled: Size }
 
 pub data Week { arrived: Int, finished: Int, canceled: Size }
