@@ -1,9 +1,9 @@
 // Runs the real main on a simulated machine. The tests of each topic are in command/.
 import system { FakeDisk }
-import server/scenarios { CommandResult, read_file, run_command, write_file }
+import server/scenarios { CommandResult, run_command, write_file }
 import ./testing/logs { header, rows_of }
 import ./testing/made_up { FewWeeks }
-import ./testing/samples { bumpy_log, small_log, small_table, stalled_log, steady_log, weeded_log }
+import ./testing/samples { small_log, small_table, weeded_log }
 
 // Runs a scene on a machine whose only file is this log, as log.csv.
 pub fn with_log(text: [u8], scene: fn()) {
@@ -50,399 +50,12 @@ pub fn switch(count_canceled: Bool) -> Str {
   if count_canceled { "--count-canceled" } else { "" }
 }
 
-test "a cut brings the dates forward, and leaves the counts alone" with scenarios {
-  with_log(steady_log(), () => {
-    expect run_command("log.csv -f text --cut 3 -c 85") == CommandResult {
-      stdout: """
-        7 tickets open on 2026-03-16.
-
-        Backlog  5
-        Doing    2
-        Done     6
-
-        In the last 2 weeks, 2 arrived and 6 were finished.
-        This forecast leaves out 3 of the open tickets.
-        That's little history, so treat these dates with caution.
-
-        85%  by 2026-03-30  in 2 weeks
-
-        """,
-    }
-
-    expect run_command("log.csv -f csv --cut 6") == run_command("log.csv -f csv")
-  })
-}
-
-test "a cut has to leave a ticket open, in every format" with scenarios {
-  format = each("svg", "text", "csv")
-  with_log(steady_log(), () => {
-    for cut in [7, 8, Int.max_value()] {
-      expect run_command("log.csv --format {format} --cut {cut}")
-        == refused(2, "--cut has to leave a ticket open, out of 7")
-    }
-
-    for cut in ["7", "-1", "1.5", "some", "99999999999999999999"] {
-      ended = run_command("log.csv --format {format} --cut {cut} -o out")
-      expect ended.exit_code == 2 and ended.stdout == "" and ended.stderr.contains("--cut")
-    }
-
-    expect read_file("out") is none
-  })
-}
-
-test "--cut 0 changes nothing, even if nothing is open" with scenarios {
-  format = each("svg", "text", "csv")
-  with_log(small_log, () => {
-    write_file("steady.csv", steady_log())
-    for log in ["steady.csv", "log.csv --as-of 2026-03-05"] {
-      expect run_command("{log} -f {format} --cut 0") == run_command("{log} -f {format}")
-    }
-
-    expect run_command("log.csv --as-of 2026-03-05 -f {format} --cut 1")
-      == refused(2, "--cut has to leave a ticket open, out of 0")
-  })
-}
-
-test "no cut brings a forecast back" with scenarios {
-  format = each("svg", "text")
-  with_log(stalled_log(), () => {
-    expect run_command("log.csv -f {format} --cut 3") == run_command("log.csv -f {format}")
-  })
-}
-
 // Returns what a deadline adds to the summary that these options give.
-fn added_by(deadline: Str, options: Str = "") -> Text {
+pub fn added_by(deadline: Str, options: Str = "") -> Text {
   plain = run_command("log.csv -f text {options}").stdout
   ended = run_command("log.csv -f text {options} --deadline {deadline}")
   expect ended.exit_code == 0 and ended.stdout.starts_with(plain)
   ended.stdout[plain.size..]
-}
-
-test "a deadline counts whole weeks, and is never certain" with scenarios {
-  (date, verdict) = each(
-    ("0000-01-01", "already past"),
-    ("2026-03-15", "already past"),
-    ("2026-03-16", "too near to judge"),
-    ("2026-03-22", "too near to judge"),
-    ("2026-03-23", "0% chance in 1 whole week"),
-    ("2026-04-12", "0% chance in 3 whole weeks"),
-    ("2026-04-13", "99% chance in 4 whole weeks"),
-    ("2036-03-09", "99% chance in 520 whole weeks"),
-  )
-  with_log(steady_log(), () => {
-    expect added_by(date).starts_with("\nDeadline {date}: {verdict}.\n")
-    expect run_command("log.csv -f csv --deadline {date}") == run_command("log.csv -f csv")
-  })
-}
-
-test "without a forecast, a deadline that isn't past can't be judged" with scenarios {
-  with_log(small_log, () => {
-    // This log has no whole week, and on the 5th it has nothing open.
-    expect added_by("2026-03-06") == "\nDeadline 2026-03-06: no forecast.\n"
-    expect added_by("2026-03-05") == "\nDeadline 2026-03-05: already past.\n"
-    expect added_by("2026-12-01", "--as-of 2026-03-05") == "\nDeadline 2026-12-01: no forecast.\n"
-  })
-}
-
-test "nor can a stalled team's deadline, whatever it cuts" with scenarios {
-  with_log(stalled_log(), () => {
-    expect run_command("log.csv --format text --deadline 2026-12-01 --cut 3") == CommandResult {
-      stdout: """
-        4 tickets open on 2026-03-16.
-
-        Backlog  3
-        Doing    1
-        Done     2
-
-        In the last 2 weeks, 2 arrived and 2 were finished.
-        No date is promised: work has arrived at least as fast as it was finished.
-
-        Deadline 2026-12-01: no forecast.
-
-        """,
-    }
-  })
-}
-
-test "a deadline is counted from --as-of, and the cut from that day's tickets" with scenarios {
-  with_log(steady_log(), () => {
-    options = "--as-of 2026-03-09 --deadline 2026-03-15 --cut 8 -c 85"
-    expect run_command("log.csv --format text {options}") == CommandResult {
-      stdout: """
-        9 tickets open on 2026-03-09.
-
-        Backlog  9
-        Doing    0
-        Done     3
-
-        In the last week, 1 arrived and 3 were finished.
-        This forecast leaves out 8 of the open tickets.
-        That's little history, so treat these dates with caution.
-
-        85%  by 2026-03-16  in 1 week
-
-        Deadline 2026-03-15: too near to judge.
-
-        """,
-    }
-  })
-}
-
-test "a bad or distant deadline exits with 2, in every format" with scenarios {
-  format = each("svg", "text", "csv")
-  with_log(stalled_log(), () => {
-    write_file("steady.csv", steady_log())
-    for log in ["steady.csv", "log.csv"] {
-      expect run_command("{log} --format {format} --deadline 2036-03-10")
-        == refused(2, "--deadline is over 520 whole weeks away")
-    }
-
-    for date in ["9999-12-31", "2026-02-30", "1/3/27", "soon"] {
-      ended = run_command("log.csv --format {format} --deadline {date} -o out")
-      expect ended.exit_code == 2 and ended.stdout == "" and ended.stderr.contains("--deadline")
-    }
-
-    expect read_file("out") is none
-  })
-}
-
-test "a deadline on the day that the work ends is met" with scenarios {
-  with_log(steady_log(), () => {
-    expect run_command("log.csv --format text --deadline 2026-04-13") == CommandResult {
-      stdout: """
-        7 tickets open on 2026-03-16.
-
-        Backlog  5
-        Doing    2
-        Done     6
-
-        In the last 2 weeks, 2 arrived and 6 were finished.
-        That's little history, so treat these dates with caution.
-
-        50%  by 2026-04-13  in 4 weeks
-        70%  by 2026-04-13  in 4 weeks
-        85%  by 2026-04-13  in 4 weeks
-        95%  by 2026-04-13  in 4 weeks
-
-        Deadline 2026-04-13: 99% chance in 4 whole weeks.
-
-        50%  on time
-        70%  on time
-        85%  on time
-        95%  on time
-
-        """,
-    }
-  })
-}
-
-test "a deadline a day sooner needs a cut" with scenarios {
-  with_log(steady_log(), () => {
-    expect run_command("log.csv --format text --deadline 2026-04-12") == CommandResult {
-      stdout: """
-        7 tickets open on 2026-03-16.
-
-        Backlog  5
-        Doing    2
-        Done     6
-
-        In the last 2 weeks, 2 arrived and 6 were finished.
-        That's little history, so treat these dates with caution.
-
-        50%  by 2026-04-13  in 4 weeks
-        70%  by 2026-04-13  in 4 weeks
-        85%  by 2026-04-13  in 4 weeks
-        95%  by 2026-04-13  in 4 weeks
-
-        Deadline 2026-04-12: 0% chance in 3 whole weeks.
-
-        50%  cut 1
-        70%  cut 1
-        85%  cut 1
-        95%  cut 1
-
-        """,
-    }
-  })
-}
-
-test "more confidence takes a deeper cut, then started work, and then is out of reach"
-    with scenarios {
-  with_log(bumpy_log(), () => {
-    expect run_command("log.csv --format text --deadline 2026-04-01 -c 5 -c 40 -c 70 -c 90")
-      == CommandResult {
-        stdout: """
-          10 tickets open on 2026-03-16.
-
-          Backlog  6
-          Doing    4
-          Done     5
-
-          In the last 2 weeks, 3 arrived and 5 were finished.
-          That's little history, so treat these dates with caution.
-
-           5%  by 2026-04-06  in 3 weeks
-          40%  by 2026-04-27  in 6 weeks
-          70%  by 2026-06-08  in 12 weeks
-          90%  by 2026-08-17  in 22 weeks
-
-          Deadline 2026-04-01: 0% chance in 2 whole weeks.
-
-           5%  cut 2
-          40%  cut 6
-          70%  cut 8 (2 started)
-          90%  out of reach
-
-          Started means any open stage but Backlog.
-
-          """,
-      }
-  })
-}
-
-test "after --cut, the advice counts further tickets" with scenarios {
-  with_log(bumpy_log(), () => {
-    expect run_command(
-      "log.csv --format text --deadline 2026-04-06 --cut 5 -c 20 -c 55 -c 70 -c 90"
-    )
-      == CommandResult {
-        stdout: """
-          10 tickets open on 2026-03-16.
-
-          Backlog  6
-          Doing    4
-          Done     5
-
-          In the last 2 weeks, 3 arrived and 5 were finished.
-          This forecast leaves out 5 of the open tickets.
-          That's little history, so treat these dates with caution.
-
-          20%  by 2026-03-30  in 2 weeks
-          55%  by 2026-04-20  in 5 weeks
-          70%  by 2026-05-11  in 8 weeks
-          90%  by 2026-06-29  in 15 weeks
-
-          Deadline 2026-04-06: 49% chance in 3 whole weeks.
-
-          20%  on time
-          55%  cut 1 more
-          70%  cut 3 more (2 started)
-          90%  out of reach
-
-          Started means any open stage but Backlog.
-
-          """,
-      }
-  })
-}
-
-test "advice that counts started tickets names the stage that isn't started" with scenarios {
-  text = header
-    + "2026-03-02,T1,created,Review\n"
-    + rows_of("2026-03-02", 2, 11, "created,Backlog")
-    + rows_of("2026-03-09", 2, 3, "moved,Done")
-  with_log(text, () => {
-    expect run_command("log.csv --format text --deadline 2026-03-23 -c 85") == CommandResult {
-      stdout: """
-        9 tickets open on 2026-03-09.
-
-        Review   1
-        Backlog  8
-        Done     2
-
-        In the last week, 0 arrived and 2 were finished.
-        That's little history, so treat these dates with caution.
-
-        85%  by 2026-04-13  in 5 weeks
-
-        Deadline 2026-03-23: 0% chance in 2 whole weeks.
-
-        85%  cut 5 (4 started)
-
-        Started means any open stage but Review.
-
-        """,
-    }
-
-    expect run_command("log.csv --deadline 2026-03-23").stdout
-      .contains(">Started means any open stage but Review.</text>")
-    expect added_by("2026-03-23", "-c 85 --stages Backlog,Review,Done").ends_with("85%  cut 5\n")
-  })
-}
-
-test "the summary names the first stage in full and on one line, and the chart cuts the name"
-    with scenarios {
-  text = bumpy_log().replace("Backlog", "\"R&D <ideas> that are\nwaiting\"")
-  with_log(text, () => {
-    expect added_by("2026-04-01", "-c 70")
-      .ends_with("\n\nStarted means any open stage but R&D <ideas> that are\u{fffd}waiting.\n")
-    expect run_command("log.csv --deadline 2026-04-01 -c 70").stdout
-      .contains(">Started means any open stage but R&amp;D &lt;ideas&gt; that….</text>")
-  })
-}
-
-// Few made-up teams need a deep cut, so this splits one team's tickets between two stages.
-test "the first stage is named exactly if any level's advice counts started tickets"
-    with scenarios {
-  set_time_limit(120s)
-  in_review = each(0..=10)
-  (first, second) = each(("Review", "Backlog"), ("Backlog", "Review"))
-  options = "--stages {first},{second},Done --cut {each(0, 3)}"
-  unstarted = bumpy_log().replace("moved,Doing", "moved,Backlog")
-  text = unstarted + rows_of("2026-03-16", 6, 5 + in_review, "moved,Review")
-  with_log(text, () => {
-    added = added_by("2026-04-01", "{options} -c 5 -c 40 -c 90")
-    expect added.ends_with("\n\nStarted means any open stage but {first}.\n")
-      == added.contains(" started)")
-    expect added.count("Started") == Int(added.contains(" started)"))
-  })
-}
-
-test "a level with no date in sight still gets advice, with commas in its thousands"
-    with scenarios {
-  text = header
-    + rows_of("2026-03-02", 1, 1500, "created,Backlog")
-    + rows_of("2026-03-02", 1501, 4001, "created,Doing")
-    + rows_of("2026-03-09", 4001, 4001, "moved,Done")
-  with_log(text, () => {
-    for (cut, advice) in [
-      (0, "cut 3,999 (2,499 started)"),
-      (1000, "cut 2,999 more (2,499 started)"),
-      (2000, "cut 1,999 more (1,999 started)"),
-    ] {
-      expect added_by("2026-03-16", "-c 85 --cut {cut}")
-        .ends_with("week.\n\n85%  {advice}\n\nStarted means any open stage but Backlog.\n")
-    }
-
-    printed = run_command("log.csv -f text -c 85 --cut 2000").stdout
-    expect printed.contains("leaves out 2,000 of") and printed.ends_with("85%  no date in sight\n")
-  })
-}
-
-test "a deadline on the calendar's last day can be judged" with scenarios {
-  text = header + rows_of("9999-12-17", 1, 3, "created,") + "9999-12-24,T1,moved,Done"
-  with_log(text, () => {
-    expect added_by("9999-12-31", "-c 85")
-      == "\nDeadline 9999-12-31: 0% chance in 1 whole week.\n\n85%  cut 1\n"
-  })
-}
-
-test "the chart gives the same sentences and advice, with its own dates" with scenarios {
-  with_log(bumpy_log(), () => {
-    chart = run_command("log.csv --deadline 2026-04-06 --cut 5 -c 20 -c 70 -c 90").stdout
-    for words in [
-      ">This forecast leaves out 5 of the open tickets.",
-      ">Deadline 6 Apr 2026: 49% chance in 3 whole weeks.",
-      ">20%</tspan> on time",
-      ">70%</tspan> cut 3 more (2 started)",
-      ">90%</tspan> out of reach",
-    ] {
-      expect chart.contains("{words}</text>")
-    }
-
-    expect run_command("log.csv --deadline 2026-03-15").stdout
-      .contains(">Deadline 15 Mar 2026: already past.</text>")
-  })
 }
 
 test "cancellations bring the dates forward, but only with --count-canceled" with scenarios {
