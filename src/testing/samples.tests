@@ -49,14 +49,3 @@ pub fn bumpy_log() -> Text {
     + rows_of("2026-03-16", 5, 5, "moved,Done")
     + rows_of("2026-03-16", 6, 9, "moved,Doing")
 }
-
-// This team gains two tickets every week and cancels one, and has twelve open on 2026-03-16.
-pub fn weeded_log() -> Text {
-  header
-    + rows_of("2026-03-02", 1, 18, "created,Backlog")
-    + "2026-03-04,T19,created,Backlog\n2026-03-05,T18,canceled,\n"
-    + rows_of("2026-03-09", 1, 3, "moved,Done")
-    + "2026-03-11,T20,created,Backlog\n2026-03-11,T17,moved,Doing\n2026-03-12,T17,canceled,\n"
-    + rows_of("2026-03-16", 4, 6, "moved,Done")
-    + rows_of("2026-03-16", 7, 8, "moved,Doing")
-}
