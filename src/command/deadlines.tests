@@ -50,6 +50,30 @@ test "nor can a stalled team's deadline, whatever it cuts" with scenarios {
   })
 }
 
+test "a deadline can be past for a team whose last weeks were quiet" with scenarios {
+  text = header
+    + rows_of("2026-03-02", 1, 10, "created,Backlog")
+    + rows_of("2026-03-09", 1, 2, "moved,Done")
+    + rows_of("2026-03-16", 3, 4, "moved,Done")
+  with_log(text, () => {
+    options = "--as-of 2026-03-30 --weeks 2 --deadline 2026-03-29"
+    expect run_command("log.csv --format text {options}") == CommandResult {
+      stdout: """
+        6 tickets open on 2026-03-30.
+
+        Backlog  6
+        Done     4
+
+        In the last 2 weeks, 0 arrived and 0 were finished.
+        No date is promised: work has arrived at least as fast as it was finished.
+
+        Deadline 2026-03-29: already past.
+
+        """,
+    }
+  })
+}
+
 test "a deadline is counted from --as-of, and the cut from that day's tickets" with scenarios {
   with_log(steady_log(), () => {
     options = "--as-of 2026-03-09 --deadline 2026-03-15 --cut 8 -c 85"

@@ -24,6 +24,20 @@ test "a contradiction is refused even after --as-of, and nothing is saved" with 
   })
 }
 
+test "a ticket that's finished and then canceled can't be moved" with scenarios {
+  text = """
+    date,ticket,event,stage
+    2026-03-02,a,created,Backlog
+    2026-03-03,a,moved,Done
+    2026-03-04,a,canceled,
+    2026-03-05,a,moved,Backlog
+    """
+  with_log(text, () => {
+    expect run_command("log.csv --format text --as-of 2026-03-03")
+      == refused(1, "line 5: ticket a is canceled, and hasn't been reopened")
+  })
+}
+
 test "quotes in a log with tabs swallow no rows" with scenarios {
   text = """
     date\tticket\tevent\tstage\ttitle
@@ -132,5 +146,46 @@ test "a stray comma doesn't finish a ticket" with scenarios {
   with_log(text, () => {
     expect run_command("log.csv --format csv")
       == refused(1, "line 3: a row has a different number of cells than the header")
+  })
+}
+
+test "a time with an offset counts on its day in UTC" with scenarios {
+  text = """
+    date,ticket,event,stage
+    2026-03-02 00:30+01:00,a,created,
+    2026-03-02,b,created,done
+    2026-03-02 16:30-08:00,a,moved,DONE
+    2026-03-04,b,moved,live
+    """
+  with_log(text, () => {
+    expect run_command(`log.csv --format csv --stages "Ideas, Ready,Done,Live"`) == CommandResult {
+      stdout: """
+        date,Ideas,Ready,Done,Live
+        2026-03-01,1,0,0,0
+        2026-03-02,1,0,1,0
+        2026-03-03,0,0,2,0
+        2026-03-04,0,0,1,1
+
+        """,
+    }
+  })
+}
+
+test "a spreadsheet's export is read, with its mark, bars, blank row and newest row first"
+    with scenarios {
+  text = """
+    \u{feff}Stage|Event|Ticket|Date
+    Done|moved|a|2026-03-04
+    Doing|moved|a|2026-03-04
+    |Cancelled|b|2026-03-03
+    |||
+    Backlog|created|b|2026-03-02
+    Backlog|created|a|2026-03-02
+
+    """
+  with_log(text.replace("\n", "\r\n"), () => {
+    expect run_command("log.csv --format csv") == CommandResult {
+      stdout: "date,Backlog,Doing,Done\n2026-03-02,2,0,0\n2026-03-03,1,0,0\n2026-03-04,0,0,1\n",
+    }
   })
 }

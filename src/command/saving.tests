@@ -15,7 +15,8 @@ test "the bands are printed or saved" with scenarios {
 
 test "the log is never overwritten" with scenarios {
   with_log(small_log, () => {
-    expect run_command("log.csv -o ./log.csv") == refused(2, "--out is the log itself")
+    expect run_command("log.csv {each("-o", "--out")} ./log.csv")
+      == refused(2, "--out is the log itself")
     expect read_file("log.csv") == small_log
   })
 }

@@ -42,6 +42,21 @@ test "new tickets wait in Backlog, even if the log opens with one in Review" wit
   })
 }
 
+test "Backlog goes before a To Do, and keeps the log's spelling" with scenarios {
+  text = """
+    date,ticket,event,stage
+    2026-03-02,a,created,To Do
+    2026-03-02,b,created,
+    2026-03-03,a,moved,BACKLOG
+    2026-03-04,b,moved,Done
+    """
+  with_log(text, () => {
+    expect run_command("log.csv --format csv") == CommandResult {
+      stdout: "date,BACKLOG,To Do,Done\n2026-03-02,1,1,0\n2026-03-03,2,0,0\n2026-03-04,1,0,1\n",
+    }
+  })
+}
+
 const released_log = """
   date,ticket,event,stage
   2026-01-01,a,created,Backlog

@@ -81,3 +81,38 @@ test "a stage that gains three tickets every other week is piling up" with scena
     expect chart.count("class=\"pileup\"") == 1 and chart.contains(">piling up: +6 in 4 weeks<")
   })
 }
+
+test "a pile may pause for a week, but not fall back to its size of two weeks ago" with scenarios {
+  text = header + rows_of("2026-03-02", 1, 20, "created,Backlog") + """
+    2026-03-09,T1,moved,Done
+    2026-03-16,T6,moved,Doing
+    2026-03-16,T11,moved,Review
+    2026-03-16,T2,moved,Done
+    2026-03-23,T7,moved,Doing
+    2026-03-23,T8,moved,Doing
+    2026-03-23,T9,moved,Doing
+    2026-03-23,T12,moved,Review
+    2026-03-23,T3,moved,Done
+    2026-03-30,T10,moved,Doing
+    2026-03-30,T4,moved,Done
+    2026-04-06,T6,moved,Review
+    2026-04-06,T5,moved,Done
+    """
+  with_log(text, () => {
+    expect run_command("log.csv --format text --seed 7 -c 85") == CommandResult {
+      stdout: """
+        15 tickets open on 2026-04-06.
+
+        Backlog  8
+        Doing    4
+        Review   3  piling up: +3 in 4 weeks
+        Done     5
+
+        In the last 5 weeks, 0 arrived and 5 were finished.
+
+        85%  by 2026-07-20  in 15 weeks
+
+        """,
+    }
+  })
+}
