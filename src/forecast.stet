@@ -31,10 +31,14 @@ pub data Fan { weeks: List<Spread> }
 
 pub type Forecast = nothing_open | too_little_history | not_gaining | fan(Fan)
 
-pub data Settings { seed: Int, max_weeks: Size, count_canceled: Bool = false }
-
-// All that the futures depend on. Only claims use it, to say what each future is.
-pub data Futures { open: Size, past: List<Flow>, seed: Int, count_canceled: Bool }
+// All that the futures depend on. The spec functions below say what each future is, and the code
+// that plays them out calls none of those.
+pub data Futures {
+  open: Size,          // The work that each future starts with.
+  sample: List<Flow>,  // The past weeks that they draw from.
+  seed: Int,
+  count_canceled: Bool,  // Whether they take away canceled tickets too.
+}
 
 // The same futures, started with fewer tickets.
 pub spec fn Futures.less(self, cut: Int) -> Futures {
@@ -46,18 +50,18 @@ pub spec fn Futures.counting_canceled(self) -> Futures { Futures { ..self, count
 
 // The seed's generator after this many draws.
 spec fn Futures.generator(self, draws: Int) -> random.Rng {
-  if draws <= 0 or @past.is_empty() { return random.new(@seed) }
+  if draws <= 0 or @sample.is_empty() { return random.new(@seed) }
   var rng = @generator(draws - 1)
-  _ = rng.below(@past.size)
+  _ = rng.below(@sample.size)
   rng
 }
 
 // The past week that a future replays as its next one. Every future draws once a week, in turn.
 spec fn Futures.drawn(self, future: Int, weeks: Int) -> Flow {
-  if @past.is_empty() { return Flow {} }
+  if @sample.is_empty() { return Flow {} }
   var rng = @generator(weeks * future_count + future)
-  choice = rng.below(@past.size)
-  @past[choice]
+  choice = rng.below(@sample.size)
+  @sample[choice]
 }
 
 // How much a future's open work changes when it replays this week.
@@ -109,53 +113,49 @@ pub spec fn Fan.shows(self, futures: Futures, max_weeks: Int) -> Bool {
     and every week, spread in @weeks { spread.is_of(futures.all_left(week)) }
 }
 
-pub fn project(open: Size, past: [Flow], settings: Settings) -> Forecast {
+pub fn project(futures: Futures, max_weeks: Size) -> Forecast {
   // There's a forecast exactly when some work is open, and it's been finished faster than it came.
   claim (result is :fan(_))
-    == (open > 0 and past.sum(week => week.arrived) < past.sum(week => week.finished))
-  claim if result is :fan(fan) {
-    fan.shows(
-      Futures { open, past, seed: settings.seed, count_canceled: settings.count_canceled },
-      settings.max_weeks,
-    )
-  }
+    == (futures.open > 0
+      and futures.sample.sum(week => week.arrived) < futures.sample.sum(week => week.finished))
+  claim if result is :fan(fan) { fan.shows(futures, max_weeks) }
 
-  if open == 0 { return :nothing_open }
-  if past.is_empty() { return :too_little_history }
+  sample = futures.sample
+  if futures.open == 0 { return :nothing_open }
+  if sample.is_empty() { return :too_little_history }
 
   // Canceling isn't finishing, so it never earns a date, even if it's counted in the futures.
-  if past.sum(week => week.arrived) >= past.sum(week => week.finished) { return :not_gaining }
-  :fan(simulate_futures(open, past, settings))
+  if sample.sum(week => week.arrived) >= sample.sum(week => week.finished) { return :not_gaining }
+  :fan(simulate_futures(futures, max_weeks))
 }
 
 // Moves all the futures on a week at a time, until 99% of them have finished.
-fn simulate_futures(open: Size, past: [Flow], settings: Settings) -> Fan {
-  require past.size > 0
-  spec model = Futures { open, past, seed: settings.seed, count_canceled: settings.count_canceled }
-  claim result.shows(model, settings.max_weeks)
+fn simulate_futures(futures: Futures, max_weeks: Size) -> Fan {
+  require futures.sample.size > 0
+  claim result.shows(futures, max_weeks)
 
-  changes = weekly_changes(past, settings.count_canceled)
-  var rng = random.new(settings.seed)
-  var futures = List.filled(future_count, open)
-  prove futures == model.all_left(0)
-  var weeks: List<Spread> = [spread_of(futures)]
-  while weeks.size <= settings.max_weeks and weeks[weeks.size - 1].at(99) > 0 {
-    invariant identical(rng, model.generator((weeks.size - 1) * future_count))
+  changes = weekly_changes(futures)
+  var rng = random.new(futures.seed)
+  var open = List.filled(future_count, futures.open)
+  prove open == futures.all_left(0)
+  var weeks: List<Spread> = [spread_of(open)]
+  while weeks.size <= max_weeks and weeks[weeks.size - 1].at(99) > 0 {
+    invariant identical(rng, futures.generator((weeks.size - 1) * future_count))
 
-    // Each week so far shows the model's futures, which is what the claim says of the whole fan.
-    invariant every week, spread in weeks { spread.is_of(model.all_left(week)) }
+    // Each week so far shows these futures, which is what the claim says of the whole fan.
+    invariant every week, spread in weeks { spread.is_of(futures.all_left(week)) }
 
     for future in 0..future_count {
-      invariant identical(rng, model.generator((weeks.size - 1) * future_count + future))
-      invariant every other, left in futures {
-        left == model.left(other, if other < future { weeks.size } else { weeks.size - 1 })
+      invariant identical(rng, futures.generator((weeks.size - 1) * future_count + future))
+      invariant every other, left in open {
+        left == futures.left(other, if other < future { weeks.size } else { weeks.size - 1 })
       }
 
-      futures[future] = after_week(futures[future], changes[rng.below(past.size)])
+      open[future] = after_week(open[future], changes[rng.below(changes.size)])
     }
 
-    prove futures == model.all_left(weeks.size)
-    weeks.push(spread_of(futures))
+    prove open == futures.all_left(weeks.size)
+    weeks.push(spread_of(open))
   }
 
   Fan { weeks }
@@ -164,43 +164,37 @@ fn simulate_futures(open: Size, past: [Flow], settings: Settings) -> Fan {
 // Replays the fan's futures for some weeks, and returns how near they came to finishing. That's how
 // many fewer tickets each would have had to start with. It's their lowest point that counts and not
 // their last, since a future that had reached nothing would have ended there.
-pub fn shortfall(
-  open: Size,
-  past: [Flow],
-  seed: Int,
-  weeks: Size,
-  count_canceled: Bool = false,
-) -> Spread {
-  require past.size > 0
-  spec model = Futures { open, past, seed, count_canceled }
-  claim result.is_least_cut(model, weeks)
+pub fn shortfall(futures: Futures, weeks: Size) -> Spread {
+  require futures.sample.size > 0
+  claim result.is_least_cut(futures, weeks)
 
-  changes = weekly_changes(past, count_canceled)
-  var rng = random.new(seed)
-  var futures = List.filled(future_count, open), lowest = List.filled(future_count, open)
+  changes = weekly_changes(futures)
+  var rng = random.new(futures.seed)
+  var open = List.filled(future_count, futures.open)
+  var lowest = List.filled(future_count, futures.open)
   for week in 0..weeks {
-    invariant identical(rng, model.generator(week * future_count))
+    invariant identical(rng, futures.generator(week * future_count))
 
     for future in 0..future_count {
-      invariant identical(rng, model.generator(week * future_count + future))
-      invariant every other, left in futures {
-        left == model.left(other, if other < future { week + 1 } else { week })
+      invariant identical(rng, futures.generator(week * future_count + future))
+      invariant every other, left in open {
+        left == futures.left(other, if other < future { week + 1 } else { week })
       }
 
       invariant every other, low in lowest {
-        low == model.lowest(other, if other < future { week + 1 } else { week })
+        low == futures.lowest(other, if other < future { week + 1 } else { week })
       }
 
-      futures[future] = after_week(futures[future], changes[rng.below(past.size)])
-      lowest[future] = min(lowest[future], futures[future])
+      open[future] = after_week(open[future], changes[rng.below(changes.size)])
+      lowest[future] = min(lowest[future], open[future])
     }
   }
 
   spread = spread_of(lowest)
   prove every c in 1..100 {
-    every cut in 0..open { (spread.at(c) <= cut) == model.less(cut).meet(c, weeks) }
+    every cut in 0..futures.open { (spread.at(c) <= cut) == futures.less(cut).meet(c, weeks) }
   } by {
-    lowest_is_least_cut(model, weeks, spread, c, cut)
+    lowest_is_least_cut(futures, weeks, spread, c, cut)
   }
 
   spread
@@ -208,8 +202,10 @@ pub fn shortfall(
 
 // A week's arrivals, completions and cancellations are drawn together, since a busy week tends to
 // have more of each.
-fn weekly_changes(past: [Flow], count_canceled: Bool) -> List<Int> {
-  past.map(week => week.arrived - week.finished - if count_canceled { week.canceled } else { 0 })
+fn weekly_changes(futures: Futures) -> List<Int> {
+  futures.sample.map(
+    week => week.arrived - week.finished - if futures.count_canceled { week.canceled } else { 0 }
+  )
 }
 
 // A future ends the first time that nothing is open.

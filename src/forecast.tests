@@ -2,8 +2,12 @@ fn weeks_of(pairs: [(Int, Int)]) -> List<Flow> {
   pairs.map(((arrived, finished)) => Flow { arrived, finished })
 }
 
-fn fan_of(open: Size, past: [Flow], seed: Int = 1, max_weeks: Size = 100) -> Fan {
-  :fan(fan) = project(open, past, Settings { seed, max_weeks }) else panic("the team is gaining")
+fn futures_of(open: Size, sample: List<Flow>, seed: Int = 1) -> Futures {
+  Futures { open, sample, seed, count_canceled: false }
+}
+
+fn fan_of(open: Size, past: List<Flow>, seed: Int = 1, max_weeks: Size = 100) -> Fan {
+  :fan(fan) = project(futures_of(open, past, seed), max_weeks) else panic("the team is gaining")
   fan
 }
 
@@ -14,13 +18,12 @@ test "a steady team finishes when arithmetic says, at any confidence" {
 }
 
 test "there's no forecast unless work is open, and is finished faster than it arrives" {
-  settings = Settings { seed: 1, max_weeks: 100 }
-  expect project(0, weeks_of([(2, 5)]), settings) == :nothing_open
-  expect project(1, [], settings) == :too_little_history
-  expect project(1, weeks_of([(0, 0)]), settings) == :not_gaining
+  expect project(futures_of(0, weeks_of([(2, 5)])), 100) == :nothing_open
+  expect project(futures_of(1, []), 100) == :too_little_history
+  expect project(futures_of(1, weeks_of([(0, 0)])), 100) == :not_gaining
 
   // Half of these futures would finish in their first week, but that's luck and not progress.
-  expect project(1, weeks_of([(0, 9), (each(9, 10), 0)]), settings) == :not_gaining
+  expect project(futures_of(1, weeks_of([(0, 9), (each(9, 10), 0)])), 100) == :not_gaining
 }
 
 test "a finish beyond the last week of the forecast has no date" {
@@ -76,21 +79,21 @@ test "each date is met about as often as its confidence says" {
 
 test "a steady team falls short by what arithmetic says" {
   confidence = each(1, 50, 99)
-  expect shortfall(10, weeks_of([(2, 5)]), 1, weeks: 2).at(confidence) == 4
-  expect shortfall(10, weeks_of([(2, 5)]), 1, weeks: 3).percent_finished() == 0
-  expect shortfall(10, weeks_of([(2, 5)]), 1, weeks: 4).percent_finished() == 99
+  expect shortfall(futures_of(10, weeks_of([(2, 5)])), weeks: 2).at(confidence) == 4
+  expect shortfall(futures_of(10, weeks_of([(2, 5)])), weeks: 3).percent_finished() == 0
+  expect shortfall(futures_of(10, weeks_of([(2, 5)])), weeks: 4).percent_finished() == 99
 }
 
 test "a future's shortfall is its lowest point, even if more work arrives after that" {
   // In two weeks, a quarter each of the futures go 10-6-2, 10-6-9, 10-13-9 and 10-13-16.
-  spread = shortfall(10, weeks_of([(0, 4), (3, 0)]), 1, weeks: 2)
+  spread = shortfall(futures_of(10, weeks_of([(0, 4), (3, 0)])), weeks: 2)
   expect [20, 30, 45, 55, 70, 80, 99].map(level => spread.at(level)) == [2, 6, 6, 9, 9, 10, 10]
 }
 
 test "a shortfall is the least cut with which the fan finishes in time" {
   past = weeks_of([(1, 9), (9, 2), (0, 3), (7, 8)])
   weeks = each(1, 4, 9)
-  spread = shortfall(12, past, 7, weeks)
+  spread = shortfall(futures_of(12, past, seed: 7), weeks)
   for cut in 0..12 {
     fan = fan_of(12 - cut, past, seed: 7, max_weeks: weeks)
     for level in 1..=99 {
@@ -103,7 +106,7 @@ test "the share that finishes in time is close to the exact chance" {
   past = weeks_of([(9, 0), (0, 8), (3, 9)])
   for weeks, chance in exact_chances(12, past, 12) {
     // It's rounded down, and two points is at least four standard errors.
-    percent = F64(shortfall(12, past, 1, weeks).percent_finished())
+    percent = F64(shortfall(futures_of(12, past), weeks).percent_finished())
     expect 100.0 * chance - 3.0 <= percent <= 100.0 * chance + 2.0
   }
 }

@@ -4,7 +4,7 @@ part report_terms, proofs/canceled, proofs/deadline
 import time { Date, DayNumber }
 import ./deadline { Advice, Deadline, Plan, Verdict }
 import ./forecast { Confidence, Forecast, Futures }
-import ./history { Flow, History, is_flow, open_in, totals_on }
+import ./history { History, is_flow, open_in, totals_on }
 import ./log
 import ./moves { Move }
 import ./workflow { Workflow }
@@ -33,10 +33,8 @@ pub data Milestone { confidence: Confidence, day: DayNumber? }
 pub type Report {
   pub readonly stages: List<Text>,
   pub readonly history: History,
-  pub readonly sample: List<Flow>,  // The weeks that were resampled.
-  pub readonly seed: Int,
-  pub readonly cut: TicketCount,      // How many of the open tickets the forecast leaves out.
-  pub readonly count_canceled: Bool,  // Whether the futures take away canceled tickets too.
+  pub readonly cut: TicketCount,  // How many of the open tickets the forecast leaves out.
+  pub readonly futures: Futures,
   pub readonly forecast: Forecast,
   pub readonly milestones: List<Milestone>,
   pub readonly deadline: Deadline?,
@@ -47,12 +45,12 @@ pub type Report {
   }
 
   // If work has arrived at least as fast as it was finished, no date is promised.
-  claim if @sample.sum(week => week.arrived) >= @sample.sum(week => week.finished) {
+  claim if @futures.sample.sum(week => week.arrived) >= @futures.sample.sum(week => week.finished) {
     @milestones.is_empty() and @forecast is not :fan(_)
   }
 
   // Otherwise there's a fan, so long as some work is open.
-  claim if @sample.sum(week => week.arrived) < @sample.sum(week => week.finished) {
+  claim if @futures.sample.sum(week => week.arrived) < @futures.sample.sum(week => week.finished) {
     @history.open() == 0 or @forecast is :fan(_)
   }
 
@@ -60,31 +58,15 @@ pub type Report {
   claim if @cut > 0 or @forecast is :fan(_) { @history.open() - @cut >= 1 }
 
   // The fan and the dates come from futures that start with today's open work, less the cut.
-  claim if @forecast is :fan(fan) {
-    fan.shows(
-      futures_of(@history, @sample, @seed, @cut, @count_canceled),
-      weeks_in_sight(@history.last_day()),
-    )
-  }
+  claim @futures.open == @history.open() - @cut
+  claim if @forecast is :fan(fan) { fan.shows(@futures, weeks_in_sight(@history.last_day())) }
 
   // A date given with 85% confidence is the first that at least 85% of those futures met.
-  claim every given in @milestones {
-    is_first_met(
-      given,
-      futures_of(@history, @sample, @seed, @cut, @count_canceled),
-      @history.last_day(),
-    )
-  }
+  claim every given in @milestones { is_first_met(given, @futures, @history.last_day()) }
 
   // A deadline is judged by those same futures, with advice for each level that has a date.
   claim if @deadline is some(given) {
-    is_judged(
-      given.verdict,
-      given.day,
-      @history,
-      futures_of(@history, @sample, @seed, @cut, @count_canceled),
-      @forecast is :fan(_),
-    )
+    is_judged(given.verdict, given.day, @history, @futures, @forecast is :fan(_))
       and if given.verdict is :chance(chance) {
         chance.plans.map(plan => plan.confidence) == @milestones.map(dated => dated.confidence)
       } else {
@@ -93,16 +75,15 @@ pub type Report {
   }
 
   // The weeks that are resampled are the chart's own last weeks.
-  claim @history.ends_with_weeks(@sample)
+  claim @history.ends_with_weeks(@futures.sample)
 
   // With --count-canceled, each one changes a future by just what it changed the chart's open work.
-  claim if @count_canceled {
-    futures = futures_of(@history, @sample, @seed, @cut, @count_canceled)
-    every ago, week in @sample { @history.changed_by(futures.change(week), ago) }
+  claim if @futures.count_canceled {
+    every ago, week in @futures.sample { @history.changed_by(@futures.change(week), ago) }
   }
 
   // However the flow is counted, there's no fan unless the chart's open work fell in those weeks.
-  claim if @forecast is :fan(_) { has_fallen(@history, @sample.size) }
+  claim if @forecast is :fan(_) { has_fallen(@history, @futures.sample.size) }
 
 // There's a plan for each level if a deadline was given a chance, and otherwise there are none.
 pub fn Report.plans(self) -> [Plan] {
@@ -165,7 +146,12 @@ fn from_moves(checked: [Move], stages: Workflow, choices: Choices) -> Report {
   past = history.replay(checked, stages.names.size, first_day, last_day)
   check_choices(past, choices)
   report = analyze(stages.names, past, choices)
-  proof history.weeks_match_moves(report.history, report.sample, checked, stages.names.size - 1)
+  proof history.weeks_match_moves(
+    report.history,
+    report.futures.sample,
+    checked,
+    stages.names.size - 1,
+  )
   report
 }
 
@@ -182,29 +168,30 @@ fn analyze(take stages: List<Text>, take past: History, choices: Choices) -> Rep
   proved require past.is_balanced() and choices.suit(past)
   claim result.stages == stages and result.history == past
   claim result.answers(choices) and result.follows(choices)
-  claim result.sample.size == min(choices.weeks, (past.days.size - 1) / 7)
+  claim result.futures.sample.size == min(choices.weeks, (past.days.size - 1) / 7)
   claim (result.forecast is :fan(_))
     == (past.open() > 0
-      and result.sample.sum(week => week.arrived) < result.sample.sum(week => week.finished))
+      and result.futures.sample.sum(week => week.arrived)
+        < result.futures.sample.sum(week => week.finished))
 
   today = past.last_day()
   sample = past.recent_weeks(choices.weeks)
   proof history.weeks_are_no_rosier(past, sample)
   proof history.weeks_match_bands(past, sample)
-  max_weeks = min(horizon_weeks, (last_calendar_day - today) / 7)
-  open = past.open() - choices.cut
-  outlook = forecast.project(open, sample, forecast.Settings {
+  futures = Futures {
+    open: past.open() - choices.cut,
+    sample,
     seed: choices.seed,
-    max_weeks,
     count_canceled: choices.count_canceled,
-  })
+  }
 
+  max_weeks = min(horizon_weeks, (last_calendar_day - today) / 7)
+  outlook = forecast.project(futures, max_weeks)
   var milestones = List<Milestone>()
   if outlook is :fan(fan) {
     levels = in_order(choices.levels)
     milestones = levels.map(level => milestone(fan, today, level))
     prove milestones.map(given => given.confidence) == levels
-    spec futures = futures_of(past, sample, choices.seed, choices.cut, choices.count_canceled)
     prove every given in milestones { is_first_met(given, futures, today) } by {
       forecast.zero_means_met(fan, futures, max_weeks, given.confidence)
     }
@@ -212,16 +199,14 @@ fn analyze(take stages: List<Text>, take past: History, choices: Choices) -> Rep
 
   judged = choices.deadline.map(date => {
     day = date.day_number()
-    Deadline { day, verdict: judge(day, past, sample, outlook is :fan(_), choices) }
+    Deadline { day, verdict: judge(day, past, futures, outlook is :fan(_), choices) }
   })
 
   Report {
     stages,
     history: past,
-    sample,
-    seed: choices.seed,
     cut: choices.cut,
-    count_canceled: choices.count_canceled,
+    futures,
     forecast: outlook,
     milestones,
     deadline: judged,
@@ -231,19 +216,14 @@ fn analyze(take stages: List<Text>, take past: History, choices: Choices) -> Rep
 fn judge(
   day: DayNumber,
   past: History,
-  sample: List<Flow>,
+  futures: Futures,
   has_forecast: Bool,
   choices: Choices,
 ) -> Verdict {
   proved require choices.suit(past) and day < past.last_day() + 7 * 521
   proved require not has_forecast or past.open() > 0
-  claim is_judged(
-    result,
-    day,
-    past,
-    futures_of(past, sample, choices.seed, choices.cut, choices.count_canceled),
-    has_forecast,
-  )
+  proved require futures.open == past.open() - choices.cut
+  claim is_judged(result, day, past, futures, has_forecast)
   claim if result is :chance(chance) {
     chance.plans.map(plan => plan.confidence) == in_order(choices.levels)
   }
@@ -254,12 +234,9 @@ fn judge(
   if weeks == 0 { return :too_near }
 
   // Cuts use up the first stage first.
-  work = deadline.Work {
-    open: past.open() - choices.cut,
-    unstarted: max(past.latest()[0] - choices.cut, 0),
-  }
+  work = deadline.Work { open: futures.open, unstarted: max(past.latest()[0] - choices.cut, 0) }
 
-  shortfall = forecast.shortfall(work.open, sample, choices.seed, weeks, choices.count_canceled)
+  shortfall = forecast.shortfall(futures, weeks)
   :chance(deadline.chance(shortfall, weeks, work, in_order(choices.levels)))
 }
 

@@ -11,10 +11,10 @@ spec fn Report.is_about(self, checked: [Move], choices: Choices) -> Bool {
     and @history.last_day() == today
     and @history.days.size == today - checked[0].day + 1
     and @history.counts_tickets_of(checked, @stages.size)
-    and @sample.size == min(choices.weeks, (today - checked[0].day) / 7)
+    and @futures.sample.size == min(choices.weeks, (today - checked[0].day) / 7)
     and (@forecast is :fan(_))
-      == (@history.open() > 0 and is_gaining(checked, done, today, @sample.size))
-    and every ago, week in @sample {
+      == (@history.open() > 0 and is_gaining(checked, done, today, @futures.sample.size))
+    and every ago, week in @futures.sample {
       is_flow(
         week,
         totals_on(checked, done, today - 7 * ago - 7),
@@ -31,26 +31,16 @@ spec fn is_gaining(checked: [Move], done: Int, today: Int, weeks: Int) -> Bool {
 }
 
 spec fn Report.follows(self, choices: Choices) -> Bool {
-  @seed == choices.seed
+  @futures.seed == choices.seed
     and @cut == choices.cut
     and @deadline?.day == choices.deadline?.day_number()
-    and @count_canceled == choices.count_canceled
+    and @futures.count_canceled == choices.count_canceled
 }
 
 // Any cut leaves a ticket open, and any deadline is under 521 whole weeks away.
 spec fn Choices.suit(self, past: History) -> Bool {
   (@cut == 0 or past.open() - @cut >= 1)
     and if @deadline is some(date) { date.day_number() < past.last_day() + 7 * 521 } else { true }
-}
-
-spec fn futures_of(
-  past: History,
-  sample: List<Flow>,
-  seed: Int,
-  cut: Int,
-  count_canceled: Bool,
-) -> Futures {
-  Futures { open: past.open(), past: sample, seed, count_canceled }.less(cut)
 }
 
 // The forecast looks 520 weeks ahead, and not past the year 9999.

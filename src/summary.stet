@@ -87,12 +87,17 @@ fn open_work(report: Report) -> Text {
 
 // Says what the forecast rests on, or returns none if there isn't a whole week.
 pub fn pace(report: Report) -> Text? {
-  if report.sample.is_empty() { return none }
-  flow = history.total(report.sample)
-  period = if report.sample.size == 1 { "week" } else { "{report.sample.size} weeks" }
+  if report.futures.sample.is_empty() { return none }
+  flow = history.total(report.futures.sample)
+  period = if report.futures.sample.size == 1 {
+    "week"
+  } else {
+    "{report.futures.sample.size} weeks"
+  }
+
   opening = "In the last {period}, {flow.arrived.with_commas()} arrived"
   finished = "{with_verb(flow.finished)} finished"
-  if not report.count_canceled { return "{opening} and {finished}." }
+  if not report.futures.count_canceled { return "{opening} and {finished}." }
   "{opening}, {finished} and {with_verb(flow.canceled)} canceled."
 }
 
@@ -110,7 +115,7 @@ pub fn caveat(report: Report) -> Text? {
     :nothing_open => "Nothing is open, so there's nothing to forecast."
     :too_little_history => "No date is promised: there isn't a whole week of history yet."
     :not_gaining => "No date is promised: work has arrived at least as fast as it was finished."
-    :fan(_) if report.sample.size < enough_weeks =>
+    :fan(_) if report.futures.sample.size < enough_weeks =>
       "That's little history, so treat these dates with caution."
     :fan(_) if purge(report) is some(tickets) =>
       "{tickets.with_commas()} were canceled in one week, so these dates may be too early."
@@ -120,9 +125,9 @@ pub fn caveat(report: Report) -> Text? {
 
 // Returns one week's cancellations, if they're most of those that the futures replay.
 fn purge(report: Report) -> Size? {
-  if not report.count_canceled { return none }
-  total = history.total(report.sample).canceled
-  most = try report.sample.map(week => week.canceled).max()
+  if not report.futures.count_canceled { return none }
+  total = history.total(report.futures.sample).canceled
+  most = try report.futures.sample.map(week => week.canceled).max()
   if most >= least_purge and 2 * most > total { most } else { none }
 }
 

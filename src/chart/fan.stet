@@ -138,16 +138,20 @@ fn caption(report: Report, frame: Frame) -> Html {
 }
 
 fn caption_lines(report: Report, frame: Frame) -> List<Html> {
-  progress = if report.count_canceled { "finished or canceled" } else { "finished" }
+  progress = if report.futures.count_canceled { "finished or canceled" } else { "finished" }
   goal: Html = if report.cut == 0 { ", which is today's total," } else { "" }
   var lines: List<Html> = [
     "The fan shows work {progress}, less new work. It meets the dashed line{goal} when nothing is left open.",
-    "Its shades hold the middle 40%, 70% and 90% of {forecast.future_count.with_commas()} futures, each made of past weeks drawn at random (seed {report.seed}).",
+    "Its shades hold the middle 40%, 70% and 90% of {forecast.future_count.with_commas()} futures, each made of past weeks drawn at random (seed {report.futures.seed}).",
   ]
   if not frame.is_to_scale {
     // After the words on cancellations, this would run into a long legend, so it gets its own line.
     scale: Html = "The forecast has its own time scale."
-    if report.count_canceled { lines.insert(1, scale) } else { lines[0] = "{lines[0]} {scale}" }
+    if report.futures.count_canceled {
+      lines.insert(1, scale)
+    } else {
+      lines[0] = "{lines[0]} {scale}"
+    }
   }
 
   if summary.left_out(report) is not none {

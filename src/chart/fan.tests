@@ -247,7 +247,7 @@ fn check(report: Report) {
   expect reading.chart.contains(">The dashed line is {cut} below") == (has_fan and report.cut > 0)
 
   // It says what the fan shows, in either case.
-  progress = if report.count_canceled { "finished or canceled" } else { "finished" }
+  progress = if report.futures.count_canceled { "finished or canceled" } else { "finished" }
   expect reading.chart.contains(">The fan shows work {progress}, less new work. It meets")
     == has_fan
 }

@@ -8,10 +8,11 @@ pub proof fn counting_canceled_is_never_later(
   choices: Choices,
   given: Milestone,
 ) {
-  require not plain.count_canceled and counted.count_canceled
+  require not plain.futures.count_canceled and counted.futures.count_canceled
   require plain.answers(choices) and counted.answers(choices) and plain.milestones.has(given)
-  require counted.history == plain.history and identical(counted.sample, plain.sample)
-  require counted.seed == plain.seed and counted.cut == plain.cut
+  require counted.history == plain.history
+    and identical(counted.futures.sample, plain.futures.sample)
+  require counted.futures.seed == plain.futures.seed and counted.cut == plain.cut
   claim if given.day is some(day) {
     any other in counted.milestones {
       other.confidence == given.confidence and is_in_time(other, day)
@@ -20,7 +21,7 @@ pub proof fn counting_canceled_is_never_later(
 
   if given.day is some(day) {
     spec weeks = (day - plain.history.last_day()) / 7
-    forecast.canceling_keeps_met(plain.futures(), given.confidence, weeks)
+    forecast.canceling_keeps_met(plain.futures, given.confidence, weeks)
 
     // The other report has a fan too, and so it has a milestone for this level.
     prove counted.forecast is :fan(_)

@@ -28,8 +28,10 @@ pub proof fn advice_is_enough_and_no_more(
 ) {
   require report.plans().has(plan) and rerun.milestones.has(given)
   require given.confidence == plan.confidence and rerun.cut >= report.cut
-  require rerun.history == report.history and rerun.count_canceled == report.count_canceled
-  require identical(rerun.sample, report.sample) and rerun.seed == report.seed
+  require rerun.history == report.history
+    and rerun.futures.count_canceled == report.futures.count_canceled
+  require identical(rerun.futures.sample, report.futures.sample)
+    and rerun.futures.seed == report.futures.seed
   claim if report.deadline is some(deadline) {
     is_in_time(given, deadline.day) == is_enough(rerun.cut - report.cut, plan.advice)
   }
@@ -38,22 +40,18 @@ pub proof fn advice_is_enough_and_no_more(
     in_time_means_met(rerun, given, deadline.day, chance.weeks)
 
     // The rerun's futures are the ones that the advice was about.
-    prove identical(rerun.futures(), report.futures().less(rerun.cut - report.cut))
+    prove identical(rerun.futures, report.futures.less(rerun.cut - report.cut))
   }
-}
-
-spec fn Report.futures(self) -> Futures {
-  futures_of(@history, @sample, @seed, @cut, @count_canceled)
 }
 
 proof fn in_time_means_met(report: Report, given: Milestone, deadline: DayNumber, weeks: Int) {
   require report.milestones.has(given) and 0 <= weeks <= 520
   require 7 * weeks <= deadline - report.history.last_day() < 7 * weeks + 7
-  claim is_in_time(given, deadline) == report.futures().meet(given.confidence, weeks)
+  claim is_in_time(given, deadline) == report.futures.meet(given.confidence, weeks)
 
   if given.day is some(day) and day <= deadline {
     forecast.met_stays_met(
-      report.futures(),
+      report.futures,
       given.confidence,
       (day - report.history.last_day()) / 7,
       weeks,

@@ -1,6 +1,6 @@
 // A slow, plain model of the summary, which works from a made-up team's own counts. It only calls
 // the program to play out the futures.
-import /src/forecast { Confidence }
+import /src/forecast { Confidence, Futures }
 import /src/history { Flow }
 import ./made_up { Story }
 
@@ -64,7 +64,7 @@ pub fn expected_summary(
   }
 
   // With the switch, a week stands for the change in the open bands, whatever caused it.
-  past = List.filled_by(weeks.size, ago => {
+  sample = List.filled_by(weeks.size, ago => {
     end = story.today() - 7 * ago
     if count_canceled {
       Flow { arrived: story.open_on(end), finished: story.open_on(end - 7) }
@@ -74,8 +74,8 @@ pub fn expected_summary(
   })
 
   // What a fan holds is proved, so this only checks what goes into it and what's printed from it.
-  :fan(fan) = forecast.project(story.open() - cut, past, forecast.Settings { seed, max_weeks: 520 })
-    else panic("the team is gaining")
+  futures = Futures { open: story.open() - cut, sample, seed, count_canceled: false }
+  :fan(fan) = forecast.project(futures, 520) else panic("the team is gaining")
 
   wait = fan.finish_week(level) else return lines + ["{level}% no date in sight"]
   lines
