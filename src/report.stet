@@ -2,7 +2,7 @@
 part report_terms, proofs/canceled, proofs/deadline
 
 import time { Date, DayNumber }
-import ./deadline { Advice, Deadline, Plan, Verdict }
+import ./deadline { Deadline, Plan, is_enough, is_judged }
 import ./forecast { Confidence, Forecast, Futures }
 import ./history { History, is_flow, open_in, totals_on }
 import ./log
@@ -187,9 +187,9 @@ fn analyze(take stages: List<Text>, take past: History, choices: Choices) -> Rep
 
   max_weeks = min(horizon_weeks, (last_calendar_day - today) / 7)
   outlook = forecast.project(futures, max_weeks)
+  levels = in_order(choices.levels)
   var milestones = List<Milestone>()
   if outlook is :fan(fan) {
-    levels = in_order(choices.levels)
     milestones = levels.map(level => milestone(fan, today, level))
     prove milestones.map(given => given.confidence) == levels
     prove every given in milestones { is_first_met(given, futures, today) } by {
@@ -199,7 +199,7 @@ fn analyze(take stages: List<Text>, take past: History, choices: Choices) -> Rep
 
   judged = choices.deadline.map(date => {
     day = date.day_number()
-    Deadline { day, verdict: judge(day, past, futures, outlook is :fan(_), choices) }
+    Deadline { day, verdict: deadline.judge(day, past, futures, outlook is :fan(_), levels) }
   })
 
   Report {
@@ -211,33 +211,6 @@ fn analyze(take stages: List<Text>, take past: History, choices: Choices) -> Rep
     milestones,
     deadline: judged,
   }
-}
-
-fn judge(
-  day: DayNumber,
-  past: History,
-  futures: Futures,
-  has_forecast: Bool,
-  choices: Choices,
-) -> Verdict {
-  proved require choices.suit(past) and day < past.last_day() + 7 * 521
-  proved require not has_forecast or past.open() > 0
-  proved require futures.open == past.open() - choices.cut
-  claim is_judged(result, day, past, futures, has_forecast)
-  claim if result is :chance(chance) {
-    chance.plans.map(plan => plan.confidence) == in_order(choices.levels)
-  }
-
-  if day < past.last_day() { return :already_past }
-  if not has_forecast { return :no_forecast }
-  weeks = (day - past.last_day()) / 7
-  if weeks == 0 { return :too_near }
-
-  // Cuts use up the first stage first.
-  work = deadline.Work { open: futures.open, unstarted: max(past.latest()[0] - choices.cut, 0) }
-
-  shortfall = forecast.shortfall(futures, weeks)
-  :chance(deadline.chance(shortfall, weeks, work, in_order(choices.levels)))
 }
 
 fn in_order(levels: [Confidence]) -> List<Confidence> {
