@@ -2,6 +2,11 @@
 import unicode
 import ./log
 
+// Without --stages, these two stages have a meaning.
+const backlog = "Backlog"
+const backlog_key = unicode.name_key(backlog)
+const done_key = unicode.name_key("Done")
+
 // The last stage is the one that finished tickets are in.
 pub type Workflow { pub readonly names: List<Text>, positions: Map<Text, Size> }
   where names.size >= 2
@@ -30,34 +35,55 @@ pub fn infer(entries: [log.Entry]) -> Workflow {
     result.is_called(0, "Backlog")
   }
 
-  var names = Map<Text, Text>(), spellings = Set<Text>(), settled_at = 0
-  for at, entry in entries {
-    if entry.kind == :canceled or not spellings.add(entry.stage) { continue }
-    settled_at = at + 1
-    if not entry.stage.is_empty() {
-      _ = names.get_or_insert(unicode.name_key(entry.stage), entry.stage)
-    } else if names.all((key, _) => key == "done") {
-      names["backlog"] = "Backlog"  // It keeps this spelling, however a later row writes it.
-    }
-  }
+  uses = first_uses(entries)
 
-  check_done_is_last(entries[..settled_at])  // No later row is the first in its stage.
-  done = names.get("done") else fail Problem.cannot_tell
-  var ordered = names.filter((key, _) => key != "done").values()
-  if entries.any(entry => entry.kind != :canceled and entry.stage.is_empty()) {
-    ordered = with_backlog_first(ordered)
-  }
-
-  if ordered.is_empty() { fail Problem.cannot_tell }
-  ordered.push(done)
-  from_names(ordered.map(name => name[..]))
+  // Only a row with a new spelling can be the first in its stage, so later ones needn't be checked.
+  if uses.values().last() is some(last_new) { check_done_is_last(entries[..last_new + 1]) }
+  spellings = uses.keys()
+  done =
+    spellings.first_where(spelling => key_of(spelling) == done_key) else fail Problem.cannot_tell
+  open = open_stages(spellings.filter(spelling => key_of(spelling) != done_key))
+  if open.is_empty() { fail Problem.cannot_tell }
+  from_names((open + [done]).map(name => name[..]))
 }
 
-fn with_backlog_first(take names: List<Text>) -> List<Text> {
-  named_at = names.find_where(name => unicode.name_key(name) == unicode.name_key("Backlog"))
-  backlog: Text = if named_at is some(at) { names.remove(at) } else { "Backlog" }
-  names.insert(0, backlog)
-  names
+// Returns each way that the log writes a stage, even as a blank, and the first row that does. A
+// long log has few of these, so working from them saves making a key for every row.
+fn first_uses(entries: [log.Entry]) -> Map<Text, Size> {
+  claim every entry in entries { entry.kind == :canceled or result.has(entry.stage) }
+
+  var uses = Map<Text, Size>()
+  for at, entry in entries {
+    if entry.kind != :canceled { _ = uses.get_or_insert(entry.stage, at) }
+  }
+
+  uses
+}
+
+// Spellings with the same key are the same stage, and a blank one is Backlog.
+fn key_of(spelling: Str) -> Text {
+  if spelling.is_empty() { backlog_key } else { unicode.name_key(spelling) }
+}
+
+// Names each stage once, as it's first spelled. If any spelling is blank, Backlog comes first.
+fn open_stages(spellings: [Text]) -> List<Text> {
+  claim if spellings.has("") {
+    result.size > 0 and unicode.name_key(result[0]) == unicode.name_key("Backlog")
+  }
+
+  var names = Map<Text, Text>()
+  for spelling in spellings { _ = names.get_or_insert(key_of(spelling), spelling) }
+  if not spellings.has("") { return names.values() }
+  [backlog_name(spellings)] + names.filter((key, _) => key != backlog_key).values()
+}
+
+// Backlog takes the log's own spelling if there is one, unless the first open stage is a blank.
+fn backlog_name(spellings: [Text]) -> Text {
+  if spellings[0].is_empty() { return backlog }
+
+  // The prover can't tell that backlog_key is this key, and the claim on `infer` needs to know.
+  key = unicode.name_key(backlog)
+  spellings.first_where(spelling => unicode.name_key(spelling) == key) else backlog
 }
 
 // A stage that's first reached by a move from Done, such as Released, would count as open work.
@@ -66,14 +92,9 @@ fn check_done_is_last(entries: [log.Entry]) {
   for entry in entries {
     was_done = finished.swap_remove(entry.ticket)
     if entry.kind == :canceled { continue }
-    if entry.stage.is_empty() {
-      entered.add("backlog")
-      continue
-    }
-
-    key = unicode.name_key(entry.stage)
+    key = key_of(entry.stage)
     is_first = entered.add(key)
-    if is_first and was_done and entry.kind == :moved {
+    if is_first and was_done and is_move_to_named_stage(entry) {
       fault = "the first ticket in \"{entry.stage}\" was moved there from Done"
       fail log.BadLine {
         line: entry.line,
@@ -81,8 +102,13 @@ fn check_done_is_last(entries: [log.Entry]) {
       }
     }
 
-    if key == "done" { finished.add(entry.ticket) }
+    if key == done_key { finished.add(entry.ticket) }
   }
+}
+
+// A move that names no stage is refused later, with a reason of its own.
+fn is_move_to_named_stage(entry: log.Entry) -> Bool {
+  entry.kind == :moved and not entry.stage.is_empty()
 }
 
 fn from_names(names: [Str]) -> Workflow {
