@@ -1,23 +1,10 @@
 // Reads an exported ticket log, and puts its rows in the order that they happened.
 import csv
-import time
 import unicode
-import ./rows { Reader, count_filled }
-
-pub type Kind = created | moved | reopened | canceled
-
-// One row of the log. Its stage is blank if the row names none.
-pub data Entry { line: Int, at: Moment, ticket: Text, kind: Kind, stage: Text }
-
-pub fn Entry.day(self) -> time.DayNumber {
-  // A row counts on its day in UTC.
-  claim result == time.epoch_ms(@at).floor_div(86_400_000)
-
-  time.date(@at).day_number()
-}
-
-// Why a log is refused, and the line at fault.
-pub data BadLine { line: Int, reason: Text }
+import ./log/cells { parse_kind, parse_time }
+import ./log/entry { BadLine, Entry }
+import ./log/order
+import ./log/rows { Reader, count_filled }
 
 const columns: List<Text> = ["date", "ticket", "event", "stage"]
 
@@ -42,39 +29,8 @@ pub fn read(text: Str) -> List<Entry> {
     fail BadLine { line: e.line, reason: "{e.kind.message()}" }
   }
 
-  if is_newest_first(entries) { entries.reverse() } else { check_ties(entries) }
-  entries.sort_by(entry => entry.at)
+  order.sort(edit entries)
   entries
-}
-
-// Sorting alone would leave each day of such a log backward, if it has dates without times.
-fn is_newest_first(entries: [Entry]) -> Bool {
-  times = entries.map(entry => entry.at)
-  times.reversed().is_sorted() and not times.is_sorted()
-}
-
-// Ties keep the log's order, which can't be trusted for a ticket that has a row above an older one.
-fn check_ties(entries: [Entry]) {
-  if entries.map(entry => entry.at).is_sorted() { return }  // This only saves time.
-  doubtful = tickets_out_of_order(entries)
-  var seen = Set<(Text, Moment)>()
-  for entry in entries {
-    if doubtful.has(entry.ticket) and not seen.add((entry.ticket, entry.at)) {
-      fault = "ticket {entry.ticket} has rows out of order and two with the same time"
-      fail BadLine { line: entry.line, reason: "{fault}, so make a fresh export, oldest first" }
-    }
-  }
-}
-
-fn tickets_out_of_order(entries: [Entry]) -> Set<Text> {
-  var previous_times = Map<Text, Moment>(), tickets = Set<Text>()
-  for entry in entries {
-    edit previous = previous_times.get_or_insert(entry.ticket, entry.at)
-    if entry.at < previous { tickets.add(entry.ticket) }
-    previous = entry.at
-  }
-
-  tickets
 }
 
 fn read_rows(text: Str) -> List<Entry> {
@@ -187,23 +143,4 @@ fn read_entry(reader: Reader, names: [Text]) -> Entry {
 
 fn cell(reader: Reader, names: [Text], column: Str) -> Text {
   unicode.trim(reader.row()[names.find(column) else panic("the header has every column")])
-}
-
-fn parse_kind(word: Str) -> Kind? {
-  name = word.lower_ascii()
-  if name == "cancelled" { :canceled } else { Kind.from_name(name) }
-}
-
-const offset_start = ascii_set("Zz+-")
-
-// Reads a date, with or without a time. One that has no offset is taken to be in UTC.
-fn parse_time(text: Str) -> Moment? {
-  (date, after_date) = text.cut(if text.has('T') { 'T' } else { ' ' })
-  rest = after_date else "00:00"
-  split = rest.find_in(offset_start) else rest.size
-  (clock, offset) = (rest[..split], rest[split..])
-
-  // The parser needs both the seconds and an offset.
-  seconds = if clock.count(":") == 1 { ":00" } else { "" }
-  time.parse("{date}T{clock}{seconds}{if offset.is_empty() { "Z" } else { offset }}")
 }

@@ -7,6 +7,7 @@ import ./chart/svg
 import ./daily_table
 import ./forecast { Confidence }
 import ./log
+import ./log/entry { BadLine }
 import ./report
 import ./summary
 import ./workflow
@@ -107,7 +108,7 @@ fn make_output(bytes: [u8], choices: report.Choices, format: Format) -> Text use
   text = bytes.utf8() else fail Failure.bad_log("the log isn't UTF-8 text")
   findings = report.build(text, choices) catch e {
     fail match e {
-      log.BadLine(bad) => Failure.bad_log("line {bad.line}: {bad.reason}")
+      BadLine(bad) => Failure.bad_log("line {bad.line}: {bad.reason}")
       workflow.Problem(problem) => Failure.bad_log("{problem.message}")
       report.NoHistory(_) => Failure.bad_log("the log has no events to chart")
       report.CutTooLarge(cut) =>

@@ -1,6 +1,6 @@
 // Checks that a log's rows make sense together, and works out where each one puts its ticket.
 import time
-import ./log { BadLine, Entry, Kind }
+import ./log/entry { BadLine, Entry, Kind }
 import ./workflow { Workflow }
 
 pub type Place = in_stage(Size) | canceled

@@ -1,3 +1,4 @@
+import ./log
 import ./testing/logs { header }
 
 // Takes the event and stage of each of one ticket's rows, such as "moved,Doing".

@@ -1,3 +1,4 @@
+import ./log/entry { BadLine }
 import ./testing/logs { header, rows_of, weekly_log }
 
 fn dates(report: Report) -> List<Text> {
@@ -69,7 +70,7 @@ test "finished work is only moved to a stage that a ticket has been in" (steps: 
     if event != "canceled" { entered.push(step.to) }
   }
 
-  _ = build(text, Choices {}) catch log.BadLine(bad) {
+  _ = build(text, Choices {}) catch BadLine(bad) {
     expect faults.first() is some((line, name))
       and bad.line == line
       and bad.reason.contains("\"{name}\"")

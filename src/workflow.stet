@@ -1,6 +1,6 @@
 // The stages that a team's tickets go through. Elsewhere, a stage is its position in this list.
 import unicode
-import ./log
+import ./log/entry { BadLine, Entry }
 
 // Without --stages, these two stages have a meaning.
 const backlog = "Backlog"
@@ -28,7 +28,7 @@ pub fn parse(list: Str) -> Workflow { from_names(list.split(',').map(name => uni
 
 // Takes the stages in the order that the log first uses them, but with Done last, and with Backlog
 // first if any ticket is given no stage.
-pub fn infer(entries: [log.Entry]) -> Workflow {
+pub fn infer(entries: [Entry]) -> Workflow {
   claim if succeeds and any entry in entries {
     entry.kind is :created | :reopened and entry.stage.is_empty()
   } {
@@ -49,7 +49,7 @@ pub fn infer(entries: [log.Entry]) -> Workflow {
 
 // Returns each way that the log writes a stage, even as a blank, and the first row that does. A
 // long log has few of these, so working from them saves making a key for every row.
-fn first_uses(entries: [log.Entry]) -> Map<Text, Size> {
+fn first_uses(entries: [Entry]) -> Map<Text, Size> {
   claim every entry in entries { entry.kind == :canceled or result.has(entry.stage) }
 
   var uses = Map<Text, Size>()
@@ -87,7 +87,7 @@ fn backlog_name(spellings: [Text]) -> Text {
 }
 
 // A stage that's first reached by a move from Done, such as Released, would count as open work.
-fn check_done_is_last(entries: [log.Entry]) {
+fn check_done_is_last(entries: [Entry]) {
   var entered = Set<Text>(), finished = Set<Text>()
   for entry in entries {
     was_done = finished.swap_remove(entry.ticket)
@@ -96,7 +96,7 @@ fn check_done_is_last(entries: [log.Entry]) {
     is_first = entered.add(key)
     if is_first and was_done and is_move_to_named_stage(entry) {
       fault = "the first ticket in \"{entry.stage}\" was moved there from Done"
-      fail log.BadLine {
+      fail BadLine {
         line: entry.line,
         reason: "{fault}, so give --stages to say which stage means finished",
       }
@@ -107,7 +107,7 @@ fn check_done_is_last(entries: [log.Entry]) {
 }
 
 // A move that names no stage is refused later, with a reason of its own.
-fn is_move_to_named_stage(entry: log.Entry) -> Bool {
+fn is_move_to_named_stage(entry: Entry) -> Bool {
   entry.kind == :moved and not entry.stage.is_empty()
 }
 

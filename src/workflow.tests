@@ -1,3 +1,4 @@
+import ./log
 import ./testing/logs { header }
 
 test "stages are found whatever their case" {
