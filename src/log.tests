@@ -5,36 +5,14 @@ pub fn tickets_in_order(rows: Str) -> Text {
   read(header + rows).map(entry => entry.ticket).join(" ")
 }
 
-test "columns are found by name, whatever their order, case, spacing or separator" {
-  separator = each(",", ";", "\t", "|")
-  text = "\u{feff}Stage,Title, Ticket ,EVENT,Date\r\nIn review,Fix it, A-1 ,Moved,1970-01-01\r\n"
-  expect read(text.replace(",", separator))
-    == [Entry { line: 2, at: Moment.epoch(), ticket: "A-1", kind: :moved, stage: "In review" }]
-}
+const columns: List<Text> = ["date", "ticket", "event", "stage"]
 
-const one_entry = Entry { line: 2, at: Moment.epoch(), ticket: "a", kind: :created, stage: "Doing" }
-
-test "other columns may share a name" {
-  expect read("date,ticket,event,stage,Labels,Labels\n1970-01-01,a,created,Doing,bug,urgent")
-    == [one_entry]
-}
-
-test "a description of several lines doesn't decide the separator" {
-  crash = "Crash\n\tat a\n\tat b\n\tat c"
-  expect read("date,ticket,event,stage,description\n1970-01-01,a,created,Doing,\"{crash}\"")
-    == [one_entry]
-}
-
-test "tabs that separate the header's names aren't taken for padding" {
-  expect read("date\t,\tticket\t,\tevent\t,\tstage\n1970-01-01\t\ta\t\tcreated\t\tDoing")
-    == [one_entry]
-}
-
-test "a quoted header with the wrong names is refused for its names, and not its quotes" {
-  expect read("\"when\"{each(",", ";", "\t", "|")}\"key\"\n") fails BadLine {
-    line: 1,
-    reason: "the header has no \"date\" column",
-  }
+pub const one_entry = Entry {
+  line: 2,
+  at: Moment.epoch(),
+  ticket: "a",
+  kind: :created,
+  stage: "Doing",
 }
 
 table Piece  | text: Str {
@@ -103,74 +81,6 @@ test "with tabs, each line is one row, whatever quotes it has" (
   expect read(lines.join(each("\n", "\r\n"))) == written
 }
 
-// Titles as a careless export writes them, with nothing escaped.
-const titles: List<Text> = ["Cable", `"Big screen`, `monitor 27"`, `"Plug"`]
-
-test "a log is refused or has every line read, whatever quotes its titles have" {
-  var rows: List<List<Text>> = [[each(titles), "date", "ticket", "event", "stage"]]
-  for ticket in ["a", "b", "c"] {
-    rows.push([each(titles), "1970-01-01 09:30", ticket, " Created", ""])
-  }
-
-  for separator in [",", ";", "\t", "|"] {
-    for first in 0..5 {
-      lines = rows.map(cells => (cells[first..] + cells[..first]).join(separator))
-      for line_end in ["\n", "\r\n", "\r"] {
-        entries = read(lines.join(line_end)) catch BadLine(_) { continue }
-        expect entries.map(entry => entry.ticket) == ["a", "b", "c"]
-      }
-    }
-  }
-}
-
-table Phrase | text: Str                       | reads_as: Meaning {
-  day        | "2026-03-09"                    | :date
-  moment     | "\u{a0}2026-03-09T14:30+01:00 " | :date
-  event      | "reopened"                      | :event
-  british    | " CANCELLED"                    | :event
-  no_day     | "2026-02-30"                    | :prose
-  due        | "due 2026-03-09"                | :prose
-  sentence   | "it was moved"                  | :prose
-  tabbed     | "2026-03-09\tmoved"             | :prose
-  nothing    | ""                              | :prose
-}
-
-type Meaning = date | event | prose
-
-table Gap   | text: Str {
-  separator | ","
-  lf        | "\n"
-  cr_lf     | "\r\n"
-  cr        | "\r"
-}
-
-test "a cell is refused exactly if it has a line break, a date and an event" (
-  first: Phrase,
-  rest: List<(Gap, Phrase)>,
-) {
-  cell = first.text + rest.map(((gap, phrase)) => gap.text + phrase.text).join("")
-  meanings = rest.map(((_, phrase)) => phrase.reads_as) + [first.reads_as]
-  holds_row =
-    rest.any(((gap, _)) => gap != :separator) and meanings.has(:date) and meanings.has(:event)
-
-  // The cell is in the header, or starts on the second line of its row.
-  (text, line) = each(
-    ("\ndate,ticket,event,stage,\"{cell}\"\n1970-01-01,a,created,Doing,", 2),
-    ("date,ticket,event,stage,,\n\n1970-01-01,a,created,Doing,\"Big\nscreen\",\"{cell}\"", 3),
-  )
-
-  entries = read(text.replace(",", each(",", ";", "|"))) catch BadLine(bad) {
-    expect holds_row and bad.line == line and bad.reason.contains("a quote may be stray")
-    return
-  }
-
-  expect not holds_row and entries.size == 1
-}
-
-test "only the log's own separator splits a cell into pieces" {
-  expect tickets_in_order("2026-01-01,a,created,\"2026-01-01;moved\n2026-01-02|moved\"") == "a"
-}
-
 const tabbed_start = "date\tticket\tevent\tstage\ttitle\n1970-01-01\ta\tcreated\tDoing\t"
 
 test "with tabs, quotes don't let a cell hold a tab or a line break" {
@@ -181,23 +91,6 @@ test "with tabs, quotes don't let a cell hold a tab or a line break" {
 test "with tabs, a row of quoted blanks is skipped, but a lone quote isn't blank" {
   expect read("{tabbed_start}\n\"\"\t\" \"") == [one_entry]
   expect read("{tabbed_start}\n\"\t") fails BadLine { line: 3, .. }
-}
-
-test "without tabs, a bad quote in the header is refused as that" {
-  expect read(`date,ticket,event,stage,"title`) fails BadLine {
-    line: 1,
-    reason: "a quote isn't closed",
-  }
-
-  stray = `date,ticket,event,stage,27" title`.replace(",", each(",", ";", "|"))
-  expect read(stray) fails BadLine { line: 1, reason: "an unquoted cell contains a quote" }
-}
-
-test "a log with one of its own columns twice is refused, since either could be meant" {
-  name = each(columns)
-  expect read(
-    "date,ticket,event,stage,{name.upper_ascii()}\n1970-01-01,a,created,,"
-  ) fails BadLine { line: 1, .. }
 }
 
 test "tickets are kept exactly as they're written, so that two never become one" {
@@ -219,10 +112,6 @@ expect tickets_in_order("\n2026-01-01,a,created,\n,,,\n") == "a"
 
 test "a line with only a space in it is blank" {
   expect tickets_in_order("2026-01-01,a,created,\n \n") == "a"
-}
-
-test "a bad header is blamed on its own line" {
-  expect read("\n\ndate,ticket,stage\n") fails BadLine { line: 3, .. }
 }
 
 // Each of a blank row's cells is either empty or padded.
