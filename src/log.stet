@@ -51,24 +51,6 @@ fn read_rows(text: Str) -> List<Entry> {
   entries
 }
 
-// Whether a file that starts like this has a log's header. What follows needn't even be text.
-pub fn has_header(start: [u8]) -> Bool {
-  text = start.utf8_lossy()
-  var reader = Reader(text, header.separator_of(text))
-  header.check_columns(header.read_names(edit reader), reader.line()) catch _ { return false }
-  true
-}
-
-// Whether this is enough of a file for `has_header`: with every separator, its first row has ended.
-pub fn has_first_row(start: [u8]) -> Bool {
-  last_break = start.find_last('\n') else return false
-  whole_lines = start[..last_break + 1].utf8_lossy()
-  header.separators.all(separator => {
-    var reader = Reader(whole_lines, separator)
-    reader.next_filled() catch csv.ParseError(e) { e.kind != :unclosed_quote }
-  })
-}
-
 fn read_entry(reader: Reader, names: [Text]) -> Entry {
   // An extra cell may be the rest of one that was cut short, as in `Done, pending review`.
   claim if succeeds { reader.row().size == names.size }

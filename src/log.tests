@@ -5,7 +5,7 @@ pub fn tickets_in_order(rows: Str) -> Text {
   read(header + rows).map(entry => entry.ticket).join(" ")
 }
 
-const columns: List<Text> = ["date", "ticket", "event", "stage"]
+pub const columns: List<Text> = ["date", "ticket", "event", "stage"]
 
 pub const one_entry = Entry {
   line: 2,
@@ -15,21 +15,21 @@ pub const one_entry = Entry {
   stage: "Doing",
 }
 
-table Piece  | text: Str {
-  word       | "Labels"
-  lower_case | "labels"
-  similar    | "Due date"
-  space      | " "
-  comma      | ","
-  semicolon  | ";"
-  tab        | "\t"
-  bar        | "|"
-  quote      | "\""
-  line_break | "\n"
+pub table Piece | text: Str {
+  word          | "Labels"
+  lower_case    | "labels"
+  similar       | "Due date"
+  space         | " "
+  comma         | ","
+  semicolon     | ";"
+  tab           | "\t"
+  bar           | "|"
+  quote         | "\""
+  line_break    | "\n"
 }
 
 // With tabs, a cell can't hold a tab or a line break.
-fn text_of(pieces: [Piece], separator: u8) -> Text {
+pub fn text_of(pieces: [Piece], separator: u8) -> Text {
   usable = pieces.filter(piece => separator != '\t' or piece is not :tab | :line_break)
   usable.map(piece => piece.text).join("")
 }
@@ -175,15 +175,4 @@ test "a damaged log is read or refused, and never hangs" (position: u16, new_byt
     limits: tasks.Limits { cpu: :total(1s), memory: 1 << 28 },
     () => read(input.utf8_lossy()).size catch BadLine(_) { 0 },
   )
-}
-
-test "once a file's first row has ended, nothing after it changes whether it has a header" (
-  before: List<Piece>,
-  after: List<Piece>,
-) {
-  names = columns.join(each(",", ";", "\t", "|"))
-  text = "{text_of(before, ',')}{names}{text_of(after, ',')}\n{names}\n"
-  for end in 0..text.size {
-    if has_first_row(text[..end]) { expect has_header(text[..end]) == has_header(text) }
-  }
 }

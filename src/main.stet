@@ -1,13 +1,17 @@
 // The flowcast command: reads the options and the log, and prints or saves the output.
+part out_guard
+
 import cli
+import csv
 import io
 import system
 import time
 import ./chart/svg
 import ./daily_table
 import ./forecast { Confidence }
-import ./log
 import ./log/entry { BadLine }
+import ./log/header
+import ./log/rows { Reader }
 import ./report
 import ./summary
 import ./workflow
@@ -74,35 +78,6 @@ fn read_choices(options: Options) -> report.Choices {
   choices
 }
 
-fn read_log(options: Options) -> List<u8> {
-  if options.out is some(out) and io.is_same_file(options.log.path(), out.path()) {
-    fail Failure.cannot_start("--out is the log itself")
-  }
-
-  io.read(options.log.path())
-}
-
-// A log can come through a pipe, so only what's in a file can tell whether it's one. A file that
-// can't be read may be one too, so this then fails.
-fn is_ticket_log(path: Path) -> Bool {
-  // Reading from a pipe or a device could wait forever, or take another program's input.
-  stat = io.stat(path) else return false
-  if stat.kind != :file or stat.size == 0 { return false }
-
-  // A header can be of any length, but the rest of a large file needn't be read.
-  var input = io.reader(path), wanted = 4096
-  while input.fill(wanted) >= wanted and not log.has_first_row(input.buffered()) { wanted *= 2 }
-  log.has_header(input.buffered())
-}
-
-fn check_out(out: Path) {
-  is_log = is_ticket_log(out) catch e {
-    fail Failure.cannot_start("can't tell whether --out is a log: {e}")
-  }
-
-  if is_log { fail Failure.cannot_start("--out is a ticket log") }
-}
-
 // This can't reach the clock, the environment or anything else that could differ between two runs.
 fn make_output(bytes: [u8], choices: report.Choices, format: Format) -> Text uses nothing {
   text = bytes.utf8() else fail Failure.bad_log("the log isn't UTF-8 text")
@@ -134,11 +109,12 @@ fn run(options: Options) {
   }
 
   choices = read_choices(options)
-  bytes = read_log(options) catch io.Error(e) { fail Failure.cannot_start("{e}") }
+  if options.out is some(out) { check_out_is_not_input(options.log.path(), out.path()) }
+  bytes = io.read(options.log.path()) catch e { fail Failure.cannot_start("{e}") }
   output = make_output(bytes, choices, options.format)
 
   // This comes last, since whatever fed the pipe may have been writing that file too.
-  if options.out is some(out) { check_out(out.path()) }
+  if options.out is some(out) { check_out_is_not_a_log(out.path()) }
   io.save_or_print(options.out?.path(), add => add(output)) catch e {
     fail Failure.cannot_write("{e}")
   }

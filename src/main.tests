@@ -1,5 +1,4 @@
 // Runs the real main on a simulated machine. The tests of each topic are in command/.
-import system { FakeDisk }
 import server/scenarios { CommandResult, run_command }
 import ./testing/samples { small_log, small_table }
 
@@ -45,13 +44,4 @@ test "a bad command exits with 2, and a failed save with 3" with scenarios {
 
     expect run_command("log.csv -o nowhere/out").exit_code == 3
   })
-}
-
-test "an --out that can't be read is refused, since it may be a log"
-    with Fs, Disk, FileInfo, FileControl = FakeDisk.new() {
-  Fs.files["out"] = copy small_log.bytes
-  Fs.denied = ["out"]
-  expect check_out("out") fails :cannot_start(
-    "can't tell whether --out is a log: \"out\": access is denied"
-  )
 }
