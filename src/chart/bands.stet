@@ -5,12 +5,13 @@ import /src/history { History }
 import /src/pileup
 import /src/report { Report }
 import /src/summary
-import ./frame { Frame, px }
+import ./frame { Frame }
+import ./page { px, right }
 
 const done_color = "#6fb59b"
 const open_colors = ["#c9d3df", "#7ea6d8", "#f2cd7e", "#b3a0d6", "#8fd0dc", "#d8b49c", "#c5d48a"]
 
-pub const legend_left = frame.right + 24.0
+pub const legend_left = right + 24.0
 pub const legend_row_height = 44.0
 const longest_name = 18
 

@@ -6,8 +6,8 @@ import /src/forecast { Confidence, Fan }
 import /src/report { Milestone, Report }
 import /src/summary
 import ./axis
-import ./frame { Frame, fan_edge, flag_height, left, px, right }
-import ./heading { deadline_color }
+import ./frame { Frame, fan_edge, flag_height }
+import ./page { deadline_color, left, px, right }
 
 // Each shade runs from one of these levels to its opposite, such as from 85% to 15%.
 const shades: [Confidence; 3] = [fan_edge, 85, 70]

@@ -3,10 +3,8 @@ import markup
 import /src/forecast { Confidence }
 import /src/report { Report }
 import ./axis
-import ./heading
+import ./page { left, px, right }
 
-pub const left = 64.0
-pub const right = 980.0
 const plot_height = 420.0
 
 // The fan's outermost shade ends at this level of confidence.
@@ -27,7 +25,8 @@ pub data Frame {
   most_tickets: Int,
 }
 
-pub fn Frame.new(report: Report) -> Frame {
+// The flags start below the heading, and the plot starts below them.
+pub fn Frame.new(report: Report, heading_bottom: F64) -> Frame {
   peak = report.history.days.map(day => day.bands.sum()).max() else panic("a history has a day")
   today = report.history.last_day()
   fan_weeks = weeks_to_draw(report)
@@ -44,7 +43,7 @@ pub fn Frame.new(report: Report) -> Frame {
   true_share = F64(future_days) / F64(future_days + report.history.days.size)
   future_share = if future_days == 0 { 0.0 } else { true_share.clamp(0.2, 0.65) }
   Frame {
-    top: heading.bottom(report) + 38.0 + flag_height * F64(max(flag_rows - 1, 0)),
+    top: heading_bottom + 38.0 + flag_height * F64(max(flag_rows - 1, 0)),
     first_day: report.history.first_day,
     today,
     fan_weeks,
@@ -86,8 +85,6 @@ pub fn Frame.y(self, tickets: Int) -> F64 {
 }
 
 pub fn Frame.point(self, day: Int, tickets: Int) -> Text { "{px(@x(day))},{px(@y(tickets))}" }
-
-pub fn px(length: F64) -> Text { length.to_fixed(1) }
 
 fn Frame.date_ticks(self) -> List<axis.Tick> {
   end = @last_day()

@@ -4,15 +4,16 @@ import /src/report { Report }
 import /src/summary
 import ./bands
 import ./fan
-import ./frame { Frame, px }
+import ./frame { Frame }
 import ./heading
+import ./page { px }
 
 pub fn render(report: Report) -> Text {
-  plot = Frame(report)
+  plot = Frame(report, heading.bottom(report))
   legend_bottom = plot.top + F64(report.stages.size) * bands.legend_row_height
   width = bands.legend_left + bands.legend_width(report) + 20.0
   height = px(max(fan.caption_bottom(report, plot) + 24.0, legend_bottom + 96.0))
-  page: Html = """
+  image: Html = """
     <svg xmlns="http://www.w3.org/2000/svg" width="{width}" height="{height}" viewBox="0 0 {width} {height}"
       role="img" font-family="Helvetica, Arial, sans-serif" font-size="14" fill="#1d2733">
     <title>Work flow and finish dates</title>
@@ -27,5 +28,5 @@ pub fn render(report: Report) -> Text {
 
     """
 
-  page.xml()
+  image.xml()
 }
