@@ -2,7 +2,7 @@
 part report_terms, proofs/canceled, proofs/deadline
 
 import time { Date, DayNumber }
-import ./deadline { Deadline, Plan, is_enough, is_judged }
+import ./deadline { Chance, Deadline, Plan, is_enough, is_judged }
 import ./forecast { Confidence, Forecast, Futures }
 import ./history { History, is_flow, open_in, totals_on }
 import ./log
@@ -85,9 +85,14 @@ pub type Report {
   // However the flow is counted, there's no fan unless the chart's open work fell in those weeks.
   claim if @forecast is :fan(_) { has_fallen(@history, @futures.sample.size) }
 
+// Returns none if there's no deadline, or it couldn't be given a chance.
+pub fn Report.chance(self) -> read Chance? {
+  if @deadline is some(given) and given.verdict is :chance(chance) { chance } else { none }
+}
+
 // There's a plan for each level if a deadline was given a chance, and otherwise there are none.
 pub fn Report.plans(self) -> [Plan] {
-  if @deadline is some(given) and given.verdict is :chance(chance) { chance.plans } else { [] }
+  if @chance() is some(chance) { chance.plans } else { [] }
 }
 
 // The log has no rows, or none up to the day that was asked for.

@@ -30,12 +30,7 @@ pub fn Frame.new(report: Report, heading_bottom: F64) -> Frame {
   peak = report.history.days.map(day => day.bands.sum()).max() else panic("a history has a day")
   today = report.history.last_day()
   fan_weeks = weeks_to_draw(report)
-  deadline: Int? = if report.deadline is some(given) and given.verdict is :chance(_) {
-    given.day
-  } else {
-    none
-  }
-
+  deadline: Int? = if report.chance() is none { none } else { report.deadline?.day }
   future_days = days_to_draw(7 * fan_weeks, deadline.map(day => day - today))
   flag_rows = report.milestones.size + Int(deadline is not none)
 
