@@ -1,7 +1,9 @@
-// These tests read the fan, the flags and the date axis back from finished charts.
+// These tests read the fan, the flags, the date axis and the text around them back from finished
+// charts.
 import time { Date }
 import /src/testing/made_up { Story, Team }
 import /src/report { Choices }
+import /src/summary
 import /src/testing/logs { header, rows_of, weekly_log }
 import /src/workflow
 import ./reading {

@@ -23,6 +23,7 @@ pub data Frame {
   today_x: F64,
   is_to_scale: Bool,  // Whether a day is as wide in the forecast as in the history.
   most_tickets: Int,
+  goal: Int,  // Today's total, less any cut, which a future reaches when nothing is left open.
 }
 
 // The flags start below the heading, and the plot starts below them.
@@ -47,6 +48,7 @@ pub fn Frame.new(report: Report, heading_bottom: F64) -> Frame {
     today_x: right - future_share * (right - left),
     is_to_scale: future_share == true_share,
     most_tickets: max(peak, 1),
+    goal: report.history.latest().sum() - report.cut,
   }
 }
 
