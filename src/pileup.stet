@@ -1,7 +1,11 @@
-// Finds the stages where work keeps piling up.
+// Finds the stages where work keeps piling up. There are two rules, and each is written twice: as
+// code, and as a spec function with the same name after `spec_`. The specs have their own figures,
+// so that a slip in a constant can't change both.
 import ./history { History }
 
-pub const weeks_watched = 4
+// Both rules look at the last two fortnights, so these aren't free to change.
+const weeks_per_fortnight = 2
+pub const weeks_watched = 2 * weeks_per_fortnight
 
 // Smaller rises than this happen by chance on any board.
 const least_gain = 3
@@ -15,12 +19,12 @@ spec fn held(history: History, stage: Int, weeks_ago: Int) -> Int {
 spec fn is_piling_up(history: History, stage: Int) -> Bool {
   history.days.size > 28
     and stage != history.days[history.days.size - 1].bands.size - 1
-    and (grew_most_weeks(history, stage) or grew_both_fortnights(history, stage))
+    and (spec_grows_weekly(history, stage) or spec_grows_by_sprint(history, stage))
 }
 
 // The stage grew in at least three of the last four weeks, gained at least three tickets in all,
 // and holds more than it did two weeks ago.
-spec fn grew_most_weeks(history: History, stage: Int) -> Bool {
+spec fn spec_grows_weekly(history: History, stage: Int) -> Bool {
   now = held(history, stage, 0)
   [0, 1, 2, 3].count(ago => held(history, stage, ago) > held(history, stage, ago + 1)) >= 3
     and now >= held(history, stage, 4) + 3
@@ -28,7 +32,7 @@ spec fn grew_most_weeks(history: History, stage: Int) -> Bool {
 }
 
 // It gained at least three tickets in the last two weeks, and at least three in the two before.
-spec fn grew_both_fortnights(history: History, stage: Int) -> Bool {
+spec fn spec_grows_by_sprint(history: History, stage: Int) -> Bool {
   every ago in [0, 2] {
     held(history, stage, ago) >= held(history, stage, ago + 2) + 3
   }
@@ -47,34 +51,37 @@ pub fn gain(history: History, stage: Size) -> Int? {
     result is not none
   }
 
-  // So is one that grows by three tickets a sprint, whatever it does within each sprint.
-  claim if history.days.size > 28
-      and stage < history.latest().size - 1
-      and grew_both_fortnights(history, stage) {
-    result is not none
-  }
-
-  start = history.days.size - 1 - 7 * weeks_watched
   is_done = stage == history.latest().size - 1
-  if start < 0 or is_done { return none }
-
-  sizes = List.filled_by(weeks_watched + 1, week => history.days[start + 7 * week].bands[stage])
-  if grows_weekly(sizes) or grows_by_sprint(sizes) { sizes[weeks_watched] - sizes[0] } else { none }
+  if history.days.size <= 7 * weeks_watched or is_done { return none }
+  if not grows_weekly(history, stage) and not grows_by_sprint(history, stage) { return none }
+  growth(history, stage, weeks_watched)
 }
 
-// Takes a stage's size at the start, and after each week. One week without growth is allowed, but
-// not if the pile is now back to where it was two weeks ago.
-fn grows_weekly(sizes: [Int]) -> Bool {
+// One week without growth is allowed, but not if the pile is now back to where it was a fortnight
+// ago.
+fn grows_weekly(history: History, stage: Size) -> Bool {
+  claim result == spec_grows_weekly(history, stage)
+
   var rises = 0
-  for week in 1..sizes.size {
-    if sizes[week] > sizes[week - 1] { rises += 1 }
+  for ago in 0..weeks_watched {
+    if growth(history, stage, 1, ago) > 0 { rises += 1 }
   }
 
-  now = sizes[weeks_watched]
-  rises >= weeks_watched - 1 and now - sizes[0] >= least_gain and now > sizes[weeks_watched - 2]
+  rises >= weeks_watched - 1
+    and growth(history, stage, weeks_watched) >= least_gain
+    and growth(history, stage, weeks_per_fortnight) > 0
 }
 
 // A team with two-week sprints may only move its tickets in every other week.
-fn grows_by_sprint(sizes: [Int]) -> Bool {
-  sizes[2] - sizes[0] >= least_gain and sizes[4] - sizes[2] >= least_gain
+fn grows_by_sprint(history: History, stage: Size) -> Bool {
+  claim result == spec_grows_by_sprint(history, stage)
+
+  growth(history, stage, weeks_per_fortnight) >= least_gain
+    and growth(history, stage, weeks_per_fortnight, ago: weeks_per_fortnight) >= least_gain
+}
+
+// How many tickets a stage gained over some weeks, which ended `ago` weeks before the last day.
+fn growth(history: History, stage: Size, weeks: Int, ago: Int = 0) -> Int {
+  end = history.days.size - 1 - 7 * ago
+  history.days[end].bands[stage] - history.days[end - 7 * weeks].bands[stage]
 }
